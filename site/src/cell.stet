@@ -1,0 +1,45 @@
+// One cell of the disk, and the rule by which it turns hot and cools.
+import ./gas { Gas }
+
+// Every cell has the same area, so its density is simply the gas that it holds.
+pub const heats_above = 40_000
+pub const cools_below = 10_000
+
+// A cell's switch flips at once, but its gas takes two seconds to warm right through, and half a
+// second to chill.
+pub const full_warmth = 120
+const chilling = 4
+pub type Warmth = Int where 0 <= it <= full_warmth
+
+pub type Cell {
+  pub readonly gas: Gas = Gas {},
+  pub readonly is_hot: Bool = false,
+  pub readonly warmth: Warmth = 0,
+}
+  // No cell is cold while it's crowded, or hot while it's thin.
+  claim if @is_hot { @gas.total() >= cools_below } else { @gas.total() <= heats_above }
+
+pub fn Cell.empty() -> Cell { Cell {} }
+
+pub fn Cell.density(self) -> Int { @gas.total() }
+
+// The rule of the switch. Between the two densities, a cell stays as it was.
+pub spec fn obeys_switch(before: Cell, after: Cell) -> Bool {
+  if after.density() > heats_above { return after.is_hot }
+  if after.density() < cools_below { return not after.is_hot }
+  after.is_hot == before.is_hot
+}
+
+// Replaces the cell's gas. Nothing else can flip its switch.
+pub fn Cell.hold(edit self, gas: Gas) {
+  claim @gas == gas and obeys_switch(old self, self)
+
+  @gas = gas
+  @is_hot = if @is_hot { gas.total() >= cools_below } else { gas.total() > heats_above }
+}
+
+pub fn Cell.warm_or_chill(edit self) {
+  claim @gas == old @gas and @is_hot == old @is_hot
+
+  @warmth = if @is_hot { min(@warmth + 1, full_warmth) } else { max(@warmth - chilling, 0) }
+}
