@@ -38,8 +38,12 @@ pub fn Cell.hold(edit self, gas: Gas) {
   @is_hot = if @is_hot { gas.total() >= cools_below } else { gas.total() > heats_above }
 }
 
-pub fn Cell.warm_or_chill(edit self) {
-  claim @gas == old @gas and @is_hot == old @is_hot
+// The cell one step later, when it holds this gas.
+pub fn Cell.after_step(self, gas: Gas) -> Cell {
+  claim result.gas == gas and obeys_switch(self, result)
 
-  @warmth = if @is_hot { min(@warmth + 1, full_warmth) } else { max(@warmth - chilling, 0) }
+  var next = self
+  next.hold(gas)
+  next.warmth = if next.is_hot { min(@warmth + 1, full_warmth) } else { max(@warmth - chilling, 0) }
+  next
 }

@@ -21,10 +21,10 @@ test "a density that wobbles around either threshold flips the cell only once" {
 test "a hot cell warms through slowly, and chills quickly once it's cold" {
   var cell = Cell.empty()
   cell.hold(Gas { amber: 30_000, rose: 30_000 })
-  for _ in 0..60 { cell.warm_or_chill() }
+  for _ in 0..60 { cell = cell.after_step(cell.gas) }
   expect cell.warmth == full_warmth / 2
 
   cell.hold(Gas {})
-  for _ in 0..15 { cell.warm_or_chill() }
+  for _ in 0..15 { cell = cell.after_step(cell.gas) }
   expect cell.warmth == 0
 }
