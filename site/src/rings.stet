@@ -1,5 +1,7 @@
 // Where the cells lie, and which of them touch as the rings slide past each other.
 // Lengths are in ring widths, from the star. Angles are in turns, and grow the way the gas orbits.
+import math { tau }
+import shading { Vec2, direction }
 
 pub const ring_count = 44
 
@@ -54,9 +56,21 @@ pub fn Rotation.at(steps: F64) -> Rotation {
 
 fn fraction(x: F64) -> F64 { x - x.floor() }
 
-pub fn Rotation.cell_at(self, ring: Ring, angle: F64) -> CellId {
+fn Rotation.cell_at(self, ring: Ring, angle: F64) -> CellId {
   slot = fraction(angle - @turns[ring]) * F64(size(ring))
   first_cell(ring) + slot.to_int_clamped(0, size(ring) - 1)
+}
+
+// The cell that's at a place, unless that's off the disk.
+pub fn Rotation.cell_under(self, at: Vec2) -> CellId? {
+  ring = try Ring.of(try (at.length() - inner_edge).floor().to_int())
+  @cell_at(ring, F64(at.y.atan2(at.x)) / tau)
+}
+
+pub fn Rotation.center_of(self, id: CellId) -> Vec2 {
+  ring = ring_of(id)
+  angle = @turns[ring] + (F64(id - first_cell(ring)) + 0.5) / F64(size(ring))
+  direction(F32(angle * tau)) * F32(radius(ring))
 }
 
 // The star is inside the first ring, and empty space is outside the last.

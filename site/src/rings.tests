@@ -15,15 +15,20 @@ test "a cell's neighbors are beside it in its own ring, and in the rings on eith
   expect ring_of(around.ahead) == ring and rotation.neighbors(around.ahead).behind == id
   expect (around.inner.map(inner => ring_of(inner)) else -1) == ring - 1
   expect (around.outer.map(outer => ring_of(outer)) else ring_count) == ring + 1
-  if around.inner is some(inner) {
-    apart = fraction(angle_of(rotation, id) - angle_of(rotation, inner) + 0.5) - 0.5
-    expect apart.abs() * F64(size(ring - 1)) <= 1.0
+  for other in [around.ahead, around.behind, around.inner else id, around.outer else id] {
+    expect (rotation.center_of(other) - rotation.center_of(id)).length() < 1.6
   }
 }
 
-fn angle_of(rotation: Rotation, id: CellId) -> F64 {
-  ring = ring_of(id)
-  rotation.turns[ring] + (F64(id - first_cell(ring)) + 0.5) / F64(size(ring))
+test "each cell is found under its own center" (id: CellId, steps: u32) {
+  rotation = Rotation.at(F64(steps))
+  expect rotation.cell_under(rotation.center_of(id)) == id
+}
+
+test "there's no cell at the star, or beyond the rim" {
+  rotation = Rotation.at(0.0)
+  expect rotation.cell_under(direction(1) * 4.4) is none
+  expect rotation.cell_under(direction(1) * 48.6) is none
 }
 
 test "a ring that's four times as far out takes eight times as long to go round" {

@@ -1,0 +1,51 @@
+// Steps that the tests of the page share.
+import shading { Vec2 }
+import test_tabs { BrowserTab, TestColor, css, open_blank_tab, wait }
+
+// The GPU is drawn in software, so it only draws when a test calls `look`.
+pub fn open_world(width: Int = 900, height: Int = 600) -> BrowserTab {
+  tab = open_blank_tab()
+  tab.add_gpu()
+  tab.resize(width, height)
+  tab.set_frame_rate(10)
+  tab.visit("/")
+  wait(100ms)
+  tab.set_gpu_drawing(false)
+  tab
+}
+
+pub fn look(tab: BrowserTab) {
+  tab.set_gpu_drawing(true)
+  wait(100ms)
+  tab.set_gpu_drawing(false)
+}
+
+// Where a place in the world should be in the window. The stage is 104 ring widths across.
+pub fn point_of(tab: BrowserTab, at: Vec2) -> (F64, F64) {
+  stage = tab.bounding_box(css("#stage"))
+  scale = min(stage.width, stage.height) / 104.0
+  (
+    stage.x + stage.width / 2.0 + F64(at.x) * scale,
+    stage.y + stage.height / 2.0 + F64(at.y) * scale,
+  )
+}
+
+pub fn color_of(tab: BrowserTab, at: Vec2) -> TestColor {
+  (x, y) = point_of(tab, at)
+  tab.color_at(css("#sky"), x, y)
+}
+
+// The colors at 24 places around the star, at this distance from it.
+pub fn colors_around(tab: BrowserTab, radius: F32) -> List<TestColor> {
+  List.filled_by(24, k => color_of(tab, shading.direction(F32(k) * 0.2618) * radius))
+}
+
+pub fn lightness(color: TestColor) -> Int { (color.r + color.g + color.b) / 3 }
+
+pub fn is_amber(c: TestColor) -> Bool { c.r > c.g + 15 and c.g > c.b + 25 }
+
+pub fn is_rose(c: TestColor) -> Bool { c.r > c.b + 25 and c.b > c.g + 10 }
+
+pub fn is_violet(c: TestColor) -> Bool { c.b > c.r + 25 and c.r > c.g + 5 }
+
+pub fn is_jade(c: TestColor) -> Bool { c.g > c.r + 40 and c.g > c.b + 5 }

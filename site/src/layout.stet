@@ -1,0 +1,26 @@
+// How the world lies in the window. The styles decide where there's room, and this follows them.
+import page { Rect }
+import shading { Camera2d, Vec2, vec2 }
+import ./rings { outer_edge }
+
+// `window` is the window's size, and `stage` is the part that's free for the disk, in CSS pixels.
+pub data Layout { window: Vec2, stage: Camera2d }
+
+pub fn box_of(rect: Rect) -> Camera2d {
+  Camera2d {
+    top_left: vec2(F32(rect.x), F32(rect.y)),
+    size: vec2(F32(rect.width), F32(rect.height)).max(vec2(1, 1)),
+  }
+}
+
+// How many ring widths there are to a CSS pixel.
+fn Layout.scale(self) -> F32 { 2.14 * outer_edge / min(@stage.size.x, @stage.size.y) }
+
+// The place in the world that's at a point of the window. The star is in the middle of the stage.
+pub fn Layout.place_at(self, point: Vec2) -> Vec2 {
+  (point - @stage.top_left - @stage.size / 2) * @scale()
+}
+
+pub fn Layout.camera(self) -> Camera2d {
+  Camera2d { top_left: @place_at(Vec2.zero()), size: @window * @scale() }
+}
