@@ -5,10 +5,10 @@ import ./gas { Gas }
 pub const heats_above = 40_000
 pub const cools_below = 10_000
 
-// A cell's switch flips at once, but its gas takes two seconds to warm right through, and half a
+// A cell's switch flips at once, but its gas takes three seconds to warm right through, and half a
 // second to chill.
-pub const full_warmth = 120
-const chilling = 4
+pub const full_warmth = 180
+const chilling = 6
 pub type Warmth = Int where 0 <= it <= full_warmth
 
 pub type Cell {

@@ -21,7 +21,7 @@ test "a density that wobbles around either threshold flips the cell only once" {
 test "a hot cell warms through slowly, and chills quickly once it's cold" {
   var cell = Cell.empty()
   cell.hold(Gas { amber: 30_000, rose: 30_000 })
-  for _ in 0..60 { cell = cell.after_step(cell.gas) }
+  for _ in 0..90 { cell = cell.after_step(cell.gas) }
   expect cell.warmth == full_warmth / 2
 
   cell.hold(Gas {})

@@ -4,7 +4,7 @@ import ./cell { Cell, full_warmth }
 import ./gas { Share, whole }
 import ./rings { Ring }
 
-const cold_spread = whole * 12 / 1000
+const cold_spread = whole * 14 / 1000
 const hot_spread = 10 * cold_spread
 
 // Hot gas pushes three times as hard. So it can crowd a well-filled neighbor until that turns hot
@@ -24,12 +24,13 @@ pub fn spread(from: Cell, to: Cell) -> Share {
 }
 
 // Friction also slows the gas in its orbit, so that it sinks toward the star. Cold gas sinks faster
-// where the rings are shorter, or else it would jam there and never rest.
+// where the rings are shorter, or else it would jam there and never rest. Hot gas only picks up
+// speed as it warms through, which gives a front time to cross the disk before it drains.
 pub fn sinking(cell: Cell, ring: Ring) -> Share {
   radius = rings.radius(ring)
   cold = whole * 168 / 1000 / radius
   hot = whole * (150 - radius) / 1000
-  cold + hot * cell.warmth / full_warmth
+  cold + hot * cell.warmth * cell.warmth / (full_warmth * full_warmth)
 }
 
 // Warm gas blows away from the face of the disk.

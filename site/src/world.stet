@@ -1,18 +1,34 @@
 // Everything that moves. It's all on the CPU, so it outlasts the loss of a GPU.
 import math { tau }
+import random { Rng }
 import shading { Vec2, cos, ln, smoothstep }
 import ./cell { heats_above }
+import ./companion { Companion }
 import ./disk { Disk }
 import ./gas { Dye }
+import ./parcel { Parcel }
 import ./rings { Rotation, cell_count }
 
 // A day passes in a second.
 pub const steps_per_day = 60
 
-pub type World { pub readonly disk: Disk, pub readonly steps: Size = 0 }
+pub type World {
+  pub readonly disk: Disk,
+  pub readonly parcels: List<Parcel> = [],
+  pub readonly steps: Size = 0,
+  pub companion: Companion,
+  rng: Rng,
+}
+
+// The companion's stream is already flowing when the world begins.
+pub fn World.new(companion: Companion = Companion {}) -> World {
+  var world = World { disk: starting_disk(), companion, rng: random.new(1) }
+  for step in -200..0 { world.move_streams(Rotation.at(F64(step))) }
+  world
+}
 
 // The disk begins nearly full, so that the first flare isn't long in coming.
-pub fn World.new() -> World {
+fn starting_disk() -> Disk {
   var disk = Disk()
   rotation = Rotation.at(0.0)
   for id in 0..cell_count {
@@ -21,13 +37,13 @@ pub fn World.new() -> World {
     }
   }
 
-  World { disk }
+  disk
 }
 
 // Each dye begins as one arm of a spiral.
 fn starting_gas(at: Vec2, dye: Dye) -> Size {
   radius = at.length()
-  crowding = 0.76 * smoothstep(55, 38, radius) * smoothstep(-30, 24, radius)
+  crowding = 0.68 * smoothstep(55, 38, radius) * smoothstep(-30, 24, radius)
   around = at.y.atan2(at.x) + ln(radius) * 2.2 + F32(Int(dye)) * tau / 4
   (crowding * max(cos(around), 0).powi(2) * heats_above).to_int_clamped(0, heats_above)
 }
@@ -36,5 +52,13 @@ pub fn World.day(self) -> Size { @steps / steps_per_day }
 
 pub fn World.step(edit self) {
   @steps += 1
-  @disk.step(Rotation.at(F64(@steps)))
+  rotation = Rotation.at(F64(@steps))
+  @move_streams(rotation)
+  @disk.step(rotation)
+}
+
+fn World.move_streams(edit self, rotation: Rotation) {
+  if @companion.release(@steps, edit @rng) is some(parcel) { @parcels.push(parcel) }
+  for edit parcel in @parcels { parcel.step(edit @disk, rotation) }
+  @parcels.retain(parcel => not parcel.is_spent())
 }

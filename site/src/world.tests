@@ -4,3 +4,39 @@ test "the disk begins cold, more than half full, and with all four dyes" {
   expect disk.held() > cell_count * heats_above / 2
   expect Dye.all.all(dye => disk.supplied.of(dye) > disk.held() / 5)
 }
+
+// The share of cells that are hot at the end of each day, as a percentage.
+fn hot_by_day(feed: companion.Feed, days: Int) -> List<Int> {
+  var world = World(Companion { feed }), shares = List<Int>()
+  for _ in 0..days {
+    for _ in 0..steps_per_day { world.step() }
+    shares.push((world.disk.cells.count(cell => cell.is_hot) * 100).ceil_div(cell_count))
+  }
+
+  shares
+}
+
+test "at the usual feed, the disk flares every few weeks and rests in between" {
+  set_time_limit(3m)
+  hot = hot_by_day(100, 100)
+  var starts = List<Int>()
+  for day in 1..hot.size {
+    if hot[day - 1] < 40 <= hot[day] { starts.push(day) }
+  }
+
+  expect starts.size >= 3 and starts[0] < 12
+  for k in 1..starts.size {
+    expect 14 <= starts[k] - starts[k - 1] <= 42
+    expect hot[starts[k - 1]..starts[k]].count(share => share == 0) >= 7
+  }
+}
+
+test "a trickle never heats the disk" {
+  set_time_limit(3m)
+  expect hot_by_day(30, 60).all(share => share == 0)
+}
+
+test "a flood never lets it cool" {
+  set_time_limit(3m)
+  expect hot_by_day(200, 60)[15..].all(share => share > 10)
+}

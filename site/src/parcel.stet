@@ -1,0 +1,72 @@
+// A parcel of gas in a stream. It falls to the disk, is swept along by it, and sheds its gas into
+// the cells that it passes over. Gas counts as supplied at the moment when it's shed.
+import math { tau }
+import shading { Vec2, direction, mix }
+import ./disk { Disk }
+import ./gas { Dye }
+import ./rings { Rotation, first_radius, outer_edge }
+
+// The star's pull, which is set by the speed of the rings.
+const gravity: F32 = (rings.orbit_speed(1) * tau).powi(2)
+
+// A stream has too little spin to stay outside the disk. Left alone, it would circle at this
+// radius.
+const natural_orbit: F32 = 26
+
+// `angle` is in radians, `fall` is the speed toward the star, and `spin` is the angular momentum.
+// Once the parcel is over the disk it sheds a `portion` at each step, and its fall slows to
+// `drift`.
+pub type Parcel {
+  pub readonly dye: Dye,
+  pub readonly radius: F32,
+  pub readonly portions_left: Size,
+  pub readonly portions: Size,
+  portion: Size,
+  angle: F32,
+  fall: F32,
+  spin: F32,
+  drift: F32,
+}
+
+// The parcel holds `portions` times `portion` of gas. One that's dropped on the star itself lands
+// in the innermost ring.
+pub fn Parcel.new(at: Vec2, dye: Dye, portion: Size, portions: Size, drift: F32) -> Parcel {
+  radius = max(at.length(), first_radius)
+  height = radius - outer_edge
+  Parcel {
+    dye,
+    radius,
+    portions_left: portions,
+    portions,
+    portion,
+    angle: at.y.atan2(at.x),
+    fall: if height > 0 { 0.06 + height * 0.003 } else { 0 },
+    spin: circling_spin(if height > 0 { natural_orbit } else { radius }),
+    drift,
+  }
+}
+
+fn circling_spin(radius: F32) -> F32 { (gravity * radius).sqrt() }
+
+pub fn Parcel.at(self) -> Vec2 { direction(@angle) * @radius }
+
+pub fn Parcel.velocity(self) -> Vec2 {
+  outward = direction(@angle)
+  outward.perpendicular() * (@spin / @radius) - outward * @fall
+}
+
+pub fn Parcel.is_spent(self) -> Bool { @portions_left == 0 }
+
+pub fn Parcel.step(edit self, edit disk: Disk, rotation: Rotation) {
+  if rotation.cell_under(@at()) is some(id) and not @is_spent() {
+    disk.pour(id, @dye, @portion)
+    @portions_left -= 1
+    @fall = mix(@fall, @drift, 0.05)
+    @spin = mix(@spin, circling_spin(@radius), 0.05)
+  } else {
+    @fall += gravity / @radius.powi(2) - @spin.powi(2) / @radius.powi(3)
+  }
+
+  @radius = max(@radius - @fall, first_radius)
+  @angle += @spin / @radius.powi(2)
+}
