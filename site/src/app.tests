@@ -21,3 +21,34 @@ test "a browser with no GPU is told why there's no picture" {
   wait(100ms)
   expect tab.is_visible("This page needs a browser with WebGPU.")
 }
+
+test "the companion glows orange, and its stream arcs to the rim" {
+  set_time_limit(2m)
+  tab = open_world()
+  look(tab)
+  expect is_amber(color_of(tab, vec2(-73, 4)))
+  between = List.filled_by(40, k => color_of(tab, vec2(-57, F32(k) * 0.5 - 14)))
+  expect 1 <= between.count(color => lightness(color) > 140) <= 8
+  expect lightness(color_of(tab, vec2(57, -3))) < 60
+}
+
+test "a bright front crosses the disk, the middle blazes, and then it all goes dark" {
+  set_time_limit(3m)
+  tab = open_world()
+  look(tab)
+  expect colors_around(tab, 30).all(color => lightness(color) < 190)
+
+  wait(5s)
+  look(tab)
+  crossing = colors_around(tab, 30)
+  expect crossing.any(color => lightness(color) > 210)
+    and crossing.any(color => lightness(color) < 110)
+
+  wait(3s)
+  look(tab)
+  expect colors_around(tab, 9).all(color => lightness(color) > 180 and color.b >= color.r)
+
+  wait(7s)
+  look(tab)
+  expect colors_around(tab, 12).all(color => lightness(color) < 130)
+}

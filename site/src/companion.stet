@@ -17,7 +17,7 @@ const usual_portion = 144
 const steps_per_dye = 1140
 
 // `bearing` is its direction from the white dwarf, in radians.
-pub data Companion { feed: Feed = 100, bearing: F32 = 3.1 }
+pub data Companion { feed: Feed = 100, bearing: F32 = 3.08 }
 
 // Its gas takes each dye in turn, so that the disk shows how old each part is.
 pub fn dye_at(steps: Size) -> Dye { Dye.all[steps / steps_per_dye % Dye.all.size] }

@@ -24,3 +24,8 @@ pub fn Layout.place_at(self, point: Vec2) -> Vec2 {
 pub fn Layout.camera(self) -> Camera2d {
   Camera2d { top_left: @place_at(Vec2.zero()), size: @window * @scale() }
 }
+
+// The companion goes wherever there's room: to the left in a wide window, and above in a tall one.
+pub fn Layout.companion_bearing(self) -> F32 {
+  if @window.x > @window.y { 3.08 } else { -1.05 }
+}

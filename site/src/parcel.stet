@@ -2,6 +2,7 @@
 // the cells that it passes over. Gas counts as supplied at the moment when it's shed.
 import math { tau }
 import shading { Vec2, direction, mix }
+import ./cell { heats_above }
 import ./disk { Disk }
 import ./gas { Dye }
 import ./rings { Rotation, first_radius, outer_edge }
@@ -9,8 +10,8 @@ import ./rings { Rotation, first_radius, outer_edge }
 // The star's pull, which is set by the speed of the rings.
 const gravity: F32 = (rings.orbit_speed(1) * tau).powi(2)
 
-// A stream has too little spin to stay outside the disk. Left alone, it would circle at this
-// radius.
+// A falling stream is swung sideways by the stars' orbit, but gains too little spin to stay outside
+// the disk. Left alone, it would circle at this radius.
 const natural_orbit: F32 = 26
 
 // `angle` is in radians, `fall` is the speed toward the star, and `spin` is the angular momentum.
@@ -41,7 +42,7 @@ pub fn Parcel.new(at: Vec2, dye: Dye, portion: Size, portions: Size, drift: F32)
     portion,
     angle: at.y.atan2(at.x),
     fall: if height > 0 { 0.06 + height * 0.003 } else { 0 },
-    spin: circling_spin(if height > 0 { natural_orbit } else { radius }),
+    spin: if height > 0 { 0 } else { circling_spin(radius) },
     drift,
   }
 }
@@ -55,6 +56,9 @@ pub fn Parcel.velocity(self) -> Vec2 {
   outward.perpendicular() * (@spin / @radius) - outward * @fall
 }
 
+// How much gas it set out with, where 1.0 would be enough to turn an empty cell hot.
+pub fn Parcel.heft(self) -> F32 { F32(@portion) * F32(@portions) / heats_above }
+
 pub fn Parcel.is_spent(self) -> Bool { @portions_left == 0 }
 
 pub fn Parcel.step(edit self, edit disk: Disk, rotation: Rotation) {
@@ -64,6 +68,7 @@ pub fn Parcel.step(edit self, edit disk: Disk, rotation: Rotation) {
     @fall = mix(@fall, @drift, 0.05)
     @spin = mix(@spin, circling_spin(@radius), 0.05)
   } else {
+    @spin = mix(@spin, circling_spin(natural_orbit), 0.02)
     @fall += gravity / @radius.powi(2) - @spin.powi(2) / @radius.powi(3)
   }
 

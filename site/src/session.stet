@@ -43,6 +43,7 @@ task play {
     unspent += min(now - last_frame, longest_frame_ms) / 1000.0 * steps_per_day
     last_frame = now
     layout = measure() else continue
+    @running.companion.bearing = layout.companion_bearing()
     while unspent >= 1.0 {
       @running.step()
       unspent -= 1.0

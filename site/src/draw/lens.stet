@@ -45,8 +45,8 @@ fn enlarge(picture: Texture, uv: Vec2) -> Rgb {
   soften(picture, uv, vec2(0.9 / F32(picture.width), 0.9 / F32(picture.height)))
 }
 
-// Any amount of light comes out below 1.0, and the very brightest fades to white.
+// Shadows deepen, any amount of light comes out below 1.0, and the very brightest fades to white.
 pub fn develop(light: Rgb) -> Rgb {
-  spill = (light.r + light.g + light.b).powi(2) * 0.004
-  (light + spill).map(amount => 1 - exp(amount * -1.25))
+  spill = (light.r + light.g + light.b).powi(2) * 0.005
+  (light + spill).map(amount => max(1 - exp(amount * -1.5), 1e-6).pow(1.35))
 }

@@ -5,11 +5,11 @@ import shading { Rgb, Vec2, exp, floor, fract, rgb, sin, smoothstep, vec2 }
 pub fn backdrop(grain: Texture, at: Vec2, pixel_size: F32) -> Rgb {
   clouds = grain.sample(at * 0.0022 + 0.3).mix(grain.sample(at.rotate(vec2(0.009, 0.006))), 0.3)
   milky_way = exp(-((at.y + at.x * 0.45 - 12) / 48).powi(2))
-  dust = rgb(0.005, 0.009, 0.03).mix(rgb(0.018, 0.006, 0.02), smoothstep(0.4, 0.65, clouds.g))
-  rgb(0.0006, 0.0009, 0.003)
+  dust = rgb(0.012, 0.022, 0.06).mix(rgb(0.04, 0.014, 0.045), smoothstep(0.4, 0.65, clouds.g))
+  rgb(0.003, 0.004, 0.01)
     + dust * (smoothstep(0.3, 0.8, clouds.b) * milky_way)
     + stars(at, 11, pixel_size)
-    + stars(at + 300, 3.1, pixel_size * 0.8) * (0.04 + milky_way * 0.12)
+    + stars(at + 300, 3.1, pixel_size * 0.8) * (0.1 + milky_way * 0.2)
 }
 
 // There's one star somewhere in each square of a grid, and most are faint.

@@ -28,13 +28,15 @@ fn Patch.of(cell: Cell) -> Patch {
 
 pub fn Patch.crowding(self) -> F32 { @amber + @rose + @violet + @jade }
 
-// The main dye counts for more than its share, since a fair blend of several would be gray.
+// A fair blend of several dyes would be gray. So the main one counts for more than its share, and
+// most of the gray that's left is taken out.
 pub fn Patch.color(self) -> Rgb {
   weights = vec4(@amber, @rose, @violet, @jade).map(amount => (amount + 0.001).powi(3))
-  (
-    palette.amber * weights.x + palette.rose * weights.y + palette.violet * weights.z
-      + palette.jade * weights.w
-  ) / weights.dot(vec4(1, 1, 1, 1))
+  blend = palette.amber * weights.x
+    + palette.rose * weights.y
+    + palette.violet * weights.z
+    + palette.jade * weights.w
+  palette.vivid(blend / weights.dot(vec4(1, 1, 1, 1)))
 }
 
 // A copy of the disk for one frame.
@@ -115,28 +117,29 @@ fn Surface.glow(self, grain: Texture, at: Vec2) -> Rgba {
   streaks = @streaks(grain, radius, angle)
 
   // Reading a little off to one side frays the cells' edges into wisps.
-  gas = @near(radius + (streaks - 0.5) * 1.1, angle + (streaks - 0.5) * 0.5 / radius)
+  gas = @near(radius + (streaks - 0.5) * 1.8, angle + (streaks - 0.5) * 0.9 / radius)
   edges = smoothstep(inner_edge - 1.2, inner_edge + 1, radius)
     * smoothstep(outer_edge + 1.5, outer_edge - 3, radius + (0.5 - streaks) * 3)
   light = gas.cold_light(streaks, radius) + gas.hot_light(streaks, radius)
   (light * edges).with_alpha(edges * (1 - exp(gas.crowding() * -9)))
 }
 
-// Cold gas shows its dye, more brightly the nearer it is to tipping.
+// Cold gas shows its dye, more brightly the nearer it is to tipping. Its shadows lean toward
+// purple, which keeps them from looking muddy.
 fn Patch.cold_light(self, streaks: F32, radius: F32) -> Rgb {
-  crowding = min(@crowding(), 1.2)
-  level = crowding * 0.16 + crowding.powi(3) * 0.36
-  afterglow = palette.ember * (@warmth * (1 - @heat) * 0.7)
-  starlight = palette.blaze.mix(@color(), 0.5) * (crowding * 14 / (radius * radius))
-  crests = white * (level * smoothstep(0.6, 1, streaks) * 0.1)
-  (@color() * level + afterglow + starlight + crests) * (0.1 + streaks.powi(3) * 4.2)
+  crowding = min(@crowding(), 1.1)
+  level = crowding * (0.3 + 12 / (radius * radius)) + crowding.powi(3) * 0.36
+  lit = level * (0.14 + streaks.powi(3) * 3.8)
+  color = palette.shadow.mix(@color(), smoothstep(-0.1, 0.17, lit))
+  afterglow = palette.ember * (@warmth * (1 - @heat) * (0.15 + streaks * streaks * 1.6))
+  color * lit + white * (lit * lit * 0.07) + afterglow
 }
 
 // Gas flashes gold as it tips, and then burns bluer as it warms through and nears the star.
 fn Patch.hot_light(self, streaks: F32, radius: F32) -> Rgb {
-  heat = smoothstep(0.15, 0.85, @heat)
-  flash = palette.front * (exp(@warmth * -14) * 4.5 + exp(@warmth * -3) * 0.5)
-  power = min(@crowding(), 2.5) * (0.55 + 11 / radius)
-  color = @color().mix(palette.blaze, saturate(power * 0.75) * (0.25 + @warmth * 0.65))
-  (flash + color * (power * (0.35 + streaks * streaks * 2.2))) * heat
+  heat = smoothstep(0, 1, @heat).powi(2)
+  flash = palette.front * (exp(@warmth * -26) * 7) + palette.amber * (exp(@warmth * -7) * 1.1)
+  power = min(@crowding(), 2.2) * (0.8 + 15 / radius)
+  color = @color().mix(palette.blaze, smoothstep(0.3, 1.8, power) * smoothstep(0, 0.6, @warmth))
+  (flash * (0.3 + streaks * 1.4) + color * (power * (0.4 + streaks.powi(3) * 4))) * heat
 }
