@@ -1,7 +1,24 @@
 @import "stet/look";
 @palette { color: #8f7bff }
 
+:root {
+  --faint: #9a9cb8;
+  --line: #ffffff21;
+  --heading: 600 0.68rem var(--font-sans);
+}
+
 html, body { margin: 0; height: 100%; overflow: hidden; background: #03040a; }
-main { position: fixed; inset: 0; display: grid; }
+
+/* The canvas fills the window, and draws the disk in #stage and the light curve in #chart. */
+main {
+  position: fixed;
+  inset: 0;
+  display: grid;
+  grid-template: "stage" minmax(0, 1fr) "chart" clamp(3rem, 13vh, 8rem) / minmax(0, 1fr);
+  padding: 0.5rem 1.5rem 1.75rem;
+  font-variant-numeric: tabular-nums;
+}
+
 #sky { position: fixed; inset: 0; width: 100%; height: 100%; touch-action: none; }
-#stage { position: relative; display: grid; place-items: center; pointer-events: none; }
+#stage { grid-area: stage; position: relative; display: grid; place-items: center; pointer-events: none; }
+#chart { grid-area: chart; pointer-events: none; }

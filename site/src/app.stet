@@ -1,9 +1,10 @@
 // The page: a canvas that fills the window, with words and controls laid over it.
 import browser
+import ./chart_labels { ChartLabels }
 import ./session
 
 view Page() {
-  <main>
+  <main class="dark">
     <canvas
       id="sky"
       role="img"
@@ -13,5 +14,6 @@ view Page() {
     <div id="stage">
       if session.has_gpu == false { <p role="alert">"This page needs a browser with WebGPU."</p> }
     </div>
+    <ChartLabels taken={session.readings_taken} flares={session.flares}/>
   </main>
 }

@@ -1,5 +1,5 @@
 import shading { vec2 }
-import test_tabs { open_tab, wait }
+import test_tabs { BrowserTab, css, open_tab, wait }
 import ./helpers {
   color_of, colors_around, is_amber, is_jade, is_rose, is_violet, lightness, look, open_world,
 }
@@ -51,4 +51,29 @@ test "a bright front crosses the disk, the middle blazes, and then it all goes d
   wait(7s)
   look(tab)
   expect colors_around(tab, 12).all(color => lightness(color) < 130)
+}
+
+// How far up the chart the curve is on a day, from 0.0 to 1.0, or none if it isn't drawn there.
+fn curve_height(tab: BrowserTab, day: F64) -> F64? {
+  chart = tab.bounding_box(css("#chart"))
+  x = chart.x + chart.width * day / 120.0
+  for down in 0..40 {
+    y = chart.y + chart.height * F64(down) / 40.0
+    if lightness(tab.color_at(css("#sky"), x, y)) > 110 { return 1.0 - F64(down) / 40.0 }
+  }
+
+  none
+}
+
+test "the light curve grows from the left, with a labeled peak for the flare" {
+  set_time_limit(3m)
+  tab = open_world()
+  wait(16s)
+  look(tab)
+  expect curve_height(tab, 2.0) is some(resting) and 0.1 < resting < 0.3
+  expect curve_height(tab, 7.0) is some(flaring) and flaring > 0.75
+  expect curve_height(tab, 20.0) is none
+  expect tab.texts(css(".day")) == ["Day 0", "Day 20", "Day 40", "Day 60", "Day 80", "Day 100"]
+  expect tab.texts(css(".level")) == ["×1", "×10"]
+  expect tab.texts(css(".peak")) is [peak] and 20 < (peak.replace("×", "").to_int() else 0) < 60
 }

@@ -3,8 +3,9 @@ import page { Rect }
 import shading { Camera2d, Vec2, vec2 }
 import ./rings { outer_edge }
 
-// `window` is the window's size, and `stage` is the part that's free for the disk, in CSS pixels.
-pub data Layout { window: Vec2, stage: Camera2d }
+// `window` is the window's size, `stage` is the part that's free for the disk, and `chart` is the
+// part for the light curve. They're all in CSS pixels.
+pub data Layout { window: Vec2, stage: Camera2d, chart: Camera2d }
 
 pub fn box_of(rect: Rect) -> Camera2d {
   Camera2d {

@@ -11,10 +11,17 @@ var screen: HTMLCanvasElement? = none
 pub var has_gpu: Bool? = none
 var running = World()
 
+pub live readings_taken = @running.curve.taken
+pub live flares = @running.curve.flares
+
 pub fn draw_on(canvas: HTMLCanvasElement) { @screen = canvas }
 
 fn measure() -> Layout? {
-  Layout { window: box_of(try page.rect("#sky")).size, stage: box_of(try page.rect("#stage")) }
+  Layout {
+    window: box_of(try page.rect("#sky")).size,
+    stage: box_of(try page.rect("#stage")),
+    chart: box_of(try page.rect("#chart")),
+  }
 }
 
 // A browser may take its GPU away, as after a long sleep, and then have none for a while.
@@ -50,6 +57,6 @@ task play {
     }
 
     graphics.resize_to_display(canvas)
-    scene.draw(canvas, layout, @running, F64(@running.steps) + unspent)
+    scene.draw(canvas, layout, @running, unspent)
   }
 }

@@ -6,6 +6,7 @@ import ./cell { heats_above }
 import ./companion { Companion }
 import ./disk { Disk }
 import ./gas { Dye }
+import ./light_curve { LightCurve, Reading, readings_per_day }
 import ./parcel { Parcel }
 import ./rings { Rotation, cell_count }
 
@@ -15,6 +16,7 @@ pub const steps_per_day = 60
 pub type World {
   pub readonly disk: Disk,
   pub readonly parcels: List<Parcel> = [],
+  pub readonly curve: LightCurve = LightCurve(),
   pub readonly steps: Size = 0,
   pub companion: Companion,
   rng: Rng,
@@ -24,6 +26,7 @@ pub type World {
 pub fn World.new(companion: Companion = Companion {}) -> World {
   var world = World { disk: starting_disk(), companion, rng: random.new(1) }
   for step in -200..0 { world.move_streams(Rotation.at(F64(step))) }
+  world.curve.add(Reading.of(world.disk))
   world
 }
 
@@ -55,6 +58,7 @@ pub fn World.step(edit self) {
   rotation = Rotation.at(F64(@steps))
   @move_streams(rotation)
   @disk.step(rotation)
+  if @steps % (steps_per_day / readings_per_day) == 0 { @curve.add(Reading.of(@disk)) }
 }
 
 fn World.move_streams(edit self, rotation: Rotation) {

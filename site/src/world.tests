@@ -40,3 +40,12 @@ test "a flood never lets it cool" {
   set_time_limit(3m)
   expect hot_by_day(200, 60)[15..].all(share => share > 10)
 }
+
+test "the first flare shows in the light curve, at over twenty times the resting brightness" {
+  var world = World()
+  expect 0.7 < world.curve.latest().brightness < 2
+  for _ in 0..16 * steps_per_day { world.step() }
+  expect world.curve.taken == 16 * readings_per_day + 1
+  expect world.curve.flares is [flare] and flare.is_over and 20 < flare.peak < 60
+  expect 0.7 < world.curve.latest().brightness < 2
+}

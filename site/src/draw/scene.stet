@@ -1,10 +1,11 @@
 // Draws the world, from far to near.
 import browser
 import graphics { Frame, RenderPass, Texture }
-import shading { black, transparent }
+import shading { Camera2d, Vec2, black, smoothstep, transparent }
 import ../layout { Layout }
 import ../rings { Rotation }
 import ../world { World, steps_per_day }
+import ./chart
 import ./grain
 import ./lens
 import ./red_dwarf
@@ -17,23 +18,34 @@ pub type Scene { grain: Texture }
 
 pub fn Scene.new() -> Scene { Scene { grain: grain.new() } }
 
-// `steps` is the world's time, with the part of a step that has passed since its last.
-pub fn Scene.draw(self, canvas: HTMLCanvasElement, layout: Layout, world: World, steps: F64) {
-  surface = Surface(world.disk, Rotation.at(steps))
-  (bearing, days) = (world.companion.bearing, F32(steps / steps_per_day))
+// `ahead` is the part of a step that has passed since the world's last one.
+pub fn Scene.draw(self, canvas: HTMLCanvasElement, layout: Layout, world: World, ahead: F64) {
   var frame = Frame.new(canvas)
-  pixel_size = layout.camera().size.y / layout.window.y
-  picture = frame.render_to_texture(frame.width, frame.height, transparent, (edit pass) => {
-    pass.camera = layout.camera()
-    pass.fill(pixel => sky.backdrop(@grain, pixel.position_2d(), pixel_size))
-    red_dwarf.draw(edit pass, @grain, bearing, days, 0)
-    surface.draw(edit pass, @grain)
-    streams.draw(edit pass, world.parcels, F32(steps - F64(world.steps)))
-    pass.fill_with_alpha(:add, pixel => sky.white_dwarf(pixel.position_2d(), 0).opaque())
-  })
+  picture = frame.render_to_texture(
+    frame.width,
+    frame.height,
+    transparent,
+    (edit pass) => @draw_space(edit pass, layout, world, ahead),
+  )
 
   glow = lens.glow(edit frame, picture)
   frame.render_to_screen(black, (edit pass) => {
+    pass.camera = Camera2d { top_left: Vec2.zero(), size: layout.window }
     pass.fill(pixel => lens.develop((picture.sample(pixel.uv) + glow.sample(pixel.uv)).rgb()))
+    chart.draw(edit pass, layout.chart, world.curve)
   })
+}
+
+fn Scene.draw_space(self, edit pass: RenderPass, layout: Layout, world: World, ahead: F64) {
+  steps = F64(world.steps) + ahead
+  surface = Surface(world.disk, Rotation.at(steps))
+  blaze = smoothstep(0, 24, world.curve.latest().infall())
+  pixel_size = layout.camera().size.y / layout.window.y
+
+  pass.camera = layout.camera()
+  pass.fill(pixel => sky.backdrop(@grain, pixel.position_2d(), pixel_size, blaze))
+  red_dwarf.draw(edit pass, @grain, world.companion.bearing, F32(steps / steps_per_day), blaze)
+  surface.draw(edit pass, @grain)
+  streams.draw(edit pass, world.parcels, F32(ahead))
+  pass.fill_with_alpha(:add, pixel => sky.white_dwarf(pixel.position_2d(), blaze).opaque())
 }

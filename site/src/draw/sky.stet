@@ -2,11 +2,17 @@
 import graphics { Texture }
 import shading { Rgb, Vec2, exp, floor, fract, rgb, sin, smoothstep, vec2 }
 
-pub fn backdrop(grain: Texture, at: Vec2, pixel_size: F32) -> Rgb {
+// `blaze` runs from 0.0 while the star is at rest to 1.0 at the height of a flare.
+pub fn backdrop(grain: Texture, at: Vec2, pixel_size: F32, blaze: F32) -> Rgb {
   clouds = grain.sample(at * 0.0022 + 0.3).mix(grain.sample(at.rotate(vec2(0.009, 0.006))), 0.3)
   milky_way = exp(-((at.y + at.x * 0.45 - 12) / 48).powi(2))
   dust = rgb(0.012, 0.022, 0.06).mix(rgb(0.04, 0.014, 0.045), smoothstep(0.4, 0.65, clouds.g))
-  rgb(0.003, 0.004, 0.01)
+
+  // A flare lights up the dust that lies around the two stars.
+  echo =
+    rgb(0.03, 0.08, 0.2) * (blaze * smoothstep(0.3, 0.8, clouds.r) * exp(at.length() / -55) * 2.5)
+  echo
+    + rgb(0.003, 0.004, 0.01)
     + dust * (smoothstep(0.3, 0.8, clouds.b) * milky_way)
     + stars(at, 11, pixel_size)
     + stars(at + 300, 3.1, pixel_size * 0.8) * (0.1 + milky_way * 0.2)
@@ -25,7 +31,6 @@ fn scramble(square: Vec2) -> F32 { fract(sin(square.dot(vec2(1.29898, 7.8233))) 
 
 const dwarf_radius: F32 = 2
 
-// `blaze` runs from 0.0 while the star is at rest to about 1.0 at the height of a flare.
 pub fn white_dwarf(at: Vec2, blaze: F32) -> Rgb {
   radius = at.length()
   body = smoothstep(dwarf_radius, dwarf_radius - 0.3, radius) * (3 + blaze * 14)

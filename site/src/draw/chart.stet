@@ -1,0 +1,81 @@
+// The light curve, which grows along the bottom of the window. Its units are CSS pixels.
+import gpu
+import graphics { RenderPass }
+import shading { Camera2d, Quad, Rgb, Vec2, exp, rgb, saturate, smoothstep, vec2, white }
+import ../light_curve { LightCurve, Reading, height_of, readings_kept }
+import ./palette
+
+// The stretch of the curve between two readings.
+data Segment { from: Vec2, to: Vec2, color: Rgb }
+
+fn point_of(box: Camera2d, position: Int, reading: Reading) -> Vec2 {
+  box.top_left + box.size * vec2(F32(position) / readings_kept, 1 - height_of(reading.brightness))
+}
+
+// The curve takes the disk's own colors: gold while a front spreads, and blue in the blaze.
+fn color_of(reading: Reading) -> Rgb {
+  rgb(0.62, 0.3, 0.75)
+    .mix(palette.front, smoothstep(0, 0.12, reading.hot_share))
+    .mix(palette.blaze.mix(white, 0.25), smoothstep(12, 30, reading.brightness))
+}
+
+pub fn draw(edit pass: RenderPass, box: Camera2d, curve: LightCurve) {
+  readings = curve.readings
+  segments = gpu.Buffer.of(List.filled_by(readings.size, k => Segment {
+    from: point_of(box, max(k - 1, 0), readings[max(k - 1, 0)]),
+    to: point_of(box, k, readings[k]),
+    color: color_of(readings[k]),
+  }))
+
+  draw_shading(edit pass, segments, box)
+  pass.draw_quads(
+    segments,
+    :max,
+    segment => Quad.square(
+      (segment.from + segment.to) / 2,
+      (segment.to - segment.from).length() / 2 + 2,
+    ),
+    (pixel, segment) => (
+      segment.color * smoothstep(1.6, 0.4, segment.distance_to(pixel.position_2d()))
+    ).opaque(),
+  )
+  draw_pen(edit pass, point_of(box, max(readings.size - 1, 0), curve.latest()))
+}
+
+fn Segment.distance_to(self, at: Vec2) -> F32 {
+  span = @to - @from
+  along = saturate((at - @from).dot(span) / (span.length_squared() + 1e-6))
+  (at - @from - span * along).length()
+}
+
+// Fills the area below the curve, more faintly toward the foot of the chart.
+fn draw_shading(edit pass: RenderPass, segments: gpu.Buffer<Segment>, box: Camera2d) {
+  foot = box.top_left.y + box.size.y
+  pass.draw_quads(
+    segments,
+    :add,
+    segment => {
+      middle = (segment.from + segment.to) / 2
+      Quad {
+        center: vec2(middle.x, (middle.y + foot) / 2),
+        across: vec2((segment.to.x - segment.from.x) / 2, 0),
+        down: vec2(0, (foot - middle.y) / 2),
+      }
+    },
+    (pixel, segment) => segment.color.with_alpha(
+      ((foot - pixel.position_2d().y) / box.size.y).powi(2) * 0.45
+    ),
+  )
+}
+
+fn draw_pen(edit pass: RenderPass, at: Vec2) {
+  pass.draw_quads(
+    gpu.Buffer.of([at]),
+    :add,
+    center => Quad.square(center, 16),
+    (pixel, center) => {
+      distance = (pixel.position_2d() - center).length()
+      white.with_alpha(smoothstep(3.2, 2, distance) + exp(distance * -0.45) * 0.5)
+    },
+  )
+}

@@ -1,0 +1,92 @@
+// How bright the disk has been, as an astronomer would have measured it from far away.
+import shading { ln, saturate }
+import ./disk { Disk }
+import ./friction
+import ./gas { whole }
+import ./rings { cell_count }
+
+pub const readings_per_day = 10
+pub const days_kept = 120
+pub const readings_kept = readings_per_day * days_kept
+
+// A resting disk's `brightness` is about 1.0. `hot_share` is the fraction of its cells that are
+// hot.
+pub data Reading { brightness: F32, hot_share: F32 }
+
+const resting_light: F32 = 36_000
+
+// How much brighter the disk would be, just for its heat, if every cell were hot.
+const heat_light: F32 = 36
+
+// Gas also shines as it sinks, and the more so the deeper it is in the star's pull.
+pub fn Reading.of(disk: Disk) -> Reading {
+  var sinking_light: F32 = 0
+  for id, cell in disk.cells {
+    ring = rings.ring_of(id)
+    sinking = F32(cell.density()) * F32(friction.sinking(cell, ring)) / whole
+    sinking_light += sinking / F32(rings.radius(ring))
+  }
+
+  hot_share = F32(disk.cells.count(cell => cell.is_hot)) / cell_count
+  Reading { brightness: sinking_light / resting_light + hot_share * heat_light, hot_share }
+}
+
+// The part of the brightness that comes from sinking gas, which is mostly near the star.
+pub fn Reading.infall(self) -> F32 { @brightness - @hot_share * heat_light }
+
+// How far up the chart a brightness goes, from 0.0 to 1.0. Equal steps are equal ratios, as they
+// are in magnitudes.
+pub fn height_of(brightness: F32) -> F32 { saturate(ln(max(brightness, 0.01) / 0.5) / ln(160)) }
+
+// Like a cell, a flare has two thresholds, so that a ragged one is counted only once.
+const flare_begins_above: F32 = 8
+const flare_ends_below: F32 = 3
+
+// `began` and `peaked` count readings from the start of the world.
+pub data Flare { key number: Size, began: Size, peaked: Size, peak: F32, is_over: Bool = false }
+
+// `readings` and `flares` hold only the last few months, oldest first. `taken` counts every
+// reading.
+pub type LightCurve {
+  pub readonly readings: List<Reading> = [],
+  pub readonly taken: Size = 0,
+  pub readonly flares: List<Flare> = [],
+  pub readonly flare_count: Size = 0,
+}
+  claim @readings.size == min(@taken, readings_kept)
+
+pub fn LightCurve.new() -> LightCurve { LightCurve {} }
+
+pub fn LightCurve.add(edit self, reading: Reading) {
+  @watch_for_flare(reading.brightness)
+  if @readings.size == readings_kept { _ = @readings.remove(0) }
+  @readings.push(reading)
+  @taken += 1
+
+  oldest = @taken - @readings.size
+  @flares.retain(flare => not flare.is_over or flare.peaked >= oldest)
+}
+
+fn LightCurve.watch_for_flare(edit self, brightness: F32) {
+  if @flare_now() is none {
+    if brightness <= flare_begins_above { return }
+    @flare_count += 1
+    @flares.push(Flare { number: @flare_count, began: @taken, peaked: @taken, peak: brightness })
+  }
+
+  edit flare = @flares[@flares.size - 1]
+  if brightness > flare.peak { (flare.peak, flare.peaked) = (brightness, @taken) }
+  flare.is_over = brightness < flare_ends_below
+}
+
+pub fn LightCurve.flare_now(self) -> Flare? {
+  flare = try @flares.last()
+  if flare.is_over { none } else { flare }
+}
+
+// An earlier reading, or the oldest if there's none that far back.
+pub fn LightCurve.reading_before(self, count: Size) -> Reading {
+  @readings.get(max(@readings.size - 1 - count, 0)) else Reading { brightness: 0, hot_share: 0 }
+}
+
+pub fn LightCurve.latest(self) -> Reading { @reading_before(0) }
