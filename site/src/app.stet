@@ -1,6 +1,7 @@
 // The page: a canvas that fills the window, with words and controls laid over it.
 import browser
 import ./chart_labels { ChartLabels }
+import ./controls
 import ./session
 
 view Page() {
@@ -8,12 +9,17 @@ view Page() {
     <canvas
       id="sky"
       role="img"
-      aria-label="A disk of colored gas circling a white dwarf star."
+      aria-label="A disk of colored gas circling a white dwarf star. Press and hold to pour in more."
       on.mount={session.draw_on(element)}
+      on.pointerdown={session.press(event)}
+      on.pointermove={session.drag(event)}
+      on.pointerup={session.let_go(event)}
+      on.pointercancel={session.let_go(event)}
     ></canvas>
     <div id="stage">
       if session.has_gpu == false { <p role="alert">"This page needs a browser with WebGPU."</p> }
     </div>
+    <aside><controls.Pouring/></aside>
     <ChartLabels taken={session.readings_taken} flares={session.flares}/>
   </main>
 }

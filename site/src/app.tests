@@ -71,7 +71,10 @@ test "the light curve grows from the left, with a labeled peak for the flare" {
   wait(16s)
   look(tab)
   expect curve_height(tab, 2.0) is some(resting) and 0.1 < resting < 0.3
-  expect curve_height(tab, 7.0) is some(flaring) and flaring > 0.75
+  (chart, label) = (tab.bounding_box(css("#chart")), tab.bounding_box(css(".peak")))
+  peak_day = (label.x + label.width / 2.0 - chart.x) / chart.width * 120.0
+  expect 6.0 < peak_day < 11.0
+  expect curve_height(tab, peak_day) is some(flaring) and flaring > 0.75
   expect curve_height(tab, 20.0) is none
   expect tab.texts(css(".day")) == ["Day 0", "Day 20", "Day 40", "Day 60", "Day 80", "Day 100"]
   expect tab.texts(css(".level")) == ["×1", "×10"]

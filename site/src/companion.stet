@@ -14,7 +14,8 @@ pub type Feed = Int where 0 <= it <= 200
 // Its gas skims a long way over the disk, and so fills a wide band evenly.
 const portions = 500
 const usual_portion = 144
-const steps_per_dye = 1140
+pub const usual_supply = portions * usual_portion
+const steps_per_dye = 600
 
 // `bearing` is its direction from the white dwarf, in radians.
 pub data Companion { feed: Feed = 100, bearing: F32 = 3.08 }

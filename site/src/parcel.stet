@@ -41,7 +41,7 @@ pub fn Parcel.new(at: Vec2, dye: Dye, portion: Size, portions: Size, drift: F32)
     portions,
     portion,
     angle: at.y.atan2(at.x),
-    fall: if height > 0 { 0.06 + height * 0.003 } else { 0 },
+    fall: if height > 0 { 0.04 + height * 0.0025 } else { 0 },
     spin: if height > 0 { 0 } else { circling_spin(radius) },
     drift,
   }
@@ -68,7 +68,7 @@ pub fn Parcel.step(edit self, edit disk: Disk, rotation: Rotation) {
     @fall = mix(@fall, @drift, 0.05)
     @spin = mix(@spin, circling_spin(@radius), 0.05)
   } else {
-    @spin = mix(@spin, circling_spin(natural_orbit), 0.02)
+    @spin = mix(@spin, circling_spin(natural_orbit), 0.04)
     @fall += gravity / @radius.powi(2) - @spin.powi(2) / @radius.powi(3)
   }
 

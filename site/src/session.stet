@@ -3,13 +3,18 @@ import browser
 import gpu
 import graphics
 import page
+import shading { Vec2, vec2 }
 import ./draw/scene { Scene }
+import ./gas { Dye }
 import ./layout { Layout, box_of }
+import ./spouts { Flow }
 import ./world { World, steps_per_day }
 
 var screen: HTMLCanvasElement? = none
 pub var has_gpu: Bool? = none
 var running = World()
+pub var dye = Dye.jade
+pub var leaves_running = false
 
 pub live readings_taken = @running.curve.taken
 pub live flares = @running.curve.flares
@@ -23,6 +28,35 @@ fn measure() -> Layout? {
     chart: box_of(try page.rect("#chart")),
   }
 }
+
+// ## Pouring
+
+pub fn choose_dye(chosen: Dye) { @dye = chosen }
+
+pub live flow = @running.spouts.flow
+
+pub fn set_flow(chosen: Flow) { @running.spouts.flow = chosen }
+
+pub fn set_leaves_running(is_on: Bool) {
+  @leaves_running = is_on
+  if not is_on { @running.spouts.stop_those_left_running() }
+}
+
+fn place_of(event: PointerEvent) -> Vec2? {
+  (try measure()).place_at(vec2(F32(event.x), F32(event.y)))
+}
+
+pub fn press(event: PointerEvent) {
+  if event.button == 0 and place_of(event) is some(at) { @running.spouts.press(event.id, at, @dye) }
+}
+
+pub fn drag(event: PointerEvent) {
+  if place_of(event) is some(at) { @running.spouts.drag(event.id, at) }
+}
+
+pub fn let_go(event: PointerEvent) { @running.spouts.let_go(event.id, @leaves_running) }
+
+// ## Playing
 
 // A browser may take its GPU away, as after a long sleep, and then have none for a while.
 task find_gpu {

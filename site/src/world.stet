@@ -9,6 +9,7 @@ import ./gas { Dye }
 import ./light_curve { LightCurve, Reading, readings_per_day }
 import ./parcel { Parcel }
 import ./rings { Rotation, cell_count }
+import ./spouts { Spouts }
 
 // A day passes in a second.
 pub const steps_per_day = 60
@@ -19,6 +20,7 @@ pub type World {
   pub readonly curve: LightCurve = LightCurve(),
   pub readonly steps: Size = 0,
   pub companion: Companion,
+  pub spouts: Spouts = Spouts(),
   rng: Rng,
 }
 
@@ -63,6 +65,7 @@ pub fn World.step(edit self) {
 
 fn World.move_streams(edit self, rotation: Rotation) {
   if @companion.release(@steps, edit @rng) is some(parcel) { @parcels.push(parcel) }
+  @spouts.release(edit @parcels, edit @rng)
   for edit parcel in @parcels { parcel.step(edit @disk, rotation) }
   @parcels.retain(parcel => not parcel.is_spent())
 }

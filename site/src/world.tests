@@ -49,3 +49,11 @@ test "the first flare shows in the light curve, at over twenty times the resting
   expect world.curve.flares is [flare] and flare.is_over and 20 < flare.peak < 60
   expect 0.7 < world.curve.latest().brightness < 2
 }
+
+test "a held stream sets off a flare in a disk that would have stayed cold" {
+  var world = World(Companion { feed: 0 })
+  world.spouts.flow = 100
+  world.spouts.press(1, shading.vec2(0, 30), :jade)
+  for _ in 0..4 * steps_per_day { world.step() }
+  expect world.curve.flare_count == 1
+}

@@ -47,5 +47,6 @@ fn Scene.draw_space(self, edit pass: RenderPass, layout: Layout, world: World, a
   red_dwarf.draw(edit pass, @grain, world.companion.bearing, F32(steps / steps_per_day), blaze)
   surface.draw(edit pass, @grain)
   streams.draw(edit pass, world.parcels, F32(ahead))
+  streams.draw_spouts(edit pass, world.spouts.all)
   pass.fill_with_alpha(:add, pixel => sky.white_dwarf(pixel.position_2d(), blaze).opaque())
 }

@@ -1,0 +1,7 @@
+.dyes { display: flex; gap: 0.8rem; padding: 0.25rem; }
+.dyes button { width: 1.9rem; height: 1.9rem; min-height: 0; padding: 0; border-radius: 50%; background: currentColor; opacity: 0.7; }
+.dyes button[aria-pressed="true"] { opacity: 1; box-shadow: 0 0 0 2px #080914, 0 0 0 4px currentColor, 0 0 1.2rem currentColor; }
+.slider { display: flex; align-items: center; gap: 0.6rem; }
+.slider input { flex: 1; min-width: 0; }
+.slider output { width: 2.4rem; text-align: right; color: var(--faint); }
+label { font-size: inherit; font-weight: 400; }

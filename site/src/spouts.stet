@@ -1,0 +1,78 @@
+// The streams that the viewer pours: one for each finger that's down, and any that were left
+// running.
+import random { Rng }
+import shading { Vec2, vec2 }
+import ./companion
+import ./gas { Dye }
+import ./parcel { Parcel }
+
+// How fast each spout pours, as a percentage of what the companion usually gives.
+pub type Flow = Int where 10 <= it <= 200
+
+// Unlike the companion's gas, a spout's is all shed close to where it lands.
+const parcels_per_step = 4
+const portions = 40
+const full_portion = companion.usual_supply / parcels_per_step / portions
+
+// Even the quickest tap pours for this many steps.
+const shortest_pour = 10
+pub const most_left_running = 6
+
+// A press this near to a running spout picks it up.
+const grip: F32 = 4
+
+pub type Holder = pointer(id: Int) | left_running | nobody
+
+// `at` chases `goal`, so that a quick drag leaves an unbroken line.
+pub data Spout { at: Vec2, goal: Vec2, dye: Dye, holder: Holder, age: Size = 0 }
+
+pub type Spouts { pub readonly all: List<Spout> = [], pub flow: Flow = 40 }
+
+pub fn Spouts.new() -> Spouts { Spouts {} }
+
+pub fn Spouts.press(edit self, id: Int, at: Vec2, dye: Dye) {
+  @all.retain(spout => spout.holder != :pointer(id))
+  @all.retain(spout => spout.holder != :left_running or (spout.at - at).length() > grip)
+  @all.push(Spout { at, goal: at, dye, holder: :pointer(id) })
+}
+
+pub fn Spouts.drag(edit self, id: Int, to: Vec2) {
+  for edit spout in @all {
+    if spout.holder == :pointer(id) { spout.goal = to }
+  }
+}
+
+// If that leaves too many running, the oldest stops.
+pub fn Spouts.let_go(edit self, id: Int, keeps_running: Bool) {
+  for edit spout in @all {
+    if spout.holder == :pointer(id) {
+      spout.holder = if keeps_running { :left_running } else { :nobody }
+    }
+  }
+
+  if @all.count(is_left_running) > most_left_running
+      and @all.find_where(is_left_running) is some(oldest) {
+    _ = @all.remove(oldest)
+  }
+}
+
+fn is_left_running(spout: Spout) -> Bool { spout.holder == :left_running }
+
+pub fn Spouts.stop_those_left_running(edit self) {
+  @all.retain(spout => not is_left_running(spout))
+}
+
+pub fn Spouts.release(edit self, edit parcels: List<Parcel>, edit rng: Rng) {
+  portion = full_portion * @flow / 100
+  for edit spout in @all {
+    for _ in 0..parcels_per_step {
+      spout.at = spout.at.mix(spout.goal, 0.12)
+      (x, y) = rng.normal32_pair()
+      parcels.push(Parcel(spout.at + vec2(x, y) * 1.1, spout.dye, portion, portions, 0.02))
+    }
+
+    spout.age += 1
+  }
+
+  @all.retain(spout => spout.holder != :nobody or spout.age < shortest_pour)
+}
