@@ -1,5 +1,6 @@
 // The page: a canvas that fills the window, with words and controls laid over it.
 import browser
+import ./caption { Caption }
 import ./chart_labels { ChartLabels }
 import ./controls
 import ./session
@@ -19,6 +20,7 @@ view Page() {
     <div id="stage">
       if session.has_gpu == false { <p role="alert">"This page needs a browser with WebGPU."</p> }
     </div>
+    <Caption/>
     <aside><controls.Pouring/></aside>
     <ChartLabels taken={session.readings_taken} flares={session.flares}/>
   </main>

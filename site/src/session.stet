@@ -7,6 +7,7 @@ import shading { Vec2, vec2 }
 import ./draw/scene { Scene }
 import ./gas { Dye }
 import ./layout { Layout, box_of }
+import ./phase { phase_of }
 import ./spouts { Flow }
 import ./world { World, steps_per_day }
 
@@ -15,8 +16,12 @@ pub var has_gpu: Bool? = none
 var running = World()
 pub var dye = Dye.jade
 pub var leaves_running = false
+pub var has_poured = false
 
 pub live readings_taken = @running.curve.taken
+pub live day = @running.day()
+pub live phase_now = phase_of(@running.curve)
+pub live flare_count = @running.curve.flare_count
 pub live flares = @running.curve.flares
 
 pub fn draw_on(canvas: HTMLCanvasElement) { @screen = canvas }
@@ -47,7 +52,10 @@ fn place_of(event: PointerEvent) -> Vec2? {
 }
 
 pub fn press(event: PointerEvent) {
-  if event.button == 0 and place_of(event) is some(at) { @running.spouts.press(event.id, at, @dye) }
+  if event.button != 0 { return }
+  at = place_of(event) else return
+  @running.spouts.press(event.id, at, @dye)
+  @has_poured = true
 }
 
 pub fn drag(event: PointerEvent) {

@@ -1,0 +1,15 @@
+// The title, and a running commentary on what the disk is doing.
+import ./phase
+import ./session
+
+pub view Caption() {
+  <header>
+    <h1>"Gas Circling a Star"</h1>
+    <p class="tally">"Day {session.day} · {session.flare_count.with_noun("flare", "flares")}"</p>
+    <p class="phase phase-{session.phase_now.name}">
+      <strong role="status">{phase.title(session.phase_now)}</strong>
+      <span>{phase.story(session.phase_now)}</span>
+    </p>
+    if not session.has_poured { <p class="hint">"Press and hold anywhere to pour gas."</p> }
+  </header>
+}

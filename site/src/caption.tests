@@ -1,0 +1,25 @@
+import shading { vec2 }
+import test_tabs { css, wait }
+import ./helpers { open_world, point_at }
+
+with test_tabs
+
+test "the caption counts days and flares, and says what the disk is doing" {
+  set_time_limit(3m)
+  tab = open_world()
+  expect tab.texts(css(".tally")) == ["Day 0 · 0 flares"]
+  expect tab.texts(css(".phase strong")) == ["Storing gas"]
+  wait(9500ms)
+  expect tab.texts(css(".tally")) == ["Day 9 · 1 flare"]
+  expect tab.texts(css(".phase strong")) == ["Flare"]
+  expect tab.has_text(css(".phase"), "the star swallows what was stored")
+}
+
+test "the hint goes once the viewer has poured" {
+  set_time_limit(2m)
+  tab = open_world()
+  expect tab.is_visible("Press and hold anywhere to pour gas.")
+  point_at(tab, vec2(0, 20))
+  tab.pointer_down()
+  expect not tab.is_visible("Press and hold anywhere to pour gas.")
+}

@@ -1,0 +1,43 @@
+// What the disk is doing, in words, as told from its light curve.
+import ./light_curve { LightCurve, readings_per_day }
+
+pub type Phase = starved | resting | sparking | spreading | flaring | cooling | steady
+
+pub table title(phase: Phase) -> Str {
+  :starved   => "Running dry"
+  :resting   => "Storing gas"
+  :sparking  => "A hot patch"
+  :spreading => "Heat front"
+  :flaring   => "Flare"
+  :cooling   => "Cooling"
+  :steady    => "Stuck hot"
+}
+
+pub table story(phase: Phase) -> Str {
+  :starved   => "There's little gas left to store. Pour some in."
+  :resting   => "Cold gas barely moves, so it piles up in the rings."
+  :sparking  => "A few crowded cells have tipped. Are their neighbors full enough to follow?"
+  :spreading => "Each hot cell crowds its neighbors until they tip too."
+  :flaring   => "Hot gas slides inward fast, and the star swallows what was stored."
+  :cooling   => "Drained cells switch off, and the disk goes dark."
+  :steady    => "Gas arrives as fast as it drains, so the disk can't cool."
+}
+
+// An ordinary flare is over well within this many days.
+const longest_flare_days = 16
+
+pub fn phase_of(curve: LightCurve) -> Phase {
+  (now, earlier) = (curve.latest(), curve.reading_before(readings_per_day / 2))
+  if now.hot_share == 0 {
+    return if now.brightness < 0.3 { :starved } else { :resting }
+  }
+
+  flare = curve.flare_now()
+  if flare is some(long) and curve.taken - long.began > longest_flare_days * readings_per_day {
+    return :steady
+  }
+
+  if now.infall() > 8 { return :flaring }
+  if now.hot_share < earlier.hot_share { return :cooling }
+  if now.hot_share < 0.03 { :sparking } else { :spreading }
+}
