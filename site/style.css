@@ -23,6 +23,6 @@ main {
 #stage { grid-area: stage; position: relative; display: grid; place-items: center; pointer-events: none; }
 #chart { grid-area: chart; pointer-events: none; }
 
-aside { grid-area: stage; place-self: start end; position: relative; width: 16rem; margin-top: 1rem; font-size: 0.82rem; }
+aside { grid-area: stage; place-self: start end; position: relative; display: grid; gap: 1rem; width: 16rem; margin-top: 0.9rem; font-size: 0.82rem; }
 aside section { display: grid; gap: 0.5rem; }
 aside h2 { margin: 0; font: var(--heading); letter-spacing: 0.09em; text-transform: uppercase; color: var(--faint); }

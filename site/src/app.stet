@@ -21,7 +21,11 @@ view Page() {
       if session.has_gpu == false { <p role="alert">"This page needs a browser with WebGPU."</p> }
     </div>
     <Caption/>
-    <aside><controls.Pouring/></aside>
+    <aside>
+      <controls.Timing/>
+      <controls.Pouring/>
+      <controls.Feeding/>
+    </aside>
     <ChartLabels taken={session.readings_taken} flares={session.flares}/>
   </main>
 }

@@ -27,8 +27,7 @@ test "the companion glows orange, and its stream arcs to the rim" {
   tab = open_world()
   look(tab)
   expect is_amber(color_of(tab, vec2(-73, 4)))
-  between = List.filled_by(40, k => color_of(tab, vec2(-57, F32(k) * 0.5 - 14)))
-  expect 1 <= between.count(color => lightness(color) > 140) <= 8
+  expect 1 <= helpers.colors_across_stream(tab).count(color => lightness(color) > 140) <= 8
   expect lightness(color_of(tab, vec2(57, -3))) < 60
 }
 

@@ -1,6 +1,7 @@
-// The controls for the gas that goes in.
+// The controls for the gas that goes in, and for time.
+import icons { Icon }
 import ./gas { Dye }
-import ./session
+import ./session { Pace }
 
 pub view Pouring() {
   <section>
@@ -39,4 +40,59 @@ pub view Pouring() {
       "Leave streams running"
     </label>
   </section>
+}
+
+pub view Feeding() {
+  <section>
+    <h2>"The companion's stream"</h2>
+    <label class="slider">
+      "Feed"
+      <input
+        type="range"
+        aria-label="Feed"
+        min="0"
+        max="200"
+        step="10"
+        value={session.feed}
+        on.input={session.set_feed(value)}
+      />
+      <output>"{session.feed}%"</output>
+    </label>
+    <small>{forecast(session.feed)}</small>
+  </section>
+}
+
+table forecast(feed: Int) -> Str {
+  0         => "Off. The disk gets only what you pour."
+  1..=49    => "A trickle drains away without a flare."
+  50..=79   => "Flares are few and far between."
+  80..=109  => "A flare comes every few weeks."
+  110..=129 => "Flares crowd together, and may merge."
+  else      => "A flood keeps the disk hot."
+}
+
+pub view Timing() {
+  <div class="timing">
+    <button
+      class="ghost icon small"
+      aria-label={if session.is_paused { "Play" } else { "Pause" }}
+      on.click={session.toggle_pause()}
+    >
+      <Icon name={if session.is_paused { icons.play } else { icons.pause }}/>
+    </button>
+    <div class="segmented" role="group" aria-label="Pace">
+      for pace in Pace.all {
+        <button
+          class="small"
+          aria-pressed={session.pace == pace}
+          on.click={session.choose_pace(pace)}
+        >
+          {pace.label}
+        </button>
+      }
+    </div>
+    <button class="ghost icon small" aria-label="Start over" on.click={session.start_over()}>
+      <Icon name={icons.rotate_ccw}/>
+    </button>
+  </div>
 }

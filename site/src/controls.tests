@@ -1,5 +1,5 @@
 import shading { vec2 }
-import test_tabs { wait }
+import test_tabs { css, wait }
 import ./helpers { color_of, is_jade, is_violet, lightness, look, open_world, point_at }
 
 with test_tabs
@@ -37,4 +37,36 @@ test "a stream that's left running goes on until the switch is turned off" {
   tab.click("Leave streams running")
   look(tab)
   expect not is_jade(color_of(tab, vec2(-45, 44.8)))
+}
+
+test "time can be paused, slowed, hurried and started over" {
+  set_time_limit(3m)
+  tab = open_world()
+  tab.click("Pause")
+  wait(2s)
+  expect tab.texts(css(".tally")) == ["Day 0 · 0 flares"]
+
+  tab.click("Fast")
+  wait(1100ms)
+  expect tab.texts(css(".tally")) == ["Day 3 · 0 flares"]
+
+  tab.click("Slow")
+  wait(4s)
+  expect tab.texts(css(".tally")) == ["Day 4 · 0 flares"]
+
+  tab.type("Flow", "150")
+  tab.type("Feed", "60")
+  tab.click("Start over")
+  expect tab.texts(css(".tally")) == ["Day 0 · 0 flares"]
+  expect tab.texts(css("output")) == ["150%", "60%"]
+}
+
+test "turning the feed off ends the companion's stream" {
+  set_time_limit(3m)
+  tab = open_world()
+  tab.type("Feed", "0")
+  expect tab.is_visible("Off. The disk gets only what you pour.")
+  wait(3s)
+  look(tab)
+  expect helpers.colors_across_stream(tab).all(color => lightness(color) < 140)
 }

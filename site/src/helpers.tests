@@ -40,6 +40,11 @@ pub fn colors_around(tab: BrowserTab, radius: F32) -> List<TestColor> {
   List.filled_by(24, k => color_of(tab, shading.direction(F32(k) * 0.2618) * radius))
 }
 
+// The colors along a line that the companion's stream crosses on its way to the disk.
+pub fn colors_across_stream(tab: BrowserTab) -> List<TestColor> {
+  List.filled_by(40, k => color_of(tab, shading.vec2(-57, F32(k) * 0.5 - 14)))
+}
+
 pub fn lightness(color: TestColor) -> Int { (color.r + color.g + color.b) / 3 }
 
 pub fn is_amber(c: TestColor) -> Bool { c.r > c.g + 15 and c.g > c.b + 25 }

@@ -4,6 +4,7 @@ import gpu
 import graphics
 import page
 import shading { Vec2, vec2 }
+import ./companion { Feed }
 import ./draw/scene { Scene }
 import ./gas { Dye }
 import ./layout { Layout, box_of }
@@ -11,12 +12,20 @@ import ./phase { phase_of }
 import ./spouts { Flow }
 import ./world { World, steps_per_day }
 
+pub table Pace | label: Str | rate: F64 {
+  slow         | "Slow"     | 0.25
+  usual        | "Usual"    | 1.0
+  fast         | "Fast"     | 3.0
+}
+
 var screen: HTMLCanvasElement? = none
 pub var has_gpu: Bool? = none
 var running = World()
 pub var dye = Dye.jade
 pub var leaves_running = false
 pub var has_poured = false
+pub var pace = Pace.usual
+pub var is_paused = false
 
 pub live readings_taken = @running.curve.taken
 pub live day = @running.day()
@@ -55,7 +64,7 @@ pub fn press(event: PointerEvent) {
   if event.button != 0 { return }
   at = place_of(event) else return
   @running.spouts.press(event.id, at, @dye)
-  @has_poured = true
+  (@has_poured, @is_paused) = (true, false)
 }
 
 pub fn drag(event: PointerEvent) {
@@ -64,7 +73,22 @@ pub fn drag(event: PointerEvent) {
 
 pub fn let_go(event: PointerEvent) { @running.spouts.let_go(event.id, @leaves_running) }
 
+pub live feed = @running.companion.feed
+
+pub fn set_feed(chosen: Feed) { @running.companion.feed = chosen }
+
 // ## Playing
+
+pub fn choose_pace(chosen: Pace) { (@pace, @is_paused) = (chosen, false) }
+
+pub fn toggle_pause() { @is_paused = not @is_paused }
+
+// The sliders keep their settings.
+pub fn start_over() {
+  var fresh = World(@running.companion)
+  fresh.spouts.flow = @flow
+  @running = fresh
+}
 
 // A browser may take its GPU away, as after a long sleep, and then have none for a while.
 task find_gpu {
@@ -89,7 +113,8 @@ task play {
   var last_frame = await Window.next_frame(), unspent = 0.25
   loop {
     now = await Window.next_frame()
-    unspent += min(now - last_frame, longest_frame_ms) / 1000.0 * steps_per_day
+    seconds = min(now - last_frame, longest_frame_ms) / 1000.0
+    if not @is_paused { unspent += seconds * @pace.rate * steps_per_day }
     last_frame = now
     layout = measure() else continue
     @running.companion.bearing = layout.companion_bearing()
