@@ -3,6 +3,7 @@ import browser
 import ./caption { Caption }
 import ./chart_labels { ChartLabels }
 import ./controls
+import ./ledger { Ledger }
 import ./session
 
 view Page() {
@@ -25,6 +26,7 @@ view Page() {
       <controls.Timing/>
       <controls.Pouring/>
       <controls.Feeding/>
+      <Ledger books={session.books}/>
     </aside>
     <ChartLabels taken={session.readings_taken} flares={session.flares}/>
   </main>

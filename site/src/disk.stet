@@ -20,7 +20,13 @@ pub type Disk {
 pub fn Disk.new() -> Disk { Disk { cells: List.filled(cell_count, Cell.empty()) } }
 
 // All the gas that's in the cells.
-pub fn Disk.held(self) -> Int { @cells.sum(cell => cell.density()) }
+pub fn Disk.held(self) -> Gas {
+  claim every dye: Dye { result.of(dye) == @cells.sum(cell => cell.gas.of(dye)) }
+
+  var held = Gas {}
+  for cell in @cells { held.add(cell.gas) }
+  held
+}
 
 pub fn Disk.pour(edit self, id: CellId, dye: Dye, amount: Size) {
   claim every other: Dye {

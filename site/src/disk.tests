@@ -22,7 +22,7 @@ fn light_spark(edit disk: Disk) {
 fn mean_radius(disk: Disk) -> F64 {
   var moment = 0
   for id, cell in disk.cells { moment += cell.density() * rings.radius(rings.ring_of(id)) }
-  F64(moment) / F64(disk.held())
+  F64(moment) / F64(disk.held().total())
 }
 
 test "cold gas sinks slowly, and stays cold" {
@@ -48,7 +48,8 @@ test "a spark in a full disk starts a front that crosses it, and dumps most of i
   expect hot_count(disk) == 0
   expect disk.swallowed.total() > disk.supplied.total() / 2
   expect 0 < disk.flung_off.total() < disk.swallowed.total() / 2
-  expect disk.held() + disk.swallowed.total() + disk.flung_off.total() == disk.supplied.total()
+  expect disk.held().total() + disk.swallowed.total() + disk.flung_off.total()
+    == disk.supplied.total()
 }
 
 test "the same spark dies out in a thin disk" {

@@ -13,7 +13,7 @@ fn land(at: Vec2) -> Disk {
 test "all of a parcel reaches the disk, wherever it's dropped" {
   for distance in [0.0, 3.0, 20.0, 48.4, 48.5, 48.6, 70.0, 150.0, 2000.0] {
     disk = land(direction(F32(distance)) * F32(distance))
-    expect disk.supplied.jade == 30_000 and disk.held() == 30_000
+    expect disk.supplied.jade == 30_000 and disk.held().total() == 30_000
   }
 }
 

@@ -8,6 +8,7 @@ import ./companion { Feed }
 import ./draw/scene { Scene }
 import ./gas { Dye }
 import ./layout { Layout, box_of }
+import ./ledger { Books }
 import ./phase { phase_of }
 import ./spouts { Flow }
 import ./world { World, steps_per_day }
@@ -21,6 +22,10 @@ pub table Pace | label: Str | rate: F64 {
 var screen: HTMLCanvasElement? = none
 pub var has_gpu: Bool? = none
 var running = World()
+
+// These are counted only as often as the light curve is read, so that the figures can be followed.
+pub var books = Books.of(@running.disk)
+
 pub var dye = Dye.jade
 pub var leaves_running = false
 pub var has_poured = false
@@ -87,6 +92,7 @@ pub fn toggle_pause() { @is_paused = not @is_paused }
 pub fn start_over() {
   var fresh = World(@running.companion)
   fresh.spouts.flow = @flow
+  @books = Books.of(fresh.disk)
   @running = fresh
 }
 
@@ -101,6 +107,12 @@ task find_gpu {
 
     await sleep(2s)
   }
+}
+
+fn advance(steps: Int) {
+  readings_before = @running.curve.taken
+  for _ in 0..steps { @running.step() }
+  if @running.curve.taken != readings_before { @books = Books.of(@running.disk) }
 }
 
 // A hidden tab gets no frames, so the gap between two is limited.
@@ -118,10 +130,9 @@ task play {
     last_frame = now
     layout = measure() else continue
     @running.companion.bearing = layout.companion_bearing()
-    while unspent >= 1.0 {
-      @running.step()
-      unspent -= 1.0
-    }
+    steps = unspent.floor()
+    advance(steps.to_int_clamped())
+    unspent -= steps
 
     graphics.resize_to_display(canvas)
     scene.draw(canvas, layout, @running, unspent)

@@ -1,8 +1,8 @@
 test "the disk begins cold, more than half full, and with all four dyes" {
   disk = World().disk
   expect disk.cells.all(cell => not cell.is_hot)
-  expect disk.held() > cell_count * heats_above / 2
-  expect Dye.all.all(dye => disk.supplied.of(dye) > disk.held() / 5)
+  expect disk.held().total() > cell_count * heats_above / 2
+  expect Dye.all.all(dye => disk.supplied.of(dye) > disk.held().total() / 5)
 }
 
 // The share of cells that are hot at the end of each day, as a percentage.
