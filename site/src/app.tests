@@ -79,3 +79,19 @@ test "the light curve grows from the left, with a labeled peak for the flare" {
   expect tab.texts(css(".level")) == ["×1", "×10"]
   expect tab.texts(css(".peak")) is [peak] and 20 < (peak.replace("×", "").to_int() else 0) < 60
 }
+
+// How many of 300 places just beyond the rim, on the side away from the companion, are bright.
+fn glints_beyond_rim(tab: BrowserTab) -> Int {
+  places = List.filled_by(300, k => shading.direction(F32(k) / 150 - 1) * (52 + F32(k % 3)))
+  places.count(at => lightness(color_of(tab, at)) > 100)
+}
+
+test "a flare flings sparks beyond the rim" {
+  set_time_limit(3m)
+  tab = open_world()
+  look(tab)
+  stars = glints_beyond_rim(tab)
+  wait(7s)
+  look(tab)
+  expect stars + 3 <= glints_beyond_rim(tab) < 100
+}

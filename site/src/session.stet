@@ -121,7 +121,7 @@ const longest_frame_ms = 100.0
 task play {
   run while @has_gpu == true and @screen is some(canvas)
 
-  scene = Scene()
+  var scene = Scene()
   var last_frame = await Window.next_frame(), unspent = 0.25
   loop {
     now = await Window.next_frame()

@@ -125,12 +125,14 @@ fn Surface.glow(self, grain: Texture, at: Vec2) -> Rgba {
 }
 
 // Cold gas shows its dye, more brightly the nearer it is to tipping. Its shadows lean toward
-// purple, which keeps them from looking muddy.
+// purple, which keeps them from looking muddy, and the star lights the nearest rings blue.
 fn Patch.cold_light(self, streaks: F32, radius: F32) -> Rgb {
   crowding = min(@crowding(), 1.1)
   level = crowding * (0.3 + 12 / (radius * radius)) + crowding.powi(3) * 0.36
   lit = level * (0.14 + streaks.powi(3) * 3.8)
-  color = palette.shadow.mix(@color(), smoothstep(-0.1, 0.17, lit))
+  color = palette.shadow
+    .mix(@color(), smoothstep(-0.1, 0.17, lit))
+    .mix(palette.blaze, smoothstep(17, 2, radius) * 0.8)
   afterglow = palette.ember * (@warmth * (1 - @heat) * (0.15 + streaks * streaks * 1.6))
   color * lit + white * (lit * lit * 0.07) + afterglow
 }
@@ -138,8 +140,8 @@ fn Patch.cold_light(self, streaks: F32, radius: F32) -> Rgb {
 // Gas flashes gold as it tips, and then burns bluer as it warms through and nears the star.
 fn Patch.hot_light(self, streaks: F32, radius: F32) -> Rgb {
   heat = smoothstep(0, 1, @heat).powi(2)
-  flash = palette.front * (exp(@warmth * -26) * 7) + palette.amber * (exp(@warmth * -7) * 1.1)
-  power = min(@crowding(), 2.2) * (0.8 + 15 / radius)
+  flash = palette.front * (exp(@warmth * -42) * 6) + palette.amber * (exp(@warmth * -8) * 0.9)
+  power = min(@crowding(), 1.5) * (0.85 + 12 / radius) * (0.55 + smoothstep(0, 0.5, @warmth) * 0.55)
   color = @color().mix(palette.blaze, smoothstep(0.3, 1.8, power) * smoothstep(0, 0.6, @warmth))
   (flash * (0.3 + streaks * 1.4) + color * (power * (0.4 + streaks.powi(3) * 4))) * heat
 }
