@@ -23,6 +23,7 @@ main {
 #stage { grid-area: stage; position: relative; display: grid; place-items: center; pointer-events: none; }
 #chart { grid-area: chart; pointer-events: none; }
 
-aside { grid-area: stage; place-self: start end; position: relative; display: grid; gap: 1rem; width: 16rem; margin-top: 0.9rem; font-size: 0.82rem; }
-aside section { display: grid; gap: 0.5rem; }
+aside { grid-area: stage; place-self: start end; position: relative; display: grid; gap: 0.7rem; width: 17.5rem; margin-top: 0.4rem; padding: 0.6rem 0.9rem 0.9rem; border: 1px solid #ffffff14; border-radius: 0.7rem; background: #070814c4; font-size: 0.8rem; }
+aside section { display: grid; gap: 0.3rem; }
 aside h2 { margin: 0; font: var(--heading); letter-spacing: 0.09em; text-transform: uppercase; color: var(--faint); }
+aside label { font-size: inherit; font-weight: 400; }

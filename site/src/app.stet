@@ -5,6 +5,7 @@ import ./chart_labels { ChartLabels }
 import ./controls
 import ./ledger { Ledger }
 import ./session
+import ./switch_diagram { SwitchDiagram }
 
 view Page() {
   <main class="dark">
@@ -26,6 +27,7 @@ view Page() {
       <controls.Timing/>
       <controls.Pouring/>
       <controls.Feeding/>
+      <SwitchDiagram/>
       <Ledger books={session.books}/>
     </aside>
     <ChartLabels taken={session.readings_taken} flares={session.flares}/>

@@ -4,6 +4,5 @@
 .slider { display: flex; align-items: center; gap: 0.6rem; }
 .slider input { flex: 1; min-width: 0; }
 .slider output { width: 2.4rem; text-align: right; color: var(--faint); }
-label { font-size: inherit; font-weight: 400; }
 small { color: var(--faint); }
 .timing { display: flex; align-items: center; justify-content: space-between; gap: 0.25rem; }

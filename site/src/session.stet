@@ -20,6 +20,7 @@ pub table Pace | label: Str | rate: F64 {
 }
 
 var screen: HTMLCanvasElement? = none
+var diagram: HTMLCanvasElement? = none
 pub var has_gpu: Bool? = none
 var running = World()
 
@@ -31,6 +32,7 @@ pub var leaves_running = false
 pub var has_poured = false
 pub var pace = Pace.usual
 pub var is_paused = false
+pub var shows_cells = false
 
 pub live readings_taken = @running.curve.taken
 pub live day = @running.day()
@@ -39,6 +41,8 @@ pub live flare_count = @running.curve.flare_count
 pub live flares = @running.curve.flares
 
 pub fn draw_on(canvas: HTMLCanvasElement) { @screen = canvas }
+
+pub fn draw_diagram_on(canvas: HTMLCanvasElement) { @diagram = canvas }
 
 fn measure() -> Layout? {
   Layout {
@@ -88,6 +92,8 @@ pub fn choose_pace(chosen: Pace) { (@pace, @is_paused) = (chosen, false) }
 
 pub fn toggle_pause() { @is_paused = not @is_paused }
 
+pub fn set_shows_cells(is_on: Bool) { @shows_cells = is_on }
+
 // The sliders keep their settings.
 pub fn start_over() {
   var fresh = World(@running.companion)
@@ -119,7 +125,7 @@ fn advance(steps: Int) {
 const longest_frame_ms = 100.0
 
 task play {
-  run while @has_gpu == true and @screen is some(canvas)
+  run while @has_gpu == true and @screen is some(canvas) and @diagram is some(small_canvas)
 
   var scene = Scene()
   var last_frame = await Window.next_frame(), unspent = 0.25
@@ -135,6 +141,9 @@ task play {
     unspent -= steps
 
     graphics.resize_to_display(canvas)
+    scene.shows_cells = @shows_cells
     scene.draw(canvas, layout, @running, unspent)
+    graphics.resize_to_display(small_canvas)
+    scene.draw_diagram(small_canvas)
   }
 }
