@@ -1,14 +1,16 @@
 // The page: a canvas that fills the window, with words and controls laid over it.
 import browser
+import widgets/tooltips
 import ./caption { Caption }
 import ./chart_labels { ChartLabels }
 import ./controls
+import ./help { Help }
 import ./ledger { Ledger }
 import ./session
 import ./switch_diagram { SwitchDiagram }
 
 view Page() {
-  <main class="dark">
+  <main class="dark" on.keydown={help.hear_key(event)}>
     <canvas
       id="sky"
       role="img"
@@ -31,5 +33,7 @@ view Page() {
       <Ledger books={session.books}/>
     </aside>
     <ChartLabels taken={session.readings_taken} flares={session.flares}/>
+    <Help/>
+    <tooltips.Tooltips/>
   </main>
 }

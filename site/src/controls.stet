@@ -1,6 +1,7 @@
 // The controls for the gas that goes in, and for time.
 import icons { Icon }
 import ./gas { Dye }
+import ./help
 import ./session { Pace }
 
 pub view Pouring() {
@@ -91,8 +92,11 @@ pub view Timing() {
         </button>
       }
     </div>
-    <button class="ghost icon small" aria-label="Start over" on.click={session.start_over()}>
+    <button class="ghost icon small" aria-label="Start over" data-tip="Start over" on.click={session.start_over()}>
       <Icon name={icons.rotate_ccw}/>
+    </button>
+    <button class="ghost icon small" aria-label="Explain" data-tip="Why does the star flare?" on.click={help.open()}>
+      <Icon name={icons.info}/>
     </button>
   </div>
 }

@@ -71,8 +71,11 @@ fn place_of(event: PointerEvent) -> Vec2? {
 
 pub fn press(event: PointerEvent) {
   if event.button != 0 { return }
-  at = place_of(event) else return
-  @running.spouts.press(event.id, at, @dye)
+  if place_of(event) is some(at) { begin_pouring(event.id, at) }
+}
+
+fn begin_pouring(id: Int, at: Vec2) {
+  @running.spouts.press(id, at, @dye)
   (@has_poured, @is_paused) = (true, false)
 }
 
@@ -81,6 +84,16 @@ pub fn drag(event: PointerEvent) {
 }
 
 pub fn let_go(event: PointerEvent) { @running.spouts.let_go(event.id, @leaves_running) }
+
+// No real pointer has this id.
+const keyboard_id = -99
+
+// Taps the disk somewhere about halfway out, for someone who has no pointer.
+pub fn drop_gas() {
+  at = shading.direction(F32(Random.below(628)) / 100) * F32(15 + Random.below(25))
+  begin_pouring(keyboard_id, at)
+  @running.spouts.let_go(keyboard_id, @leaves_running)
+}
 
 pub live feed = @running.companion.feed
 

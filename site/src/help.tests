@@ -1,0 +1,32 @@
+import test_tabs { css, open_tab, role, wait }
+import ./helpers { open_world }
+
+with test_tabs
+
+test "the keys choose a dye, pause, show the cells and open the explanation" {
+  tab = open_tab("/")
+  tab.press("2")
+  expect tab.attribute("Rose", "aria-pressed") == "true"
+  tab.press("p")
+  expect tab.is_visible("Play")
+  tab.press("c")
+  expect tab.is_checked("Show the cells in the disk")
+
+  tab.press("?")
+  expect tab.has_text(role(:dialog), "This is a dwarf nova")
+  expect tab.has_text(role(:dialog), "Drop some gas")
+  tab.click("Close")
+  expect tab.count(role(:dialog)) == 0
+  tab.click("Explain")
+  expect tab.count(role(:dialog)) == 1
+}
+
+test "gas that's dropped by a key can set off a flare" {
+  set_time_limit(2m)
+  tab = open_world()
+  tab.type("Feed", "0")
+  tab.type("Flow", "200")
+  tab.press("d")
+  wait(3s)
+  expect tab.texts(css(".tally")) == ["Day 3 · 1 flare"]
+}
