@@ -2,7 +2,7 @@
 @palette { color: #8f7bff }
 
 :root {
-  --faint: #9a9cb8;
+  --faint: #a3a5c0;
   --line: #ffffff21;
   --heading: 600 0.68rem var(--font-sans);
 }
@@ -14,7 +14,10 @@ main {
   position: fixed;
   inset: 0;
   display: grid;
-  grid-template: "stage" minmax(0, 1fr) "chart" clamp(3rem, 13vh, 8rem) / minmax(0, 1fr);
+  grid-template:
+    "caption stage panel" minmax(0, 1fr)
+    "chart chart chart" clamp(3rem, 13vh, 8rem)
+    / clamp(10rem, 21vw, 18rem) minmax(0, 1fr) 17.5rem;
   padding: 0.5rem 1.5rem 1.75rem;
   font-variant-numeric: tabular-nums;
 }
@@ -23,7 +26,40 @@ main {
 #stage { grid-area: stage; position: relative; display: grid; place-items: center; pointer-events: none; }
 #chart { grid-area: chart; pointer-events: none; }
 
-aside { grid-area: stage; place-self: start end; position: relative; display: grid; gap: 0.7rem; width: 17.5rem; margin-top: 0.4rem; padding: 0.6rem 0.9rem 0.9rem; border: 1px solid #ffffff14; border-radius: 0.7rem; background: #070814c4; font-size: 0.8rem; }
-aside section { display: grid; gap: 0.3rem; }
-aside h2 { margin: 0; font: var(--heading); letter-spacing: 0.09em; text-transform: uppercase; color: var(--faint); }
+aside {
+  grid-area: panel;
+  align-self: start;
+  position: relative;
+  display: grid;
+  gap: 0.7rem;
+  max-height: calc(100% - 1.9rem);
+  margin-top: 0.4rem;
+  padding: 0.6rem 0.9rem 0.9rem;
+  overflow-y: auto;
+  scrollbar-width: thin;
+  border: 1px solid #ffffff14;
+  border-radius: 0.7rem;
+  background: #070814c4;
+  font-size: 0.8rem;
+}
+
+aside section { display: grid; align-content: start; gap: 0.3rem; }
 aside label { font-size: inherit; font-weight: 400; }
+aside h2, #chart figcaption { margin: 0; font: var(--heading); letter-spacing: 0.09em; text-transform: uppercase; color: var(--faint); }
+
+/* In a tall window the panel goes below the disk, and scrolls. */
+@media (orientation: portrait) {
+  main {
+    grid-template:
+      "caption" auto
+      "stage" minmax(0, 1fr)
+      "panel" min(27vh, 19rem)
+      "chart" clamp(3rem, 10vh, 7rem)
+      / minmax(0, 1fr);
+    padding-inline: 0.6rem;
+  }
+
+  aside { grid-template-columns: repeat(auto-fit, minmax(14rem, 1fr)); column-gap: 1.5rem; }
+}
+
+dialog { width: min(38rem, 94vw); max-width: none; background: #0e0f20; }

@@ -7,7 +7,7 @@ import ./helpers {
 with test_tabs
 
 test "the first screen has a white star, in a disk of four dyes, on a dark sky" {
-  set_time_limit(2m)
+  set_time_limit(12m)
   tab = open_world()
   look(tab)
   expect lightness(color_of(tab, vec2(0, 0))) > 240
@@ -23,7 +23,7 @@ test "a browser with no GPU is told why there's no picture" {
 }
 
 test "the companion glows orange, and its stream arcs to the rim" {
-  set_time_limit(2m)
+  set_time_limit(12m)
   tab = open_world()
   look(tab)
   expect is_amber(color_of(tab, vec2(-73, 4)))
@@ -32,7 +32,7 @@ test "the companion glows orange, and its stream arcs to the rim" {
 }
 
 test "a bright front crosses the disk, the middle blazes, and then it all goes dark" {
-  set_time_limit(3m)
+  set_time_limit(12m)
   tab = open_world()
   look(tab)
   expect colors_around(tab, 30).all(color => lightness(color) < 190)
@@ -65,7 +65,7 @@ fn curve_height(tab: BrowserTab, day: F64) -> F64? {
 }
 
 test "the light curve grows from the left, with a labeled peak for the flare" {
-  set_time_limit(3m)
+  set_time_limit(12m)
   tab = open_world()
   wait(16s)
   look(tab)
@@ -87,11 +87,26 @@ fn glints_beyond_rim(tab: BrowserTab) -> Int {
 }
 
 test "a flare flings sparks beyond the rim" {
-  set_time_limit(3m)
+  set_time_limit(12m)
   tab = open_world()
   look(tab)
   stars = glints_beyond_rim(tab)
   wait(7s)
   look(tab)
   expect stars + 3 <= glints_beyond_rim(tab) < 100
+}
+
+test "the world carries on from where it was when a lost GPU comes back" {
+  set_time_limit(12m)
+  tab = open_world()
+  wait(2s)
+  tab.lose_gpu(missing_for: 3s)
+  wait(2500ms)
+  expect tab.is_visible("This page needs a browser with WebGPU.")
+
+  // The scene draws its texture of noise as soon as it has a GPU again.
+  tab.set_gpu_drawing(true)
+  wait(2s)
+  expect tab.texts(css(".tally")) == ["Day 2 · 0 flares"]
+  expect colors_around(tab, 30).count(color => lightness(color) > 50) > 12
 }

@@ -1,10 +1,17 @@
-header { grid-area: stage; place-self: start; position: relative; width: 17.5rem; margin-top: 0.9rem; pointer-events: none; text-shadow: 0 0 0.5rem #000; }
-h1 { margin: 0; font: 400 1.65rem/1.15 Georgia, "Times New Roman", serif; }
+header { grid-area: caption; position: relative; max-width: 18rem; margin-top: 0.9rem; pointer-events: none; text-shadow: 0 0 0.4rem #000, 0 0 0.8rem #000; }
+h1 { margin: 0; font: 400 clamp(1.2rem, 2.2vw, 1.65rem)/1.15 Georgia, "Times New Roman", serif; }
 p { margin: 0; font-size: 0.85rem; line-height: 1.35; }
 .tally { margin-top: 0.2rem; color: var(--faint); }
-.phase { display: grid; align-content: start; min-height: 3.7rem; margin-top: 0.8rem; }
+.phase { display: grid; align-content: start; min-height: 3.8rem; margin-top: 0.8rem; }
 .phase strong { font-size: 1rem; color: #d9a5ec; transition: color 0.4s; }
 .phase-sparking strong, .phase-spreading strong { color: #ffcf87; }
 .phase-flaring strong, .phase-steady strong { color: #a9cdff; }
 .phase-cooling strong { color: #ff8468; }
-.hint { color: #7debce; }
+.hint { margin-top: 0.3rem; color: #7debce; }
+.hint.done { visibility: hidden; }
+
+/* In a low window, the companion needs the room. */
+@media (max-height: 32rem) {
+  .phase { min-height: 0; margin-top: 0.3rem; }
+  .phase span { display: none; }
+}

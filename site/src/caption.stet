@@ -10,6 +10,7 @@ pub view Caption() {
       <strong role="status">{phase.title(session.phase_now)}</strong>
       <span>{phase.story(session.phase_now)}</span>
     </p>
-    if not session.has_poured { <p class="hint">"Press and hold anywhere to pour gas."</p> }
+    // The hint keeps its room when it goes, so that the disk doesn't jump under a finger.
+    <p class="hint" class.done={session.has_poured}>"Press and hold anywhere to pour gas."</p>
   </header>
 }

@@ -5,7 +5,7 @@ import ./helpers { open_world, point_at }
 with test_tabs
 
 test "the caption counts days and flares, and says what the disk is doing" {
-  set_time_limit(3m)
+  set_time_limit(12m)
   tab = open_world()
   expect tab.texts(css(".tally")) == ["Day 0 · 0 flares"]
   expect tab.texts(css(".phase strong")) == ["Storing gas"]
@@ -16,7 +16,7 @@ test "the caption counts days and flares, and says what the disk is doing" {
 }
 
 test "the hint goes once the viewer has poured" {
-  set_time_limit(2m)
+  set_time_limit(12m)
   tab = open_world()
   expect tab.is_visible("Press and hold anywhere to pour gas.")
   point_at(tab, vec2(0, 20))

@@ -1,5 +1,5 @@
 figure { position: relative; margin: 0; border-bottom: 1px solid var(--line); font-size: 0.7rem; color: var(--faint); }
-figcaption { position: absolute; top: -1.2rem; right: 0; font: var(--heading); letter-spacing: 0.09em; text-transform: uppercase; }
+figcaption { position: absolute; top: -1.2rem; right: 0; }
 span { position: absolute; white-space: nowrap; }
 .level { left: 0; right: 0; border-bottom: 1px dashed var(--line); text-align: right; }
 .day { top: 100%; padding: 0.15rem 0.3rem 0; border-left: 1px solid var(--line); }

@@ -92,10 +92,20 @@ pub view Timing() {
         </button>
       }
     </div>
-    <button class="ghost icon small" aria-label="Start over" data-tip="Start over" on.click={session.start_over()}>
+    <button
+      class="ghost icon small"
+      aria-label="Start over"
+      data-tip="Start over"
+      on.click={session.start_over()}
+    >
       <Icon name={icons.rotate_ccw}/>
     </button>
-    <button class="ghost icon small" aria-label="Explain" data-tip="Why does the star flare?" on.click={help.open()}>
+    <button
+      class="ghost icon small"
+      aria-label="Explain"
+      data-tip="Why does the star flare?"
+      on.click={help.open()}
+    >
       <Icon name={icons.info}/>
     </button>
   </div>

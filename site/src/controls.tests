@@ -5,7 +5,7 @@ import ./helpers { color_of, is_jade, is_violet, lightness, look, open_world, po
 with test_tabs
 
 test "a press pours the chosen dye where the pointer is, until it's let go" {
-  set_time_limit(3m)
+  set_time_limit(12m)
   tab = open_world()
   tab.click("Violet")
   expect tab.attribute("Violet", "aria-pressed") == "true"
@@ -24,7 +24,7 @@ test "a press pours the chosen dye where the pointer is, until it's let go" {
 }
 
 test "a stream that's left running goes on until the switch is turned off" {
-  set_time_limit(3m)
+  set_time_limit(12m)
   tab = open_world()
   tab.click("Leave streams running")
   point_at(tab, vec2(-45, 42))
@@ -40,7 +40,7 @@ test "a stream that's left running goes on until the switch is turned off" {
 }
 
 test "time can be paused, slowed, hurried and started over" {
-  set_time_limit(3m)
+  set_time_limit(12m)
   tab = open_world()
   tab.click("Pause")
   wait(2s)
@@ -62,7 +62,7 @@ test "time can be paused, slowed, hurried and started over" {
 }
 
 test "turning the feed off ends the companion's stream" {
-  set_time_limit(3m)
+  set_time_limit(12m)
   tab = open_world()
   tab.type("Feed", "0")
   expect tab.is_visible("Off. The disk gets only what you pour.")

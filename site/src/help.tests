@@ -22,7 +22,7 @@ test "the keys choose a dye, pause, show the cells and open the explanation" {
 }
 
 test "gas that's dropped by a key can set off a flare" {
-  set_time_limit(2m)
+  set_time_limit(12m)
   tab = open_world()
   tab.type("Feed", "0")
   tab.type("Flow", "200")

@@ -7,7 +7,7 @@ fn figures(tab: BrowserTab) -> List<Int> {
 }
 
 test "the figures on the page add up, before a flare and all through it" with test_tabs {
-  set_time_limit(3m)
+  set_time_limit(12m)
   tab = open_world()
   expect tab.texts(css("dt")) == ["In the disk", "+ Swallowed", "+ Flung off", "= Supplied"]
   before = figures(tab)

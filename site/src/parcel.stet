@@ -61,6 +61,8 @@ pub fn Parcel.heft(self) -> F32 { F32(@portion) * F32(@portions) / heats_above }
 
 pub fn Parcel.is_spent(self) -> Bool { @portions_left == 0 }
 
+pub fn Parcel.swing(edit self, radians: F32) { @angle += radians }
+
 pub fn Parcel.step(edit self, edit disk: Disk, rotation: Rotation) {
   if rotation.cell_under(@at()) is some(id) and not @is_spent() {
     disk.pour(id, @dye, @portion)

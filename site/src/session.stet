@@ -148,7 +148,7 @@ task play {
     if not @is_paused { unspent += seconds * @pace.rate * steps_per_day }
     last_frame = now
     layout = measure() else continue
-    @running.companion.bearing = layout.companion_bearing()
+    @running.move_companion(layout.companion_bearing())
     steps = unspent.floor()
     advance(steps.to_int_clamped())
     unspent -= steps

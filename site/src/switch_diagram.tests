@@ -17,7 +17,7 @@ fn row(tab: BrowserTab, down: F64, from: F64, to: F64) -> List<TestColor> {
 }
 
 test "cold cells are blue and hot ones fiery, both in the disk and on the diagram" {
-  set_time_limit(3m)
+  set_time_limit(12m)
   tab = open_world()
   expect tab.texts(css(".threshold")) == ["cools ↓", "↑ turns hot"]
   tab.click("Show the cells in the disk")

@@ -55,6 +55,13 @@ fn starting_gas(at: Vec2, dye: Dye) -> Size {
 
 pub fn World.day(self) -> Size { @steps / steps_per_day }
 
+// Gas that's in flight moves too, so that the stream stays joined to the companion.
+pub fn World.move_companion(edit self, bearing: F32) {
+  if bearing == @companion.bearing { return }
+  for edit parcel in @parcels { parcel.swing(bearing - @companion.bearing) }
+  @companion.bearing = bearing
+}
+
 pub fn World.step(edit self) {
   @steps += 1
   rotation = Rotation.at(F64(@steps))

@@ -57,3 +57,10 @@ test "a held stream sets off a flare in a disk that would have stayed cold" {
   for _ in 0..4 * steps_per_day { world.step() }
   expect world.curve.flare_count == 1
 }
+
+test "the stream stays joined to the companion when that moves" {
+  var world = World()
+  world.move_companion(-1)
+  newest = world.parcels.last() else panic("there's no stream")
+  expect (newest.at() - shading.direction(-1) * companion.tip).length() < 2
+}

@@ -33,8 +33,8 @@ const most_crowding: F32 = 1.5
 // How far across the diagram a density is, from 0.0 to 1.0.
 pub fn across_diagram(density: Int) -> F32 { F32(density) / heats_above / most_crowding }
 
-// Cold cells lie along the bottom and hot ones along the top. A cell takes a moment to cross, so the
-// dots can be seen to go round in a loop: right as they fill, up, left as they drain, and down.
+// Cold cells lie along the bottom and hot ones along the top. A cell takes a moment to cross, so
+// the dots can be seen to go round in a loop: right as they fill, up, left as they drain, and down.
 fn place_on_diagram(cell: Patch) -> Vec2 {
   height = if cell.heat > 0 { saturate(cell.warmth * 70) } else { cell.warmth }
 
@@ -46,13 +46,16 @@ fn place_on_diagram(cell: Patch) -> Vec2 {
 pub fn plot(canvas: HTMLCanvasElement, surface: Surface) {
   frame = Frame.new(canvas)
   size = vec2(F32(frame.width), F32(frame.height))
-  frame.render_to_screen(rgb(0.002, 0.003, 0.008), (edit pass) => pass.draw_quads(
-    surface.patches,
-    :screen,
-    cell => Quad.square(place_on_diagram(cell) * size, size.x / 190),
-    (pixel, cell) => {
-      strength = smoothstep(0.5, 0.2, (pixel.uv - 0.5).length()) * 0.25
-      (color_of(cell) + 0.03).opaque() * strength
-    },
-  ))
+  frame.render_to_screen(
+    rgb(0.002, 0.003, 0.008),
+    (edit pass) => pass.draw_quads(
+      surface.patches,
+      :screen,
+      cell => Quad.square(place_on_diagram(cell) * size, size.x / 190),
+      (pixel, cell) => {
+        strength = smoothstep(0.5, 0.2, (pixel.uv - 0.5).length()) * 0.25
+        (color_of(cell) + 0.03).opaque() * strength
+      },
+    ),
+  )
 }

@@ -58,7 +58,9 @@ fn cold_light(gas: Patch, streaks: F32, radius: F32) -> Rgb {
 fn hot_light(gas: Patch, streaks: F32, radius: F32) -> Rgb {
   heat = smoothstep(0, 1, gas.heat).powi(2)
   flash = palette.front * (exp(gas.warmth * -42) * 6) + palette.amber * (exp(gas.warmth * -8) * 0.9)
-  power = min(gas.crowding(), 1.5) * (0.85 + 12 / radius) * (0.55 + smoothstep(0, 0.5, gas.warmth) * 0.55)
-  color = gas.color().mix(palette.blaze, smoothstep(0.3, 1.8, power) * smoothstep(0, 0.6, gas.warmth))
+  power =
+    min(gas.crowding(), 1.5) * (0.85 + 12 / radius) * (0.55 + smoothstep(0, 0.5, gas.warmth) * 0.55)
+  color =
+    gas.color().mix(palette.blaze, smoothstep(0.3, 1.8, power) * smoothstep(0, 0.6, gas.warmth))
   (flash * (0.3 + streaks * 1.4) + color * (power * (0.4 + streaks.powi(3) * 4))) * heat
 }

@@ -19,9 +19,17 @@ import ./streams
 import ./surface { Surface }
 
 // What's kept on the GPU from one frame to the next. `drawn_at` is the world's time, in steps.
-pub type Scene { pub shows_cells: Bool = false, grain: Texture, motes: gpu.Buffer<Mote>, surface: Surface, drawn_at: F64 = 0.0 }
+pub type Scene {
+  pub shows_cells: Bool = false,
+  grain: Texture,
+  motes: gpu.Buffer<Mote>,
+  surface: Surface,
+  drawn_at: F64 = 0.0,
+}
 
-pub fn Scene.new() -> Scene { Scene { grain: grain.new(), motes: motes.new(), surface: Surface(Disk(), Rotation.at(0.0)) } }
+pub fn Scene.new() -> Scene {
+  Scene { grain: grain.new(), motes: motes.new(), surface: Surface(Disk(), Rotation.at(0.0)) }
+}
 
 // `ahead` is the part of a step that has passed since the world's last one.
 pub fn Scene.draw(edit self, canvas: HTMLCanvasElement, layout: Layout, world: World, ahead: F64) {

@@ -14,15 +14,15 @@ pub fn backdrop(grain: Texture, at: Vec2, pixel_size: F32, blaze: F32) -> Rgb {
   echo
     + rgb(0.003, 0.004, 0.01)
     + dust * (smoothstep(0.3, 0.8, clouds.b) * milky_way)
-    + stars(at, 11, pixel_size)
-    + stars(at + 300, 3.1, pixel_size * 0.8) * (0.1 + milky_way * 0.2)
+    + stars(at / pixel_size, 64)
+    + stars(at / pixel_size * 1.25 + 1700, 23) * (0.1 + milky_way * 0.2)
 }
 
-// There's one star somewhere in each square of a grid, and most are faint.
-fn stars(at: Vec2, spacing: F32, pixel_size: F32) -> Rgb {
+// There's one star somewhere in each square of a grid, and most are faint. `at` is in CSS pixels.
+fn stars(at: Vec2, spacing: F32) -> Rgb {
   square = (at / spacing).map(floor)
   (x, y, size) = (scramble(square), scramble(square + 17.3), scramble(square - 41.7))
-  distance = (at - (square + vec2(x, y) * 0.8 + 0.1) * spacing).length() / pixel_size
+  distance = (at - (square + vec2(x, y) * 0.8 + 0.1) * spacing).length()
   color = rgb(1, 0.75, 0.55).mix(rgb(0.6, 0.75, 1), fract(x * 31))
   color * (exp(distance * distance / (-0.6 - size)) * size.powi(6))
 }

@@ -46,7 +46,9 @@ pub fn Surface.new(disk: Disk, rotation: Rotation) -> Surface {
 }
 
 // Shaders count rings and cells in F32s, since a GPU is slow at 64-bit numbers.
-pub fn Surface.turn(self, ring: F32) -> F32 { @turns.items()[ring.to_int_clamped(0, ring_count - 1)] }
+pub fn Surface.turn(self, ring: F32) -> F32 {
+  @turns.items()[ring.to_int_clamped(0, ring_count - 1)]
+}
 
 // How many cells round a ring this angle is, from the start of its first cell.
 fn Surface.slot(self, ring: F32, angle: F32) -> F32 {
