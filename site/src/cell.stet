@@ -47,3 +47,11 @@ pub fn Cell.after_step(self, gas: Gas) -> Cell {
   next.warmth = if next.is_hot { min(@warmth + 1, full_warmth) } else { max(@warmth - chilling, 0) }
   next
 }
+
+// Flicker would be a cell that's switched on and off by nearly the same amount of gas. But whenever
+// one turns hot, it holds over four times as much as whenever one cools.
+pub proof fn never_flickers(cold: Cell, heated: Cell, hot: Cell, cooled: Cell) {
+  require not cold.is_hot and heated.is_hot and obeys_switch(cold, heated)
+  require hot.is_hot and not cooled.is_hot and obeys_switch(hot, cooled)
+  claim heated.density() > 4 * cooled.density()
+}

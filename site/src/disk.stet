@@ -50,6 +50,10 @@ pub fn Disk.step(edit self, rotation: Rotation) {
   claim @supplied == old @supplied
   claim every id in 0..cell_count { obeys_switch((old @cells)[id], @cells[id]) }
 
+  // Gas never comes back from the star or from space.
+  claim @swallowed.total() >= old @swallowed.total()
+    and @flung_off.total() >= old @flung_off.total()
+
   // A cell that's crowded enough to turn hot can't blink out at the very next step.
   claim every id in 0..cell_count {
     if (old @cells)[id].density() > heats_above { @cells[id].is_hot }
@@ -67,10 +71,15 @@ spec fn Flow.total(self, dye: Dye) -> Int {
   @cells.sum(gas => gas.of(dye)) + @swallowed.of(dye) + @flung_off.of(dye)
 }
 
+spec fn Flow.has_lost_at_least(self, swallowed: Gas, flung_off: Gas) -> Bool {
+  @swallowed.total() >= swallowed.total() and @flung_off.total() >= flung_off.total()
+}
+
 // Cells decide what to give from how the disk was when the step began, so it doesn't matter which
 // goes first.
 fn Disk.flow(self, rotation: Rotation) -> Flow {
   claim every dye: Dye { result.total(dye) == @supplied.of(dye) }
+  claim result.has_lost_at_least(@swallowed, @flung_off)
   claim every id in 0..cell_count { 4 * result.cells[id].total() >= @cells[id].density() }
 
   var flow = Flow {
@@ -85,6 +94,7 @@ fn Disk.flow(self, rotation: Rotation) -> Flow {
         == @cells[..id].sum(cell => cell.gas.of(dye)) + @swallowed.of(dye) + @flung_off.of(dye)
     }
 
+    invariant flow.has_lost_at_least(@swallowed, @flung_off)
     invariant every done in 0..id { 4 * flow.cells[done].total() >= @cells[done].density() }
 
     flow.share_out(@cells, id, rotation)
@@ -98,6 +108,7 @@ fn Flow.share_out(edit self, cells: [Cell], id: CellId, rotation: Rotation) {
   require cells.size == cell_count
   claim every dye: Dye { @total(dye) == old @total(dye) + cells[id].gas.of(dye) }
   claim every other in 0..cell_count { @cells[other].total() >= (old @cells)[other].total() }
+  claim @has_lost_at_least(old @swallowed, old @flung_off)
   claim 4 * @cells[id].total() >= cells[id].density()
 
   (cell, around) = (cells[id], rotation.neighbors(id))

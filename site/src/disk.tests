@@ -1,5 +1,3 @@
-import ./rings { Ring }
-
 fn filled_disk(density: Size) -> Disk {
   var disk = Disk()
   for id in 0..cell_count { disk.pour(id, :amber, density) }
@@ -61,4 +59,20 @@ test "the same spark dies out in a thin disk" {
   }
 
   expect hot_count(disk) == 0
+}
+
+test "in one step, a cell's gas reaches its four neighbors and nowhere else" (id: CellId) {
+  var disk = Disk()
+  disk.pour(id, :violet, 100_000)
+  rotation = Rotation.at(7.0)
+  disk.step(rotation)
+
+  around = rotation.neighbors(id)
+  for other, cell in disk.cells {
+    is_near = other == id
+      or [around.ahead, around.behind, around.inner else id, around.outer else id].has(other)
+    expect (cell.gas.violet > 0) == is_near
+  }
+
+  expect (disk.swallowed.violet > 0) == (rings.ring_of(id) == 0)
 }
