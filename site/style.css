@@ -17,7 +17,7 @@ main {
   grid-template:
     "caption stage panel" minmax(0, 1fr)
     "chart chart chart" clamp(3rem, 13vh, 8rem)
-    / clamp(10rem, 21vw, 18rem) minmax(0, 1fr) 17.5rem;
+    / clamp(10rem, 21vw, 18rem) minmax(0, 1fr) clamp(13rem, 32vw, 17.5rem);
   padding: 0.5rem 1.5rem 1.75rem;
   font-variant-numeric: tabular-nums;
 }
@@ -31,6 +31,7 @@ aside {
   align-self: start;
   position: relative;
   display: grid;
+  grid-template-columns: minmax(0, 1fr);
   gap: 0.7rem;
   max-height: calc(100% - 1.9rem);
   margin-top: 0.4rem;
@@ -48,7 +49,7 @@ aside label { font-size: inherit; font-weight: 400; }
 aside h2, #chart figcaption { margin: 0; font: var(--heading); letter-spacing: 0.09em; text-transform: uppercase; color: var(--faint); }
 
 /* In a tall window the panel goes below the disk, and scrolls. */
-@media (orientation: portrait) {
+@media (max-aspect-ratio: 6/5) {
   main {
     grid-template:
       "caption" auto

@@ -5,4 +5,4 @@
 .slider input { flex: 1; min-width: 0; }
 .slider output { width: 2.4rem; text-align: right; color: var(--faint); }
 small { color: var(--faint); }
-.timing { display: flex; align-items: center; justify-content: space-between; gap: 0.25rem; }
+.timing { display: flex; flex-wrap: wrap; align-items: center; justify-content: space-between; gap: 0.1rem; }

@@ -26,7 +26,8 @@ pub fn Layout.camera(self) -> Camera2d {
   Camera2d { top_left: @place_at(Vec2.zero()), size: @window * @scale() }
 }
 
-// The companion goes wherever there's room: to the left in a wide window, and above in a tall one.
+// The companion goes wherever there's room: to the left if the stage has a margin there, or else
+// above.
 pub fn Layout.companion_bearing(self) -> F32 {
-  if @window.x > @window.y { 3.08 } else { -1.05 }
+  if @stage.size.x < @window.x * 0.8 { 3.08 } else { -1.05 }
 }

@@ -9,7 +9,9 @@ pub fn Books.of(disk: Disk) -> Books {
     result.held.of(dye) + result.swallowed.of(dye) + result.flung_off.of(dye)
       == result.supplied.of(dye)
   }
-  claim result.held.total() + result.swallowed.total() + result.flung_off.total() == result.supplied.total()
+
+  claim result.held.total() + result.swallowed.total() + result.flung_off.total()
+    == result.supplied.total()
 
   Books {
     held: disk.held(),
