@@ -15,7 +15,7 @@ pub table title(phase: Phase) -> Str {
 
 pub table story(phase: Phase) -> Str {
   :starved   => "There's little gas left to store. Pour some in."
-  :resting   => "Cold gas barely moves, so it piles up in the rings."
+  :resting   => "Cold gas barely sinks, so it piles up in the rings."
   :sparking  => "A few crowded cells have tipped. Are their neighbors full enough to follow?"
   :spreading => "Each hot cell crowds its neighbors until they tip too."
   :flaring   => "Hot gas slides inward fast, and the star swallows what was stored."

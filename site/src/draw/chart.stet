@@ -1,7 +1,7 @@
 // The light curve, which grows along the bottom of the window. Its units are CSS pixels.
 import gpu
 import graphics { RenderPass }
-import shading { Camera2d, Quad, Rgb, Vec2, exp, rgb, saturate, smoothstep, vec2, white }
+import shading { Camera2d, Quad, Rgb, Vec2, black, exp, rgb, saturate, smoothstep, vec2, white }
 import ../light_curve { LightCurve, Reading, height_of, readings_kept }
 import ./palette
 
@@ -27,6 +27,7 @@ pub fn draw(edit pass: RenderPass, box: Camera2d, curve: LightCurve) {
     color: color_of(readings[k]),
   }))
 
+  dim_sky(edit pass, box)
   draw_shading(edit pass, segments, box)
   pass.draw_quads(
     segments,
@@ -46,6 +47,14 @@ fn Segment.distance_to(self, at: Vec2) -> F32 {
   span = @to - @from
   along = saturate((at - @from).dot(span) / (span.length_squared() + 1e-6))
   (at - @from - span * along).length()
+}
+
+// Stars and sparks behind the chart could be taken for readings.
+fn dim_sky(edit pass: RenderPass, box: Camera2d) {
+  pass.fill_with_alpha(:alpha, pixel => {
+    below_top = pixel.position_2d().y - box.top_left.y
+    black.with_alpha(smoothstep(-40, 6, below_top) * 0.85)
+  })
 }
 
 // Fills the area below the curve, more faintly toward the foot of the chart.

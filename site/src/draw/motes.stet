@@ -55,7 +55,7 @@ fn Mote.ride(edit self, gas: Patch, steps: F32, luck: F32) {
   @climb = -0.17 / @radius - 0.12 * gas.warmth * gas.warmth
   @turning = orbit_speed(@radius)
   @life -= steps / 420
-  @color = gas.color().mix(white, 0.3) * (min(gas.crowding(), 1) * (0.9 + gas.heat * 2))
+  @color = gas.color().mix(white, 0.15) * (min(gas.crowding(), 1) * (1.3 + gas.heat * 2))
 
   // Sparks fly from the front, and from gas that has warmed through.
   is_front = gas.warmth < 0.1
@@ -63,7 +63,7 @@ fn Mote.ride(edit self, gas: Patch, steps: F32, luck: F32) {
   if luck < chance {
     (@is_spark, @life, @climb) = (true, 1, 0.1 + luck / chance * 0.4)
     @turning = min(@turning, 0.12 / @radius)
-    @color = (if is_front { palette.front } else { palette.blaze.mix(white, 0.15) }) * 3
+    @color = (if is_front { palette.front } else { palette.blaze.mix(white, 0.15) }) * 4.5
   }
 }
 
@@ -76,10 +76,10 @@ fn Mote.fly(edit self, steps: F32) {
 fn Mote.quad(self) -> Quad {
   outward = direction(@angle * tau)
   velocity = outward * @climb + outward.perpendicular() * (@turning * tau * @radius)
-  (heading, width) = (velocity.normalize_or_zero(), 0.15 + @size * 0.13)
+  (heading, width) = (velocity.normalize_or_zero(), 0.1 + @size * 0.08)
   Quad {
     center: outward * @radius,
-    across: heading * (width + min(velocity.length(), 0.6) * (if @is_spark { 2.6 } else { 0.9 })),
+    across: heading * (width + min(velocity.length(), 0.6) * (if @is_spark { 2.8 } else { 1.3 })),
     down: heading.perpendicular() * width,
   }
 }

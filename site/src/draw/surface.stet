@@ -3,7 +3,7 @@ import gpu
 import shading { Rgb, clamp, floor, fract, vec4 }
 import ../cell { Cell, full_warmth, heats_above }
 import ../disk { Disk }
-import ../rings { Rotation, first_radius, inner_edge, ring_count }
+import ../rings { Rotation, cell_count, first_radius, inner_edge, ring_count }
 import ./palette
 
 // A cell, or a blend of several. Its dyes add up to 1.0 at the density that turns a cell hot.
@@ -37,6 +37,7 @@ pub fn Patch.color(self) -> Rgb {
 
 // A copy of the disk for one frame.
 pub type Surface { pub readonly patches: gpu.Buffer<Patch>, turns: gpu.Buffer<F32> }
+  where patches.size == cell_count and turns.size == ring_count
 
 pub fn Surface.new(disk: Disk, rotation: Rotation) -> Surface {
   Surface {
@@ -59,7 +60,7 @@ fn Surface.patch(self, ring: F32, slot: F32) -> Patch {
   size = 6 * (ring + first_radius)
   wrapped = if slot < 0 { slot + size } else if slot >= size { slot - size } else { slot }
   id = 3 * ring * (ring + 2 * first_radius - 1) + wrapped
-  @patches.items()[id.to_int_clamped(0, rings.cell_count - 1)]
+  @patches.items()[id.to_int_clamped(0, cell_count - 1)]
 }
 
 fn Surface.along_ring(self, ring: F32, angle: F32) -> Patch {
