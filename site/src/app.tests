@@ -110,3 +110,22 @@ test "the world carries on from where it was when a lost GPU comes back" {
   expect tab.texts(css(".tally")) == ["Day 2 · 0 flares"]
   expect colors_around(tab, 30).count(color => lightness(color) > 50) > 12
 }
+
+test "once the chart is full it scrolls, and its labels go with it" {
+  set_time_limit(12m)
+  tab = open_world()
+  tab.click("Fast")
+  wait(44s)
+  tab.click("Pause")
+  look(tab)
+  expect tab.texts(css(".day")) == ["Day 20", "Day 40", "Day 60", "Day 80", "Day 100", "Day 120"]
+  expect curve_height(tab, 119.0) is not none
+
+  chart = tab.bounding_box(css("#chart"))
+  labels = tab.bounding_boxes(css(".peak"))
+  expect 3 <= labels.size <= 6
+  for label in labels {
+    day = (label.x + label.width / 2.0 - chart.x) / chart.width * 120.0
+    expect curve_height(tab, day) is some(height) and height > 0.7
+  }
+}

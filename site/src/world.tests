@@ -64,3 +64,20 @@ test "the stream stays joined to the companion when that moves" {
   newest = world.parcels.last() else panic("there's no stream")
   expect (newest.at() - shading.direction(-1) * companion.tip).length() < 2
 }
+
+test "the heaviest pouring, on the star itself and far outside, is taken in and then drains away" {
+  set_time_limit(3m)
+  var world = World(Companion { feed: 200 })
+  world.spouts.flow = 200
+  for finger in 0..10 {
+    world.spouts.press(finger, shading.vec2(F32(finger * finger) * 3, 0), Dye.all[finger % 4])
+  }
+
+  for _ in 0..10 * steps_per_day { world.step() }
+  expect world.curve.latest().brightness > 30
+
+  world.companion.feed = 0
+  for finger in 0..10 { world.spouts.let_go(finger, false) }
+  for _ in 0..30 * steps_per_day { world.step() }
+  expect world.parcels.is_empty() and world.curve.latest().hot_share == 0
+}
