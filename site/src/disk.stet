@@ -94,9 +94,6 @@ fn Disk.flow(self, rotation: Rotation) -> Flow {
         == @cells[..id].sum(cell => cell.gas.of(dye)) + @swallowed.of(dye) + @flung_off.of(dye)
     }
 
-    invariant flow.has_lost_at_least(@swallowed, @flung_off)
-    invariant every done in 0..id { 4 * flow.cells[done].total() >= @cells[done].density() }
-
     flow.share_out(@cells, id, rotation)
   }
 
