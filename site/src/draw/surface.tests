@@ -1,3 +1,4 @@
+import ../gas { Dye }
 import ../rings { CellId }
 
 test "shaders find a cell's gas just where the rules have it" (id: CellId, steps: u16) {
@@ -12,4 +13,11 @@ test "shaders find a cell's gas just where the rules have it" (id: CellId, steps
   expect tile == Patch { amber: 0, rose: 0.5, violet: 0, jade: 0, heat: 0, warmth: 0 }
   expect from_side > 0.49 and surface.near(radius, angle).rose > 0.49
   expect surface.near(radius, angle + 0.5).rose == 0
+}
+
+test "each dye has the same color in the disk as in its stream" (dye: Dye) {
+  var disk = Disk()
+  disk.pour(0, dye, 30_000)
+  difference = Patch.of(disk.cells[0]).color() - palette.tint(dye)
+  expect difference.r.abs() + difference.g.abs() + difference.b.abs() < 0.1
 }
