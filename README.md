@@ -36,6 +36,6 @@ It's all in site/src.
 | The shaders | draw/, starting with scene.stet |
 | The page | app.stet has its views, and session.stet its state and its loop |
 
-The page uses Stet's look, icons, dialog, tooltips and shortcuts. It leaves out extra/zoomable and extra/gestures, since the whole disk is always in view and each finger pours a stream, where they'd take a drag or a pinch to move the picture.
+The page uses Stet's look, icons, dialog, tooltips and shortcuts. It leaves out extra/data_table, since the ledger is a sum of four lines with nothing to sort. It also leaves out extra/zoomable and extra/gestures, since the whole disk is always in view and each finger pours a stream, where they'd take a drag or a pinch to move the picture.
 
 To check a change, run `stet prove --thorough` and `stet test --thorough --scripts`. To take pictures, see `stet doc GRAPHICS.look`.
