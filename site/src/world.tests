@@ -81,3 +81,15 @@ test "the heaviest pouring, on the star itself and far outside, is taken in and 
   for _ in 0..30 * steps_per_day { world.step() }
   expect world.parcels.is_empty() and world.curve.latest().hot_share == 0
 }
+
+test "a world that's fed and poured into keeps the figures and the curve that it has always had" {
+  set_time_limit(2m)
+  var world = World()
+  world.spouts.press(1, shading.vec2(0, 39), :jade)
+  for _ in 0..16 * steps_per_day { world.step() }
+  disk = world.disk
+  books = [disk.held(), disk.swallowed, disk.flung_off, disk.supplied].map(gas => gas.total())
+  light = world.curve.readings.sum(reading => (reading.brightness * 1000).to_int_clamped())
+  expect books == [136_654_975, 85_047_299, 19_711_689, 241_413_963]
+  expect (light, world.curve.flare_count) == (2_229_811, 1)
+}
