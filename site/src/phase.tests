@@ -22,3 +22,37 @@ test "a flooded disk ends up stuck hot" {
 }
 
 test "an empty disk is running dry" { expect phase_of(LightCurve()) == :starved }
+
+// Runs a world on to the start of a day, and returns the titles that it shows, without repeats.
+fn titles_until(edit world: World, day: Int) -> List<Text> {
+  var seen: List<Text> = [title(phase_of(world.curve))]
+  while world.day() < day {
+    world.step()
+    shown = title(phase_of(world.curve))
+    if seen.last() != shown { seen.push(shown) }
+  }
+
+  seen
+}
+
+// The titles of a disk that stores gas, and then flares this many times.
+fn told_in_order(flares: Int) -> List<Text> {
+  var titles: List<Text> = ["Storing gas"]
+  for _ in 0..flares {
+    titles.extend(["A hot patch", "Heat front", "Flare", "Cooling", "Storing gas"])
+  }
+
+  titles
+}
+
+test "left alone, each of the first four flares is told in order" {
+  set_time_limit(5m)
+  var world = World()
+  expect titles_until(edit world, 90) == told_in_order(4)
+}
+
+test "so are the flares at a feed of 110%, whose light dips a little before their peaks" {
+  set_time_limit(5m)
+  var world = World(Companion { feed: 110 })
+  expect titles_until(edit world, 100) == told_in_order(5)
+}
