@@ -1,5 +1,5 @@
 // What the disk is doing, in words, as told from its light curve.
-import ./light_curve { LightCurve, readings_per_day }
+import ./light_curve { LightCurve, Reading, readings_per_day }
 
 pub type Phase = starved | resting | sparking | spreading | flaring | cooling | steady
 
@@ -26,7 +26,17 @@ pub table story(phase: Phase) -> Str {
 // An ordinary flare is over well within this many days.
 const longest_flare_days = 16
 
+// The latest reading is dimmer than every other of the last half day, and there is another.
+spec fn is_getting_dimmer(readings: [Reading]) -> Bool {
+  last = readings.size - 1
+  last > 0 and every at in max(last - readings_per_day / 2, 0)..last {
+    readings[last].brightness < readings[at].brightness
+  }
+}
+
 pub fn phase_of(curve: LightCurve) -> Phase {
+  claim if result == :cooling { is_getting_dimmer(curve.readings) }
+
   (now, earlier) = (curve.latest(), curve.reading_before(readings_per_day / 2))
   if now.hot_share == 0 {
     return if now.brightness < 0.3 { :starved } else { :resting }
