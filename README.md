@@ -11,9 +11,12 @@ Why do some stars brighten suddenly every few weeks? This is a dwarf nova, drawn
 ## Its rules
 Gas is counted in whole units. It counts as supplied when it lands in a cell, so a stream that's still in flight isn't in the books. The gas that the disk begins with is.
 
+The caption tells a flare as "A hot patch", "Heat front", "Flare" and "Cooling". It says **"Cooling"** once the blaze is past, while the light is at its dimmest of the last half day and has fallen by a tenth in that time.
+
 These are proved, for any pouring and any number of steps:
 - **Gas in the disk plus gas swallowed or flung off equals gas supplied,** for each dye by itself. Pouring adds just what was poured, to just that cell. A step supplies nothing, and never lowers the total that's been swallowed or flung off. The four figures that are worked out for the page add up too.
 - **A cell turns hot when it holds over 40,000 units, cools when it holds under 10,000, and otherwise stays as it was.** So it can't flicker: it holds over four times as much whenever it turns hot as whenever it cools, and one that has just turned hot is still hot after the next step.
+- **The caption never says "Cooling" while the disk is getting brighter.** It says it only when the curve's latest point is the lowest of the last half day.
 
 These are only tested:
 - Gas moves, and only to a cell's neighbors, the star or space. Hot gas spreads ten times as fast as cold, and sinks over four times as fast once it has warmed through.

@@ -37,7 +37,7 @@ spec fn is_getting_dimmer(readings: [Reading]) -> Bool {
 pub fn phase_of(curve: LightCurve) -> Phase {
   claim if result == :cooling { is_getting_dimmer(curve.readings) }
 
-  (now, earlier) = (curve.latest(), curve.reading_before(readings_per_day / 2))
+  now = curve.latest()
   if now.hot_share == 0 {
     return if now.brightness < 0.3 { :starved } else { :resting }
   }
@@ -48,6 +48,16 @@ pub fn phase_of(curve: LightCurve) -> Phase {
   }
 
   if now.infall() > 8 { return :flaring }
-  if now.hot_share < earlier.hot_share { return :cooling }
+  if is_fading(curve) { return :cooling }
   if now.hot_share < 0.03 { :sparking } else { :spreading }
+}
+
+// The light often sags a little on its way to a peak, so it has to fall by a tenth in half a day.
+fn is_fading(curve: LightCurve) -> Bool {
+  (light, half_day) = (curve.latest().brightness, readings_per_day / 2)
+  for count in 1..=half_day {
+    if not (light < curve.reading_before(count).brightness) { return false }
+  }
+
+  light < curve.reading_before(half_day).brightness * 0.9
 }

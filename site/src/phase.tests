@@ -56,3 +56,20 @@ test "so are the flares at a feed of 110%, whose light dips a little before thei
   var world = World(Companion { feed: 110 })
   expect titles_until(edit world, 100) == told_in_order(5)
 }
+
+// The phase of a disk that's losing hot cells, and has been this bright.
+fn phase_after(brightnesses: [F32]) -> Phase {
+  var curve = LightCurve()
+  for at, brightness in brightnesses {
+    curve.add(Reading { brightness, hot_share: 0.7 - F32(at) / 100 })
+  }
+
+  phase_of(curve)
+}
+
+test phase_after {
+  [20, 21, 22, 23, 24, 25]         => :spreading
+  [25, 24.6, 24.2, 23.8, 23.4, 23] => :spreading
+  [25, 24.4, 23.8, 23.2, 22.6, 22] => :cooling
+  [25, 22, 19, 16, 13, 13.1]       => :spreading
+}
