@@ -23,3 +23,15 @@ test "the hint goes once the viewer has poured" {
   tab.pointer_down()
   expect not tab.is_visible("Press and hold anywhere to pour gas.")
 }
+
+test "the caption says that an unfed disk is draining, and forgets that on starting over" {
+  set_time_limit(12m)
+  tab = open_world(1280, 760)
+  tab.type("Feed", "0")
+  tab.click("Start over")
+  wait(5s)
+  expect tab.texts(css(".phase strong")) == ["Draining"]
+  expect tab.has_text(css(".phase"), "Gas leaves faster than it arrives")
+  tab.click("Start over")
+  expect tab.texts(css(".phase strong")) == ["Storing gas"]
+}

@@ -1,3 +1,4 @@
+import shading
 import ./companion { Companion }
 import ./world { World, steps_per_day }
 
@@ -72,4 +73,36 @@ test phase_after {
   [25, 24.6, 24.2, 23.8, 23.4, 23] => :spreading
   [25, 24.4, 23.8, 23.2, 22.6, 22] => :cooling
   [25, 22, 19, 16, 13, 13.1]       => :spreading
+}
+
+fn title_on(edit world: World, day: Int) -> Text {
+  titles_until(edit world, day).last() else panic("there's always a title")
+}
+
+test "with no feed or just a trickle, the disk is draining" {
+  set_time_limit(5m)
+  var world = World(Companion { feed: each(0, 30) })
+  expect titles_until(edit world, 10) == ["Storing gas", "Draining"]
+  expect titles_until(edit world, 61) == ["Draining"]
+}
+
+test "when the feed is cut, the disk stores what's still landing, then drains, then runs dry" {
+  set_time_limit(5m)
+  var world = World()
+  _ = titles_until(edit world, 15)
+  world.companion.feed = 0
+  expect titles_until(edit world, 21) == ["Storing gas"]
+  expect titles_until(edit world, 35) == ["Storing gas", "Draining"]
+  expect titles_until(edit world, 150) == ["Draining", "Running dry"]
+}
+
+test "a stream that the viewer leaves running counts as much as the companion's" {
+  set_time_limit(5m)
+  var world = World(Companion { feed: 0 })
+  expect title_on(edit world, 90) == "Draining"
+  world.spouts.press(1, shading.vec2(0, 39), :jade)
+  world.spouts.let_go(1, true)
+  _ = titles_until(edit world, 95)
+  titles = titles_until(edit world, 111)
+  expect titles.has("Storing gas") and not titles.has("Draining")
 }
