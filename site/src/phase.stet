@@ -34,8 +34,17 @@ spec fn is_getting_dimmer(readings: [Reading]) -> Bool {
   }
 }
 
+// For five days, the disk has held less gas at each reading than at those before it.
+spec fn has_only_lost(readings: [Reading]) -> Bool {
+  first = readings.size - 1 - 5 * readings_per_day
+  first >= 0 and every later in first..readings.size {
+    every earlier in first..later { readings[later].held < readings[earlier].held }
+  }
+}
+
 pub fn phase_of(curve: LightCurve) -> Phase {
   claim if result == :cooling { is_getting_dimmer(curve.readings) }
+  claim if has_only_lost(curve.readings) { result != :resting }
 
   now = curve.latest()
   if now.hot_share == 0 {
