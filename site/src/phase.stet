@@ -1,10 +1,11 @@
-// What the disk is doing, in words, as told from its light curve.
+// What the disk is doing, in words, as told from its light curve and the gas that it has held.
 import ./light_curve { LightCurve, Reading, readings_per_day }
 
-pub type Phase = starved | resting | sparking | spreading | flaring | cooling | steady
+pub type Phase = starved | draining | resting | sparking | spreading | flaring | cooling | steady
 
 pub table title(phase: Phase) -> Str {
   :starved   => "Running dry"
+  :draining  => "Draining"
   :resting   => "Storing gas"
   :sparking  => "A hot patch"
   :spreading => "Heat front"
@@ -15,6 +16,7 @@ pub table title(phase: Phase) -> Str {
 
 pub table story(phase: Phase) -> Str {
   :starved   => "There's little gas left to store. Pour some in."
+  :draining  => "Gas leaves faster than it arrives, so the rings slowly empty."
   :resting   => "Cold gas barely sinks, so it piles up in the rings."
   :sparking  => "A few crowded cells have tipped. Are their neighbors full enough to follow?"
   :spreading => "Each hot cell crowds its neighbors until they tip too."
@@ -25,6 +27,9 @@ pub table story(phase: Phase) -> Str {
 
 // An ordinary flare is over well within this many days.
 const longest_flare_days = 16
+
+// Once this share of the cells is hot, a patch has become a front.
+const front_share: F32 = 0.03
 
 // The latest reading is dimmer than every other of the last half day, and there is another.
 spec fn is_getting_dimmer(readings: [Reading]) -> Bool {
@@ -42,13 +47,29 @@ spec fn has_only_lost(readings: [Reading]) -> Bool {
   }
 }
 
+spec fn has_only_gained(readings: [Reading]) -> Bool {
+  first = readings.size - 1 - 5 * readings_per_day
+  first >= 0 and every later in first..readings.size {
+    every earlier in first..later { readings[later].held > readings[earlier].held }
+  }
+}
+
 pub fn phase_of(curve: LightCurve) -> Phase {
   claim if result == :cooling { is_getting_dimmer(curve.readings) }
   claim if has_only_lost(curve.readings) { result != :resting }
+  claim if has_only_gained(curve.readings) { result != :draining }
+
+  spec is_cold_with_gas = curve.latest().hot_share == 0 and curve.latest().brightness >= 0.3
+  claim if is_cold_with_gas and has_only_lost(curve.readings) { result is :draining | :cooling }
+  claim if is_cold_with_gas and has_only_gained(curve.readings) { result == :resting }
 
   now = curve.latest()
   if now.hot_share == 0 {
-    return if now.brightness < 0.3 { :starved } else { :resting }
+    if now.brightness < 0.3 { return :starved }
+    if not is_draining(curve.readings) { return :resting }
+
+    // The last of a flare's gas is still sliding in for a moment after its cells switch off.
+    return if is_fading(curve) { :cooling } else { :draining }
   }
 
   flare = curve.flare_now()
@@ -58,7 +79,7 @@ pub fn phase_of(curve: LightCurve) -> Phase {
 
   if now.infall() > 8 { return :flaring }
   if is_fading(curve) { return :cooling }
-  if now.hot_share < 0.03 { :sparking } else { :spreading }
+  if now.hot_share < front_share { :sparking } else { :spreading }
 }
 
 // The light often sags a little on its way to a peak, so it has to fall by a tenth in half a day.
@@ -69,4 +90,34 @@ fn is_fading(curve: LightCurve) -> Bool {
   }
 
   light < curve.reading_before(half_day).brightness * 0.9
+}
+
+// The latest clear trend decides, so a disk that's about level keeps the title that it has.
+fn is_draining(readings: [Reading]) -> Bool {
+  for at in reverse 1..readings.size {
+    // A front empties the disk so fast that the days before it ended say nothing of those to come.
+    past_day = readings[max(at - readings_per_day, 0)..=at]
+    if past_day.any(reading => reading.hot_share >= front_share) {
+      return readings[at].held < readings[at - 1].held
+    }
+
+    if trend_of(readings[..=at]) is some(trend) { return trend == :falling }
+  }
+
+  false
+}
+
+type Trend = falling | rising
+const trend_days = 4
+
+// The gas in the disk has a trend if the last few days began at one extreme and ended at the other.
+// Opposite trends can't share any of their days, so the title can't jitter.
+fn trend_of(readings: [Reading]) -> Trend? {
+  last = readings.size - 1
+  first = last - trend_days * readings_per_day
+  if first < 0 { return none }
+  (from, between, to) = (readings[first].held, readings[first + 1..last], readings[last].held)
+  if between.all(reading => from > reading.held > to) { return :falling }
+  if between.all(reading => from < reading.held < to) { return :rising }
+  none
 }

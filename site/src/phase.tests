@@ -106,3 +106,59 @@ test "a stream that the viewer leaves running counts as much as the companion's"
   titles = titles_until(edit world, 111)
   expect titles.has("Storing gas") and not titles.has("Draining")
 }
+
+test "a flare is followed straight by storing if the feed refills the disk, and else by draining" {
+  set_time_limit(5m)
+  var fed = World(Companion { feed: 60 })
+  _ = titles_until(edit fed, 20)
+  expect titles_until(edit fed, 42) == told_in_order(1)
+
+  var unfed = World(Companion { feed: 0 })
+  unfed.spouts.flow = 200
+  unfed.spouts.press(1, shading.vec2(0, 30), :jade)
+  _ = titles_until(edit unfed, 1)
+  unfed.spouts.let_go(1, false)
+  expect titles_until(edit unfed, 18) == ["Heat front", "Flare", "Cooling", "Draining"]
+}
+
+// For so many readings, the disk gains this much at each.
+data Spell { readings: SpellLength, gain: i8 }
+type SpellLength = Int where 1 <= it <= 60
+type Spells = List<Spell> where it.size <= 12
+
+// Each change of a cold disk's phase, and the reading that it comes at.
+fn changes_during(spells: [Spell]) -> List<(Int, Phase)> {
+  var curve = LightCurve(), changes = List<(Int, Phase)>(), held = 100_000_000
+  curve.add(Reading { brightness: 1, hot_share: 0, held })
+  for spell in spells {
+    for _ in 0..spell.readings {
+      before = phase_of(curve)
+      held += spell.gain
+      curve.add(Reading { brightness: 1, hot_share: 0, held })
+      if phase_of(curve) != before { changes.push((curve.taken - 1, phase_of(curve))) }
+    }
+  }
+
+  changes
+}
+
+test "however a cold disk's gas wavers, each title stands for at least four days" (spells: Spells) {
+  // Both titles come up, whatever was drawn.
+  ending = [Spell { readings: 40, gain: -1 }, Spell { readings: 40, gain: 1 }]
+  changes = changes_during(spells + ending + spells)
+  expect changes.size >= 2
+  for k in 1..changes.size { expect changes[k].0 - changes[k - 1].0 >= 40 }
+}
+
+test "a trend is noticed in spite of small turns the other way" {
+  (sign, expected) = each((1, Phase.resting), (-1, Phase.draining))
+  var spells: List<Spell> = [Spell { readings: 40, gain: i8(-sign) }]
+  for _ in 0..3 {
+    spells.extend([
+      Spell { readings: 12, gain: i8(sign * 3) },
+      Spell { readings: 4, gain: i8(-sign) },
+    ])
+  }
+
+  expect changes_during(spells).last() is some((at, phase)) and phase == expected and at > 40
+}
