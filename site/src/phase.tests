@@ -162,3 +162,20 @@ test "a trend is noticed in spite of small turns the other way" {
 
   expect changes_during(spells).last() is some((at, phase)) and phase == expected and at > 40
 }
+
+test "a flood stays stuck hot without a break, though its gas rises and falls" {
+  set_time_limit(5m)
+  var world = World(Companion { feed: 200 })
+  _ = titles_until(edit world, 20)
+  expect titles_until(edit world, 61) == ["Stuck hot"]
+}
+
+test "when a flood ends, the disk is no longer stuck, and its flare plays out" {
+  set_time_limit(5m)
+  var world = World(Companion { feed: 200 })
+  _ = titles_until(edit world, 30)
+  world.companion.feed = 0
+  expect titles_until(edit world, 40) == ["Stuck hot", "Flare"]
+  expect titles_until(edit world, 42) == ["Flare", "Cooling"]
+  expect titles_until(edit world, 56) == ["Cooling", "Draining"]
+}
