@@ -10,8 +10,8 @@ pub const days_kept = 120
 pub const readings_kept = readings_per_day * days_kept
 
 // A resting disk's `brightness` is about 1.0. `hot_share` is the fraction of its cells that are
-// hot. `held` is the ledger's figure for the gas that's in the disk.
-pub data Reading { brightness: F32, hot_share: F32, held: Int = 0 }
+// hot. `held` and `supplied` are the ledger's totals at the time.
+pub data Reading { brightness: F32, hot_share: F32, held: Int = 0, supplied: Int = 0 }
 
 const resting_light: F32 = 36_000
 
@@ -20,6 +20,7 @@ const heat_light: F32 = 36
 
 // Gas also shines as it sinks, and the more so the deeper it is in the star's pull.
 pub fn Reading.of(disk: Disk) -> Reading {
+  claim result.supplied == disk.supplied.total()
   claim result.held == disk.supplied.total() - disk.swallowed.total() - disk.flung_off.total()
 
   var sinking_light: F32 = 0
@@ -34,6 +35,7 @@ pub fn Reading.of(disk: Disk) -> Reading {
     brightness: sinking_light / resting_light + hot_share * heat_light,
     hot_share,
     held: disk.held().total(),
+    supplied: disk.supplied.total(),
   }
 }
 

@@ -54,10 +54,17 @@ spec fn has_only_gained(readings: [Reading]) -> Bool {
   }
 }
 
+spec fn supplied_in_past_day(readings: [Reading]) -> Int {
+  last = readings.size - 1
+  if last < readings_per_day { return 0 }
+  readings[last].supplied - readings[last - readings_per_day].supplied
+}
+
 pub fn phase_of(curve: LightCurve) -> Phase {
   claim if result == :cooling { is_getting_dimmer(curve.readings) }
-  claim if has_only_lost(curve.readings) { result != :resting }
+  claim if has_only_lost(curve.readings) { result != :resting and result != :steady }
   claim if has_only_gained(curve.readings) { result != :draining }
+  claim if result == :steady { supplied_in_past_day(curve.readings) >= 2_000_000 }
 
   spec is_cold_with_gas = curve.latest().hot_share == 0 and curve.latest().brightness >= 0.3
   claim if is_cold_with_gas and has_only_lost(curve.readings) { result is :draining | :cooling }
