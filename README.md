@@ -15,16 +15,19 @@ The caption tells a flare as "A hot patch", "Heat front", "Flare" and "Cooling".
 
 A cold disk is **"Storing gas" or "Draining"** by the last four days of "In the disk", whoever supplied the gas. If they began at their highest and ended at their lowest, it's draining, and if the other way round, it's storing. Otherwise the title stays as it was. It begins as "Storing gas", and for a day after a heat front it simply follows whether the figure is falling. A cold disk that's under 0.3 times its resting brightness is "Running dry".
 
+A flare that has lasted 16 days is **"Stuck hot"** as long as two million units have landed in the last day, which is nearly half the usual feed, and the last four days don't show it draining by that same rule. Otherwise it's "Flare" or "Cooling", by its light.
+
 These are proved, for any pouring and any number of steps:
 - **Gas in the disk plus gas swallowed or flung off equals gas supplied,** for each dye by itself. Pouring adds just what was poured, to just that cell. A step supplies nothing, and never lowers the total that's been swallowed or flung off. The four figures that are worked out for the page add up too.
 - **A cell turns hot when it holds over 40,000 units, cools when it holds under 10,000, and otherwise stays as it was.** So it can't flicker: it holds over four times as much whenever it turns hot as whenever it cools, and one that has just turned hot is still hot after the next step.
 - **The caption never says "Cooling" while the disk is getting brighter.** It says it only when the curve's latest point is the lowest of the last half day.
 - **It never says "Storing gas" once the disk has only lost gas for five days,** or "Draining" once it has only gained. By then a cold disk that isn't running dry has the other title, or is still "Cooling".
+- **It never says "Stuck hot" once the disk has only lost gas for five days,** or when under two million units have landed in the last day.
 
 These are only tested:
 - Gas moves, and only to a cell's neighbors, the star or space. Hot gas spreads ten times as fast as cold, and sinks over four times as fast once it has warmed through.
 - A front crosses a full disk and dies in a thin one. The usual feed gives flares a few weeks apart, a trickle gives none, and a flood never lets the disk cool.
-- The caption tells flares in order. Away from heat fronts, "Storing gas" and "Draining" take turns no oftener than every four days.
+- The caption tells flares in order, and a flood as "Stuck hot". Away from heat fronts, "Storing gas" and "Draining" take turns no oftener than every four days.
 - All of a parcel of poured gas reaches the disk.
 - What's shown. Tests open the page with a GPU, look in the picture for the disk, both stars, the streams, a front, sparks, the cells, the diagram and the curve, and read back the words and figures.
 

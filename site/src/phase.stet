@@ -28,6 +28,9 @@ pub table story(phase: Phase) -> Str {
 // An ordinary flare is over well within this many days.
 const longest_flare_days = 16
 
+// Less gas than this is just a trickle. It's nearly half of the companion's usual feed.
+const trickle_per_day = 2_000_000
+
 // Once this share of the cells is hot, a patch has become a front.
 const front_share: F32 = 0.03
 
@@ -79,14 +82,19 @@ pub fn phase_of(curve: LightCurve) -> Phase {
     return if is_fading(curve) { :cooling } else { :draining }
   }
 
-  flare = curve.flare_now()
-  if flare is some(long) and curve.taken - long.began > longest_flare_days * readings_per_day {
-    return :steady
-  }
-
+  is_long = curve.flare_now() is some(flare)
+    and curve.taken - flare.began > longest_flare_days * readings_per_day
+  if is_long and is_kept_fed(curve) { return :steady }
   if now.infall() > 8 { return :flaring }
   if is_fading(curve) { return :cooling }
+  if is_long { return :flaring }
   if now.hot_share < front_share { :sparking } else { :spreading }
+}
+
+// A flooded disk's gas rises and falls every few days, so a brief loss doesn't count against it.
+fn is_kept_fed(curve: LightCurve) -> Bool {
+  arrived = curve.latest().supplied - curve.reading_before(readings_per_day).supplied
+  arrived >= trickle_per_day and trend_of(curve.readings) != :falling
 }
 
 // The light often sags a little on its way to a peak, so it has to fall by a tenth in half a day.

@@ -179,3 +179,22 @@ test "when a flood ends, the disk is no longer stuck, and its flare plays out" {
   expect titles_until(edit world, 42) == ["Flare", "Cooling"]
   expect titles_until(edit world, 56) == ["Cooling", "Draining"]
 }
+
+// The phase after three weeks of steady light, with this much arriving and leaving each day.
+fn phase_of_long_flare(arriving: Int, leaving: Int) -> Phase {
+  var curve = LightCurve()
+  for at in 0..21 * readings_per_day {
+    supplied = 160_000_000 + arriving * at / readings_per_day
+    held = supplied - leaving * at / readings_per_day
+    curve.add(Reading { brightness: 15, hot_share: 0.3, held, supplied })
+  }
+
+  phase_of(curve)
+}
+
+test phase_of_long_flare {
+  2_000_000, 2_000_000 => :steady
+  1_999_999, 1_999_999 => :flaring
+  8_000_000, 7_000_000 => :steady
+  8_000_000, 9_000_000 => :flaring
+}
