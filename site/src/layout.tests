@@ -1,4 +1,4 @@
-import test_tabs { css, wait }
+import test_tabs { BoundingBox, BrowserTab, css, wait }
 import ./helpers { color_of, is_amber, is_jade, lightness, look, open_world }
 
 test "the star is in the middle of the stage, and the whole disk fits" {
@@ -25,4 +25,40 @@ test "on a phone nothing overlaps, and a finger pours" with test_tabs {
   expect is_jade(color_of(tab, vec2(-42, 42)))
   expect lightness(color_of(tab, Vec2.zero())) > 240
   expect is_amber(color_of(tab, shading.direction(-1.05) * 76))
+}
+
+// The boxes that the caption's words and the hint are in.
+fn word_boxes(tab: BrowserTab) -> List<BoundingBox> {
+  tab.bounding_boxes(css("h1, .tally, .phase > *, .hint")).filter(box => box.height > 0.0)
+}
+
+// Whether Pause, the three paces, Start over and Explain are side by side, inside the panel.
+fn has_one_row_of_buttons(tab: BrowserTab) -> Bool {
+  (panel, buttons) = (tab.bounding_box(css("aside")), tab.bounding_boxes(css(".timing button")))
+  var edge = panel.x
+  for button in buttons {
+    if button.x < edge - 0.5 or button.y > buttons[0].y + buttons[0].height / 2.0 { return false }
+    edge = button.x + button.width
+  }
+
+  buttons.size == 6 and edge <= panel.x + panel.width
+}
+
+test "on a phone, either way up, the companion's orange is behind no word" with test_tabs {
+  set_time_limit(12m)
+  (width, height) = each((800, 390), (390, 800))
+  tab = open_world(width, height)
+  look(tab)
+  for box in word_boxes(tab) {
+    for k in 0..=12 {
+      color = tab.color_at(css("#sky"), box.x + box.width * F64(k) / 12.0, box.y + box.height)
+      expect not (is_amber(color) and color.r > 170)
+    }
+  }
+}
+
+test "on a phone, either way up, the buttons for time share a row" with test_tabs {
+  set_time_limit(12m)
+  (width, height) = each((800, 390), (390, 800))
+  expect has_one_row_of_buttons(open_world(width, height))
 }

@@ -33,3 +33,13 @@ test "cold cells are blue and hot ones fiery, both in the disk and on the diagra
   expect row(tab, 0.18, 0.2, 0.6).count(is_fiery) > 6
   expect row(tab, 0.18, 0.0, 0.15).all(color => lightness(color) < 30)
 }
+
+test "the labels are off the canvas, where no dot can reach them, and by their thresholds" {
+  set_time_limit(12m)
+  tab = open_world(1280, 760)
+  dots = tab.bounding_box(css("#diagram"))
+  [cools, turns_hot] = tab.bounding_boxes(css(".threshold")) else panic("there are two labels")
+  expect [cools, turns_hot].all(label => label.y + label.height <= dots.y + 0.5)
+  expect (cools.x + cools.width - (dots.x + dots.width / 6.0)).abs() < 1.0
+  expect (turns_hot.x - (dots.x + dots.width * 2.0 / 3.0)).abs() < 1.0
+}
