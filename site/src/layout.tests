@@ -62,3 +62,45 @@ test "on a phone, either way up, the buttons for time share a row" with test_tab
   (width, height) = each((800, 390), (390, 800))
   expect has_one_row_of_buttons(open_world(width, height))
 }
+
+// Whether a box touches any of three circles that together cover the companion's teardrop.
+fn is_on_companion(layout: Layout, box: BoundingBox) -> Bool {
+  top_left = layout.place_at(vec2(F32(box.x), F32(box.y)))
+  bottom_right = layout.place_at(vec2(F32(box.x + box.width), F32(box.y + box.height)))
+  circles: List<(F32, F32)> = [(98, 23), (84, 14), (72, 6)]
+  circles.any(((distance, radius)) => {
+    center = shading.direction(layout.companion_bearing()) * distance
+    (center.max(top_left).min(bottom_right) - center).length() < radius
+  })
+}
+
+test "in windows of all shapes, the words are clear and the buttons share a row" with test_tabs {
+  set_time_limit(12m)
+  tab = open_world()
+  wait(4400ms)
+  tab.click("Pause")
+  expect tab.has_text(css(".phase"), "A hot patch")  // It has the longest sentence.
+
+  var crowded = List<Text>()
+  for width in [360, 390, 480, 600, 667, 800, 900, 1024, 1280, 1920] {
+    for height in [360, 390, 512, 520, 600, 667, 710, 800, 1080] {
+      // A window that's small both ways has no room for the disk itself.
+      if width < 600 and height < 600 { continue }
+      tab.resize(width, height)
+      box = tab.bounding_box(css("#stage"))
+      stage = Camera2d {
+        top_left: vec2(F32(box.x), F32(box.y)),
+        size: vec2(F32(box.width), F32(box.height)),
+      }
+
+      layout = Layout { window: vec2(F32(width), F32(height)), stage, chart: stage }
+      if word_boxes(tab).any(words => is_on_companion(layout, words)) {
+        crowded.push("words at {width} by {height}")
+      }
+
+      if not has_one_row_of_buttons(tab) { crowded.push("buttons at {width} by {height}") }
+    }
+  }
+
+  expect crowded == []
+}
