@@ -10,7 +10,21 @@ p { margin: 0; font-size: 0.85rem; line-height: 1.35; }
 .hint { margin-top: 0.3rem; color: #7debce; }
 .hint.done { visibility: hidden; }
 
-/* In a low window, the companion needs the room. */
+/* In a narrow window, the companion has the top right corner, and the lower the window, the nearer
+   it is to the middle. There's room for three lines, so that a long sentence can't jolt the disk. */
+@media (max-aspect-ratio: 6/5) and (max-width: 32rem) {
+  header { max-width: min(18rem, 60vw, 50vw + 14vh - 4rem); }
+  .phase { min-height: 5rem; }
+}
+
+/* In a low window, the companion is just below the caption, so the hint goes under the companion. */
+@media (aspect-ratio > 6/5) and (max-height: 44rem) {
+  header { margin-top: 0; }
+  .phase { min-height: 0; margin-top: 0.3rem; }
+  .hint { position: absolute; bottom: 1rem; }
+}
+
+/* In a very low one, the companion needs the sentence's room too. */
 @media (max-height: 32rem) {
   .phase { min-height: 0; margin-top: 0.3rem; }
   .phase span { display: none; }

@@ -5,4 +5,9 @@
 .slider input { flex: 1; min-width: 0; }
 .slider output { width: 2.4rem; text-align: right; color: var(--faint); }
 small { color: var(--faint); }
-.timing { display: flex; flex-wrap: wrap; align-items: center; justify-content: space-between; gap: 0.1rem; }
+
+/* In a narrow panel the buttons give up their padding, so that they stay on one row. */
+.timing { display: flex; align-items: center; justify-content: space-between; gap: 0.1rem; }
+.timing .segmented { flex: 0 1 9.7rem; flex-wrap: nowrap; min-width: min-content; }
+.timing .segmented button { flex: auto; padding-inline: 0.15rem; }
+.timing .icon { flex: 0 1 auto; min-width: 1rem; }
