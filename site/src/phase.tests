@@ -2,28 +2,6 @@ import shading
 import ./companion { Companion }
 import ./world { World, steps_per_day }
 
-// The phases that a new world goes through, without repeats.
-fn phases(feed: companion.Feed, days: Int) -> List<Phase> {
-  var world = World(Companion { feed }), seen = List<Phase>()
-  for _ in 0..days * steps_per_day {
-    world.step()
-    if seen.last() != phase_of(world.curve) { seen.push(phase_of(world.curve)) }
-  }
-
-  seen
-}
-
-test "a flare is told in order, from storing gas to storing gas" {
-  expect phases(100, 15) == [:resting, :sparking, :spreading, :flaring, :cooling, :resting]
-}
-
-test "a flooded disk ends up stuck hot" {
-  set_time_limit(2m)
-  expect phases(200, 25).last() == Phase.steady
-}
-
-test "an empty disk is running dry" { expect phase_of(LightCurve()) == :starved }
-
 // Runs a world on to the start of a day, and returns the titles that it shows, without repeats.
 fn titles_until(edit world: World, day: Int) -> List<Text> {
   var seen: List<Text> = [title(phase_of(world.curve))]
@@ -36,6 +14,10 @@ fn titles_until(edit world: World, day: Int) -> List<Text> {
   seen
 }
 
+fn title_on(edit world: World, day: Int) -> Text {
+  titles_until(edit world, day).last() else panic("there's always a title")
+}
+
 // The titles of a disk that stores gas, and then flares this many times.
 fn told_in_order(flares: Int) -> List<Text> {
   var titles: List<Text> = ["Storing gas"]
@@ -45,6 +27,19 @@ fn told_in_order(flares: Int) -> List<Text> {
 
   titles
 }
+
+test "a flare is told in order, from storing gas to storing gas" {
+  var world = World()
+  expect titles_until(edit world, 15) == told_in_order(1)
+}
+
+test "a flooded disk ends up stuck hot" {
+  set_time_limit(2m)
+  var world = World(Companion { feed: 200 })
+  expect title_on(edit world, 25) == "Stuck hot"
+}
+
+test "an empty disk is running dry" { expect phase_of(LightCurve()) == :starved }
 
 test "left alone, each of the first four flares is told in order" {
   set_time_limit(5m)
@@ -73,10 +68,6 @@ test phase_after {
   [25, 24.6, 24.2, 23.8, 23.4, 23] => :spreading
   [25, 24.4, 23.8, 23.2, 22.6, 22] => :cooling
   [25, 22, 19, 16, 13, 13.1]       => :spreading
-}
-
-fn title_on(edit world: World, day: Int) -> Text {
-  titles_until(edit world, day).last() else panic("there's always a title")
 }
 
 test "with no feed or just a trickle, the disk is draining" {
