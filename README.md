@@ -15,7 +15,7 @@ The caption tells a flare as "A hot patch", "Heat front", "Flare" and "Cooling".
 
 A cold disk is **"Storing gas" or "Draining"** by the last four days of "In the disk", whoever supplied the gas. If they began at their highest and ended at their lowest, it's draining, and if the other way round, it's storing. Otherwise the title stays as it was. It begins as "Storing gas", and for a day after a heat front it simply follows whether the figure is falling. A cold disk that's under 0.3 times its resting brightness is "Running dry".
 
-A flare that has lasted 16 days is **"Stuck hot"** as long as two million units have landed in the last day, which is nearly half the usual feed, and the last four days don't show it draining by that same rule. Otherwise it's "Flare" or "Cooling", by its light.
+A flare that has lasted two weeks is **"Stuck hot"** as long as two million units have landed in the last day, which is nearly half the usual feed, and the last four days don't show it draining by that same rule. Otherwise it's "Flare" or "Cooling", by its light.
 
 These are proved, for any pouring and any number of steps:
 - **Gas in the disk plus gas swallowed or flung off equals gas supplied,** for each dye by itself. Pouring adds just what was poured, to just that cell. A step supplies nothing, and never lowers the total that's been swallowed or flung off. The four figures that are worked out for the page add up too.

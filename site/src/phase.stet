@@ -26,7 +26,7 @@ pub table story(phase: Phase) -> Str {
 }
 
 // An ordinary flare is over well within this many days.
-const longest_flare_days = 16
+const longest_flare_days = 14
 
 // Less gas than this is just a trickle. It's nearly half of the companion's usual feed.
 const trickle_per_day = 2_000_000

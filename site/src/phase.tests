@@ -154,16 +154,23 @@ test "a trend is noticed in spite of small turns the other way" {
   expect changes_during(spells).last() is some((at, phase)) and phase == expected and at > 40
 }
 
+// A world that's flooded from Day 0, either by starting over or just by moving the slider.
+fn flooded_world(starts_over: Bool) -> World {
+  var world = World(Companion { feed: if starts_over { 200 } else { 100 } })
+  world.companion.feed = 200
+  world
+}
+
 test "a flood stays stuck hot without a break, though its gas rises and falls" {
   set_time_limit(5m)
-  var world = World(Companion { feed: 200 })
+  var world = flooded_world(each(true, false))
   _ = titles_until(edit world, 20)
   expect titles_until(edit world, 61) == ["Stuck hot"]
 }
 
 test "when a flood ends, the disk is no longer stuck, and its flare plays out" {
   set_time_limit(5m)
-  var world = World(Companion { feed: 200 })
+  var world = flooded_world(each(true, false))
   _ = titles_until(edit world, 30)
   world.companion.feed = 0
   expect titles_until(edit world, 40) == ["Stuck hot", "Flare"]
