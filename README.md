@@ -27,7 +27,8 @@ These are proved, for any pouring and any number of steps:
 These are only tested:
 - Gas moves, and only to a cell's neighbors, the star or space. Hot gas spreads ten times as fast as cold, and sinks over four times as fast once it has warmed through.
 - A front crosses a full disk and dies in a thin one. The usual feed gives flares a few weeks apart, a trickle gives none, and a flood never lets the disk cool.
-- The caption's rules above are proved of the readings, and each reading's totals are proved to be the disk's. That ten are taken a day, and that the page shows the title they call for, is tested. So is that flares are told in order, and a flood as "Stuck hot". Away from heat fronts, "Storing gas" and "Draining" take turns no oftener than every four days.
+- The caption tells flares in order, and a flood as "Stuck hot". Away from heat fronts, "Storing gas" and "Draining" take turns at most once in four days.
+- The page shows the title that the curve's readings call for. The three proofs about the caption cover those readings, whose totals are proved to be the disk's, but not the view.
 - All of a parcel of poured gas reaches the disk.
 - What's shown. Tests open the page with a GPU, look in the picture for the disk, both stars, the streams, a front, sparks, the cells, the diagram and the curve, and read back the words and figures.
 - In windows from a phone's to 1920 by 1080, the caption and the hint keep off the companion, and the buttons for time share a row. The diagram's labels are clear of its dots.
