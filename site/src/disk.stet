@@ -16,6 +16,10 @@ pub type Disk {
     @cells.sum(cell => cell.gas.of(dye)) + @swallowed.of(dye) + @flung_off.of(dye)
       == @supplied.of(dye)
   }
+  // No dye ever comes back from the star or from space.
+  claim every method {
+    @swallowed.is_at_least(old @swallowed) and @flung_off.is_at_least(old @flung_off)
+  }
 
 pub fn Disk.new() -> Disk { Disk { cells: List.filled(cell_count, Cell.empty()) } }
 
@@ -50,10 +54,6 @@ pub fn Disk.step(edit self, rotation: Rotation) {
   claim @supplied == old @supplied
   claim every id in 0..cell_count { obeys_switch((old @cells)[id], @cells[id]) }
 
-  // Gas never comes back from the star or from space.
-  claim @swallowed.total() >= old @swallowed.total()
-    and @flung_off.total() >= old @flung_off.total()
-
   // A cell that's crowded enough to turn hot can't blink out at the very next step.
   claim every id in 0..cell_count {
     if (old @cells)[id].density() > heats_above { @cells[id].is_hot }
@@ -72,7 +72,7 @@ spec fn Flow.total(self, dye: Dye) -> Int {
 }
 
 spec fn Flow.has_lost_at_least(self, swallowed: Gas, flung_off: Gas) -> Bool {
-  @swallowed.total() >= swallowed.total() and @flung_off.total() >= flung_off.total()
+  @swallowed.is_at_least(swallowed) and @flung_off.is_at_least(flung_off)
 }
 
 // Cells decide what to give from how the disk was when the step began, so it doesn't matter which

@@ -39,6 +39,10 @@ pub fn Gas.of(self, dye: Dye) -> Size {
 
 pub fn Gas.total(self) -> Int { @amber + @rose + @violet + @jade }
 
+pub spec fn Gas.is_at_least(self, other: Gas) -> Bool {
+  @amber >= other.amber and @rose >= other.rose and @violet >= other.violet and @jade >= other.jade
+}
+
 pub fn Gas.add(edit self, more: Gas) {
   @amber += more.amber
   @rose += more.rose
@@ -49,7 +53,7 @@ pub fn Gas.add(edit self, more: Gas) {
 // Moves a share of each dye to `other`. What can't be divided evenly stays here.
 pub fn Gas.give(edit self, share: Share, edit other: Gas) {
   claim every dye: Dye { @of(dye) + other.of(dye) == old @of(dye) + old other.of(dye) }
-  claim 4 * old @total() <= 5 * @total() and other.total() >= old other.total()
+  claim 4 * old @total() <= 5 * @total() and other.is_at_least(old other)
 
   if share == 0 { return }
   give_share(edit @amber, share, edit other.amber)

@@ -13,6 +13,13 @@ pub fn Books.of(disk: Disk) -> Books {
   claim result.held.total() + result.swallowed.total() + result.flung_off.total()
     == result.supplied.total()
 
+  // Two figures that had changed places would still add up.
+  claim every dye: Dye {
+    result.held.of(dye) == disk.cells.sum(cell => cell.gas.of(dye))
+  }
+
+  claim result.swallowed == disk.swallowed and result.flung_off == disk.flung_off
+
   Books {
     held: disk.held(),
     swallowed: disk.swallowed,
