@@ -23,16 +23,27 @@ pub data Companion { feed: Feed = 100, bearing: F32 = 3.08 }
 // Its gas takes each dye in turn, so that the disk shows how old each part is.
 pub fn dye_at(steps: Size) -> Dye { Dye.all[steps / steps_per_dye % Dye.all.size] }
 
+// The gas of this dye that it gives off at this step.
+pub spec fn Companion.output(self, steps: Size, dye: Dye) -> Int {
+  if @feed > 0 and dye == dye_at(steps) { portions * portion_at(steps, @feed) } else { 0 }
+}
+
 // The parcel that leaves at this step. The stream swells and reaches deeper by turns, which is why
 // no two flares are alike.
 pub fn Companion.release(self, steps: Size, edit rng: Rng) -> Parcel? {
+  claim every dye: Dye { (result?.load(dye) else 0) == @output(steps, dye) }
+
   if @feed == 0 { return none }
-  (swell, reach) = (weather(steps, 700, 0.5), weather(steps, 1900, 7.5))
-  portion = (F32(usual_portion * @feed) / 100 * (0.75 + swell * 0.5)).to_int_clamped(0, 1000)
+  reach = weather(steps, 1900, 7.5)
   (x, y) = rng.normal32_pair()
   drift = (0.022 + reach * 0.03) * (1 + y * 0.4)
   at = direction(@bearing + x * 0.004) * (tip + 1)
-  Parcel(at, dye_at(steps), portion, portions, max(drift, 0.002))
+  Parcel(at, dye_at(steps), portion_at(steps, @feed), portions, max(drift, 0.002))
+}
+
+fn portion_at(steps: Size, feed: Feed) -> Size {
+  swell = weather(steps, 700, 0.5)
+  (F32(usual_portion * feed) / 100 * (0.75 + swell * 0.5)).to_int_clamped(0, 1000)
 }
 
 // Wanders between 0.0 and 1.0, and takes about `period` steps to change.

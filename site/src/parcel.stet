@@ -29,9 +29,22 @@ pub type Parcel {
   drift: F32,
 }
 
+// The gas of this dye that it has yet to shed.
+pub spec fn Parcel.load(self, dye: Dye) -> Int {
+  if dye == @dye { @portion * @portions_left } else { 0 }
+}
+
+pub spec fn in_flight(parcels: [Parcel], dye: Dye) -> Int {
+  parcels.sum(parcel => parcel.load(dye))
+}
+
 // The parcel holds `portions` times `portion` of gas. One that's dropped on the star itself lands
 // in the innermost ring.
 pub fn Parcel.new(at: Vec2, dye: Dye, portion: Size, portions: Size, drift: F32) -> Parcel {
+  claim every other: Dye {
+    result.load(other) == (if other == dye { portion * portions } else { 0 })
+  }
+
   radius = max(at.length(), first_radius)
   height = radius - outer_edge
   Parcel {
@@ -64,6 +77,11 @@ pub fn Parcel.is_spent(self) -> Bool { @portions_left == 0 }
 pub fn Parcel.swing(edit self, radians: F32) { @angle += radians }
 
 pub fn Parcel.step(edit self, edit disk: Disk, rotation: Rotation) {
+  // Whatever leaves the parcel lands in the disk.
+  claim every dye: Dye {
+    @load(dye) + disk.supplied.of(dye) == old @load(dye) + old disk.supplied.of(dye)
+  }
+
   if rotation.cell_under(@at()) is some(id) and not @is_spent() {
     disk.pour(id, @dye, @portion)
     @portions_left -= 1

@@ -24,3 +24,11 @@ test "a parcel that's dropped on the disk keeps pace with the cell below it" {
     if cell.density() > 0 { expect (start.center_of(id) - vec2(0, 30)).length() < 1.5 }
   }
 }
+
+// The farthest corner of a very wide, low window is well within this many ring widths.
+type Distance = Int where 0 <= it <= 2000
+
+test "no parcel stays in flight for ever" (distance: Distance, part: u8, angle: u8) {
+  at = direction(F32(angle) / 256 * tau) * (F32(distance) + F32(part) / 256)
+  expect land(at).supplied.jade == 30_000
+}

@@ -4,7 +4,7 @@ import random { Rng }
 import shading { Vec2, vec2 }
 import ./companion
 import ./gas { Dye }
-import ./parcel { Parcel }
+import ./parcel { Parcel, in_flight }
 
 // How fast each spout pours, as a percentage of what the companion usually gives.
 pub type Flow = Int where 10 <= it <= 200
@@ -62,10 +62,34 @@ pub fn Spouts.stop_those_left_running(edit self) {
   @all.retain(spout => not is_left_running(spout))
 }
 
+// The gas of this dye that it gives off in a step. At a flow of 100% that's 72,000 units, in 160
+// whole portions.
+pub spec fn Spout.output(self, flow: Flow, dye: Dye) -> Int {
+  if dye == @dye { 450 * flow / 100 * 160 } else { 0 }
+}
+
+pub spec fn Spouts.output(self, dye: Dye) -> Int { @all.sum(spout => spout.output(@flow, dye)) }
+
 pub fn Spouts.release(edit self, edit parcels: List<Parcel>, edit rng: Rng) {
+  claim every dye: Dye {
+    in_flight(parcels, dye) == in_flight(old parcels, dye) + old @output(dye)
+  }
+
   portion = full_portion * @flow / 100
-  for edit spout in @all {
-    for _ in 0..parcels_per_step {
+  for at, edit spout in @all {
+    invariant every dye: Dye {
+      in_flight(parcels, dye)
+        == in_flight(old parcels, dye) + (old @all)[..at].sum(done => done.output(@flow, dye))
+    }
+
+    spec before = parcels
+    for count in 0..parcels_per_step {
+      invariant every dye: Dye {
+        in_flight(parcels, dye)
+          == in_flight(before, dye)
+            + (if spout.dye == dye { count * portions * portion } else { 0 })
+      }
+
       spout.at = spout.at.mix(spout.goal, 0.12)
       (x, y) = rng.normal32_pair()
       parcels.push(Parcel(spout.at + vec2(x, y) * 1.1, spout.dye, portion, portions, 0.02))

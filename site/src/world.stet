@@ -7,7 +7,7 @@ import ./companion { Companion }
 import ./disk { Disk }
 import ./gas { Dye }
 import ./light_curve { LightCurve, Reading, readings_per_day }
-import ./parcel { Parcel }
+import ./parcel { Parcel, in_flight }
 import ./rings { Rotation, cell_count }
 import ./spouts { Spouts }
 
@@ -22,6 +22,17 @@ pub type World {
   pub companion: Companion,
   pub spouts: Spouts = Spouts(),
   rng: Rng,
+}
+  // Only a step lets gas in, and nothing else can lose what's on its way.
+  claim every method except [step, move_streams] {
+    every dye: Dye {
+      released(@parcels, @disk, dye) == released(old @parcels, old @disk, dye)
+    }
+  }
+
+// All the gas of this dye that the streams have brought, whether or not it has landed yet.
+spec fn released(parcels: [Parcel], disk: Disk, dye: Dye) -> Int {
+  in_flight(parcels, dye) + disk.supplied.of(dye)
 }
 
 // The companion's stream is already flowing when the world begins.
@@ -63,6 +74,14 @@ pub fn World.move_companion(edit self, bearing: F32) {
 }
 
 pub fn World.step(edit self) {
+  // All that the companion and the spouts give off stays in flight until it lands.
+  claim every dye: Dye {
+    released(@parcels, @disk, dye)
+      == released(old @parcels, old @disk, dye)
+        + (old @companion).output(@steps, dye)
+        + (old @spouts).output(dye)
+  }
+
   @steps += 1
   rotation = Rotation.at(F64(@steps))
   @move_streams(rotation)
@@ -71,6 +90,13 @@ pub fn World.step(edit self) {
 }
 
 fn World.move_streams(edit self, rotation: Rotation) {
+  claim every dye: Dye {
+    released(@parcels, @disk, dye)
+      == released(old @parcels, old @disk, dye)
+        + @companion.output(@steps, dye)
+        + (old @spouts).output(dye)
+  }
+
   if @companion.release(@steps, edit @rng) is some(parcel) { @parcels.push(parcel) }
   @spouts.release(edit @parcels, edit @rng)
   for edit parcel in @parcels { parcel.step(edit @disk, rotation) }

@@ -1,3 +1,5 @@
+import ./gas { Gas }
+
 test "the disk begins cold, more than half full, and with all four dyes" {
   disk = World().disk
   expect disk.cells.all(cell => not cell.is_hot)
@@ -92,4 +94,19 @@ test "a world that's fed and poured into keeps the figures and the curve that it
   light = world.curve.readings.sum(reading => (reading.brightness * 1000).to_int_clamped())
   expect books == [136_654_975, 85_047_299, 19_711_689, 241_413_963]
   expect (light, world.curve.flare_count) == (2_229_811, 1)
+}
+
+test "all of a tap lands in its own dye, even if the companion moves while it's falling" {
+  var world = World(Companion { feed: 0 })
+  before = world.disk.supplied
+  world.spouts.press(1, shading.vec2(0, each(0, 30, 48.5, 120)), :rose)
+  world.spouts.let_go(1, false)
+  for step in 0..6 * steps_per_day {
+    if step == 5 { world.move_companion(-1) }
+    world.step()
+  }
+
+  // That's ten steps, at 40% of 72,000 units each.
+  expect world.disk.supplied == Gas { ..before, rose: before.rose + 288_000 }
+  expect world.parcels.is_empty()
 }
