@@ -23,10 +23,11 @@ pub fn Cell.empty() -> Cell { Cell {} }
 
 pub fn Cell.density(self) -> Int { @gas.total() }
 
-// The rule of the switch. Between the two densities, a cell stays as it was.
+// The rule of the switch. Between the two densities, a cell stays as it was. The figures are
+// README.md's, so that a slip in the constants above can't change the rule too.
 pub spec fn obeys_switch(before: Cell, after: Cell) -> Bool {
-  if after.density() > heats_above { return after.is_hot }
-  if after.density() < cools_below { return not after.is_hot }
+  if after.density() > 40_000 { return after.is_hot }
+  if after.density() < 10_000 { return not after.is_hot }
   after.is_hot == before.is_hot
 }
 

@@ -1,8 +1,8 @@
 // The disk, and the books on its gas. Other modules can only pour gas in and let time pass, so the
 // rules here hold whatever they do.
-import ./cell { Cell, heats_above, obeys_switch }
+import ./cell { Cell, obeys_switch }
 import ./friction
-import ./gas { Dye, Gas }
+import ./gas { Dye, Gas, Share, whole }
 import ./rings { CellId, Rotation, cell_count }
 
 pub type Disk {
@@ -56,12 +56,37 @@ pub fn Disk.step(edit self, rotation: Rotation) {
 
   // A cell that's crowded enough to turn hot can't blink out at the very next step.
   claim every id in 0..cell_count {
-    if (old @cells)[id].density() > heats_above { @cells[id].is_hot }
+    if (old @cells)[id].density() > 40_000 { @cells[id].is_hot }
+  }
+
+  // Nor can one that's thin enough to cool blink on again, unless there's a crowd around it.
+  claim every id in 0..cell_count {
+    if (old @cells)[id].density() < 10_000 and gas_around(old @cells, rotation, id) <= 90_000 {
+      not @cells[id].is_hot
+    }
+  }
+
+  // A cell gains only from the cells that touch it, and at most a third of what they hold.
+  claim every id in 0..cell_count {
+    3 * (@cells[id].density() - (old @cells)[id].density()) <= gas_around(old @cells, rotation, id)
   }
 
   flow = @flow(rotation)
   @cells = List.filled_by(cell_count, id => @cells[id].after_step(flow.cells[id]))
   (@swallowed, @flung_off) = (flow.swallowed, flow.flung_off)
+}
+
+// All the gas in the cells that touch this one.
+spec fn gas_around(cells: [Cell], rotation: Rotation, id: Int) -> Int {
+  range_list(0, cell_count).sum(from => gas_touching(cells, rotation, from, id))
+}
+
+spec fn gas_touching(cells: [Cell], rotation: Rotation, from: Int, id: Int) -> Int {
+  if 0 <= from < min(cells.size, cell_count) and rotation.neighbors(from).has(id) {
+    cells[from].density()
+  } else {
+    0
+  }
 }
 
 // Where the gas will be after a step.
@@ -81,6 +106,9 @@ fn Disk.flow(self, rotation: Rotation) -> Flow {
   claim every dye: Dye { result.total(dye) == @supplied.of(dye) }
   claim result.has_lost_at_least(@swallowed, @flung_off)
   claim every id in 0..cell_count { 4 * result.cells[id].total() >= @cells[id].density() }
+  claim every id in 0..cell_count {
+    3 * (result.cells[id].total() - @cells[id].density()) <= gas_around(@cells, rotation, id)
+  }
 
   var flow = Flow {
     cells: List.filled(cell_count, Gas {}),
@@ -94,10 +122,19 @@ fn Disk.flow(self, rotation: Rotation) -> Flow {
         == @cells[..id].sum(cell => cell.gas.of(dye)) + @swallowed.of(dye) + @flung_off.of(dye)
     }
 
+    invariant every to in 0..cell_count {
+      3 * (flow.cells[to].total() - (if to < id { @cells[to].density() } else { 0 }))
+        <= range_list(0, id).sum(from => gas_touching(@cells, rotation, from, to))
+    }
+
     flow.share_out(@cells, id, rotation)
   }
 
   flow
+}
+
+spec fn gain(before: Flow, after: Flow, id: CellId) -> Int {
+  after.cells[id].total() - before.cells[id].total()
 }
 
 // Divides one cell's gas between its neighbors, the star, space and itself.
@@ -107,25 +144,44 @@ fn Flow.share_out(edit self, cells: [Cell], id: CellId, rotation: Rotation) {
   claim every other in 0..cell_count { @cells[other].total() >= (old @cells)[other].total() }
   claim @has_lost_at_least(old @swallowed, old @flung_off)
   claim 4 * @cells[id].total() >= cells[id].density()
+  claim gain(old self, self, id) <= cells[id].density()
+  claim every to in 0..cell_count {
+    to == id or 3 * gain(old self, self, to) <= gas_touching(cells, rotation, id, to)
+  }
 
   (cell, around) = (cells[id], rotation.neighbors(id))
   var gas = cell.gas
-  gas.give(friction.spread(cell, cells[around.ahead]), edit @cells[around.ahead])
-  gas.give(friction.spread(cell, cells[around.behind]), edit @cells[around.behind])
+  @pass(edit gas, friction.spread(cell, cells[around.ahead]), around.ahead)
+  @pass(edit gas, friction.spread(cell, cells[around.behind]), around.behind)
   if around.outer is some(outer) {
-    gas.give(friction.spread(cell, cells[outer]), edit @cells[outer])
+    @pass(edit gas, friction.spread(cell, cells[outer]), outer)
   } else {
     gas.give(friction.spill(cell), edit @flung_off)
   }
 
   sinking = friction.sinking(cell, rings.ring_of(id))
   if around.inner is some(inner) {
-    gas.give(friction.spread(cell, cells[inner]), edit @cells[inner])
-    gas.give(sinking, edit @cells[inner])
+    @pass(edit gas, friction.spread(cell, cells[inner]), inner)
+    @pass(edit gas, sinking, inner)
   } else {
     gas.give(sinking, edit @swallowed)
   }
 
   gas.give(friction.wind(cell), edit @flung_off)
   @cells[id].add(gas)
+}
+
+fn Flow.pass(edit self, edit gas: Gas, share: Share, to: CellId) {
+  claim every dye: Dye {
+    @total(dye) + gas.of(dye) == old @total(dye) + old gas.of(dye)
+  }
+
+  claim gain(old self, self, to) == old gas.total() - gas.total() >= 0
+  claim 5 * gain(old self, self, to) <= old gas.total()
+
+  // These shares are the most that ever spreads, and the most that ever sinks.
+  claim if share <= whole / 7 { 7 * gain(old self, self, to) <= old gas.total() }
+  claim if share <= whole * 18 / 100 { 100 * gain(old self, self, to) <= 18 * old gas.total() }
+
+  gas.give(share, edit @cells[to])
 }

@@ -76,3 +76,19 @@ test "in one step, a cell's gas reaches its four neighbors and nowhere else" (id
 
   expect (disk.swallowed.violet > 0) == (rings.ring_of(id) == 0)
 }
+
+test "a cell that has just cooled takes over 30,000 more units to turn hot again" {
+  var disk = Disk(), steps = 0
+  id = rings.first_cell(25)
+  disk.pour(id, :jade, 40_001)
+  while disk.cells[id].is_hot {
+    run(edit disk, steps, steps + 1)
+    steps += 1
+  }
+
+  expect steps > 1
+  disk.pour(id, :jade, 30_000)
+  expect not disk.cells[id].is_hot
+  disk.pour(id, :jade, 40_001 - disk.cells[id].density())
+  expect disk.cells[id].is_hot
+}

@@ -18,6 +18,8 @@ fn pressure(cell: Cell) -> Int {
 
 // Gas spreads to a neighbor whose pressure is lower.
 pub fn spread(from: Cell, to: Cell) -> Share {
+  claim result <= whole / 7
+
   (here, there) = (pressure(from), pressure(to))
   if here <= there { return 0 }
   (if from.is_hot { hot_spread } else { cold_spread }) * (here - there) / here
@@ -27,6 +29,8 @@ pub fn spread(from: Cell, to: Cell) -> Share {
 // where the rings are shorter, or else it would jam there and never rest. Hot gas only picks up
 // speed as it warms through, which gives a front time to cross the disk before it drains.
 pub fn sinking(cell: Cell, ring: Ring) -> Share {
+  claim result <= whole * 18 / 100
+
   radius = rings.radius(ring)
   cold = whole * 168 / 1000 / radius
   hot = whole * (150 - radius) / 1000

@@ -31,7 +31,23 @@ fn list_rings() -> List<Ring> {
   rings
 }
 
-pub fn ring_of(id: CellId) -> Ring { ring_of_each[id] }
+// The build checks the table, which is too long for a proof to work through.
+const is_table_right: Bool = lists_each_ring(ring_of_each)
+
+fn lists_each_ring(rings: [Ring]) -> Bool {
+  every id, ring in rings { first_cell(ring) <= id < first_cell(ring) + size(ring) }
+}
+
+pub fn ring_of(id: CellId) -> Ring {
+  claim is_in_ring(id, result)
+
+  prove is_table_right
+  ring_of_each[id]
+}
+
+spec fn is_in_ring(id: CellId, ring: Int) -> Bool {
+  0 <= ring < ring_count and first_cell(ring) <= id < first_cell(ring) + size(ring)
+}
 
 // Turns for each step, by Kepler's third law. The rim goes round in 16 seconds.
 pub fn orbit_speed(radius: F32) -> F32 {
@@ -76,9 +92,21 @@ pub fn Rotation.center_of(self, id: CellId) -> Vec2 {
 // The star is inside the first ring, and empty space is outside the last.
 pub data Neighbors { ahead: CellId, behind: CellId, inner: CellId?, outer: CellId? }
 
+pub spec fn Neighbors.has(self, id: Int) -> Bool {
+  @ahead == id
+    or @behind == id
+    or (@inner is some(inner) and inner == id)
+    or (@outer is some(outer) and outer == id)
+}
+
 // A cell's edge overlaps two cells of the next ring. It touches just one at each step, at a point
 // that hops along the edge, so that over time each gets its fair part.
 pub fn Rotation.neighbors(self, id: CellId) -> Neighbors {
+  // No cell is a neighbor twice over, or its own.
+  claim result.ahead != result.behind and not result.has(id)
+  claim if result.inner is some(inner) { inner < min(result.ahead, result.behind) }
+  claim if result.outer is some(outer) { outer > max(result.ahead, result.behind) }
+
   ring = ring_of(id)
   (first, count) = (first_cell(ring), size(ring))
   angle = @turns[ring] + (F64(id - first) + @contact) / F64(count)

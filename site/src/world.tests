@@ -110,3 +110,51 @@ test "all of a tap lands in its own dye, even if the companion moves while it's 
   expect world.disk.supplied == Gas { ..before, rose: before.rose + 288_000 }
   expect world.parcels.is_empty()
 }
+
+// The fewest steps for which any cell stayed hot, stayed cold, and took to do one and then the
+// other.
+data Spells { hot: Int? = none, cold: Int? = none, both: Int? = none }
+
+fn shortest_spells(edit world: World, days: Int) -> Spells {
+  var shortest = Spells {}, flips = List.filled(cell_count, List<Int>())
+  for step in 0..days * steps_per_day {
+    world.step()
+    for id, cell in world.disk.cells {
+      // Every cell begins cold, so a hot one has flipped an odd number of times.
+      count = flips[id].size
+      if cell.is_hot == (count % 2 == 1) { continue }
+      flips[id].push(step)
+      if count < 1 { continue }
+      edit ended = if cell.is_hot { shortest.cold } else { shortest.hot }
+      keep_least(edit ended, step - flips[id][count - 1])
+      if count > 1 { keep_least(edit shortest.both, step - flips[id][count - 2]) }
+    }
+  }
+
+  shortest
+}
+
+fn keep_least(edit least: Int?, steps: Int) { least = min(least else steps, steps) }
+
+test "left alone, a cell stays hot or cold for a tenth of a day, and takes a third to do both" {
+  set_time_limit(5m)
+  var world = World(Companion { feed: each(100, 130, 200) })
+  expect shortest_spells(edit world, 60)
+      is Spells { hot: some(hot), cold: some(cold), both: some(both) }
+    and hot >= 6
+    and cold >= 6
+    and both >= 20
+}
+
+test "under the heaviest pouring a cell can flip twice as soon, but is no quicker to do both" {
+  set_time_limit(5m)
+  var world = World()
+  world.spouts.flow = 200
+  radius: F32 = each(8, 20, 35)
+  for finger in 0..each(1, 3, 10) { world.spouts.press(finger, shading.vec2(0, radius), :jade) }
+  expect shortest_spells(edit world, 20)
+      is Spells { hot: some(hot), cold: some(cold), both: some(both) }
+    and hot >= 3
+    and cold >= 3
+    and both >= 20
+}
