@@ -2,7 +2,7 @@
 import random { Rng }
 import shading { Vec2, direction, noise, vec2 }
 import ./gas { Dye }
-import ./parcel { Parcel }
+import ./parcel { Parcel, in_flight }
 
 // The distances from the white dwarf to the companion's middle, and to the tip where gas leaves it.
 pub const separation: F32 = 96
@@ -28,17 +28,19 @@ pub spec fn Companion.output(self, steps: Size, dye: Dye) -> Int {
   if @feed > 0 and dye == dye_at(steps) { portions * portion_at(steps, @feed) } else { 0 }
 }
 
-// The parcel that leaves at this step. The stream swells and reaches deeper by turns, which is why
-// no two flares are alike.
-pub fn Companion.release(self, steps: Size, edit rng: Rng) -> Parcel? {
-  claim every dye: Dye { (result?.load(dye) else 0) == @output(steps, dye) }
+// Adds the parcel that leaves at this step. The stream swells and reaches deeper by turns, which is
+// why no two flares are alike.
+pub fn Companion.release(self, steps: Size, edit parcels: List<Parcel>, edit rng: Rng) {
+  claim every dye: Dye {
+    in_flight(parcels, dye) == in_flight(old parcels, dye) + @output(steps, dye)
+  }
 
-  if @feed == 0 { return none }
+  if @feed == 0 { return }
   reach = weather(steps, 1900, 7.5)
   (x, y) = rng.normal32_pair()
   drift = (0.022 + reach * 0.03) * (1 + y * 0.4)
   at = direction(@bearing + x * 0.004) * (tip + 1)
-  Parcel(at, dye_at(steps), portion_at(steps, @feed), portions, max(drift, 0.002))
+  parcels.push(Parcel(at, dye_at(steps), portion_at(steps, @feed), portions, max(drift, 0.002)))
 }
 
 fn portion_at(steps: Size, feed: Feed) -> Size {

@@ -32,6 +32,15 @@ pub fn Disk.held(self) -> Gas {
   held
 }
 
+// The ledger's figure for "In the disk".
+pub spec fn Disk.total_held(self) -> Int {
+  @supplied.total() - @swallowed.total() - @flung_off.total()
+}
+
+pub spec fn Disk.has_hot_cell(self) -> Bool {
+  any cell in @cells { cell.is_hot }
+}
+
 pub fn Disk.pour(edit self, id: CellId, dye: Dye, amount: Size) {
   claim every other: Dye {
     poured = if other == dye { amount } else { 0 }

@@ -18,10 +18,16 @@ const resting_light: F32 = 36_000
 // How much brighter the disk would be, just for its heat, if every cell were hot.
 const heat_light: F32 = 36
 
+// The reading has the ledger's totals for this disk, and shows whether any of its cells is hot.
+pub spec fn Reading.is_true_of(self, disk: Disk) -> Bool {
+  @supplied == disk.supplied.total()
+    and @held == disk.total_held()
+    and (@hot_share != 0) == disk.has_hot_cell()
+}
+
 // Gas also shines as it sinks, and the more so the deeper it is in the star's pull.
 pub fn Reading.of(disk: Disk) -> Reading {
-  claim result.supplied == disk.supplied.total()
-  claim result.held == disk.supplied.total() - disk.swallowed.total() - disk.flung_off.total()
+  claim result.is_true_of(disk)
 
   var sinking_light: F32 = 0
   for id, cell in disk.cells {
@@ -66,6 +72,13 @@ pub type LightCurve {
 pub fn LightCurve.new() -> LightCurve { LightCurve {} }
 
 pub fn LightCurve.add(edit self, reading: Reading) {
+  // The new reading comes last, the others keep their order, and only the oldest can drop off.
+  claim @taken == old @taken + 1
+  claim @readings.last() is some(last) and identical(last, reading)
+  claim every back in 1..@readings.size {
+    identical(@readings[@readings.size - 1 - back], (old @readings)[old @readings.size - back])
+  }
+
   @watch_for_flare(reading.brightness)
   if @readings.size == readings_kept { _ = @readings.remove(0) }
   @readings.push(reading)

@@ -95,3 +95,14 @@ pub fn Parcel.step(edit self, edit disk: Disk, rotation: Rotation) {
   @radius = max(@radius - @fall, first_radius)
   @angle += @spin / @radius.powi(2)
 }
+
+pub fn move_parcels(edit parcels: List<Parcel>, edit disk: Disk, rotation: Rotation) {
+  // No parcel is dropped while it still holds gas.
+  claim every dye: Dye {
+    in_flight(parcels, dye) + disk.supplied.of(dye)
+      == in_flight(old parcels, dye) + old disk.supplied.of(dye)
+  }
+
+  for edit parcel in parcels { parcel.step(edit disk, rotation) }
+  parcels.retain(parcel => not parcel.is_spent())
+}

@@ -7,28 +7,44 @@ import ./companion { Companion }
 import ./disk { Disk }
 import ./gas { Dye }
 import ./light_curve { LightCurve, Reading, readings_per_day }
-import ./parcel { Parcel, in_flight }
+import ./parcel { Parcel, in_flight, move_parcels }
 import ./rings { Rotation, cell_count }
 import ./spouts { Spouts }
 
 // A day passes in a second.
 pub const steps_per_day = 60
 
+// `history` is the disk as it was at the start and after each step. It's only there for the proofs,
+// and is never stored.
 pub type World {
   pub readonly disk: Disk,
   pub readonly parcels: List<Parcel> = [],
-  pub readonly curve: LightCurve = LightCurve(),
+  pub readonly curve: LightCurve,
   pub readonly steps: Size = 0,
   pub companion: Companion,
   pub spouts: Spouts = Spouts(),
   rng: Rng,
+  history: ProofOnly<List<Disk>>,
 }
+  claim @history.size == @steps + 1 and @history[@steps] == @disk
+  claim is_curve_of(@curve, @history)
+  claim every method except [step] { @history == old @history }
   // Only a step lets gas in, and nothing else can lose what's on its way.
-  claim every method except [step, move_streams] {
+  claim every method except [step] {
     every dye: Dye {
       released(@parcels, @disk, dye) == released(old @parcels, old @disk, dye)
     }
   }
+
+// The disk was read at the start and at every sixth step, which is ten times a day, and the curve
+// has those readings in order.
+spec fn is_curve_of(curve: LightCurve, history: [Disk]) -> Bool {
+  dropped = curve.taken - curve.readings.size
+  curve.taken == (history.size + 5) / 6 and every at, reading in curve.readings {
+    disk = history[6 * (dropped + at)]
+    reading.is_true_of(disk) and if Reading.of(disk) returns again { identical(reading, again) }
+  }
+}
 
 // All the gas of this dye that the streams have brought, whether or not it has landed yet.
 spec fn released(parcels: [Parcel], disk: Disk, dye: Dye) -> Int {
@@ -37,10 +53,14 @@ spec fn released(parcels: [Parcel], disk: Disk, dye: Dye) -> Int {
 
 // The companion's stream is already flowing when the world begins.
 pub fn World.new(companion: Companion = Companion {}) -> World {
-  var world = World { disk: starting_disk(), companion, rng: random.new(1) }
-  for step in -200..0 { world.move_streams(Rotation.at(F64(step))) }
-  world.curve.add(Reading.of(world.disk))
-  world
+  var disk = starting_disk(), parcels = List<Parcel>(), curve = LightCurve(), rng = random.new(1)
+  for step in -200..0 {
+    companion.release(0, edit parcels, edit rng)
+    move_parcels(edit parcels, edit disk, Rotation.at(F64(step)))
+  }
+
+  curve.add(Reading.of(disk))
+  World { disk, parcels, curve, companion, rng, history: proof_only([disk]) }
 }
 
 // The disk begins nearly full, so that the first flare isn't long in coming.
@@ -64,7 +84,12 @@ fn starting_gas(at: Vec2, dye: Dye) -> Size {
   (crowding * max(cos(around), 0).powi(2) * heats_above).to_int_clamped(0, heats_above)
 }
 
-pub fn World.day(self) -> Size { @steps / steps_per_day }
+pub fn World.day(self) -> Size {
+  // A day on the page is ten readings long.
+  claim result == (@curve.taken - 1) / 10
+
+  @steps / steps_per_day
+}
 
 // Gas that's in flight moves too, so that the stream stays joined to the companion.
 pub fn World.move_companion(edit self, bearing: F32) {
@@ -82,23 +107,14 @@ pub fn World.step(edit self) {
         + (old @spouts).output(dye)
   }
 
+  claim @history == old @history + [@disk]
+
   @steps += 1
   rotation = Rotation.at(F64(@steps))
-  @move_streams(rotation)
-  @disk.step(rotation)
-  if @steps % (steps_per_day / readings_per_day) == 0 { @curve.add(Reading.of(@disk)) }
-}
-
-fn World.move_streams(edit self, rotation: Rotation) {
-  claim every dye: Dye {
-    released(@parcels, @disk, dye)
-      == released(old @parcels, old @disk, dye)
-        + @companion.output(@steps, dye)
-        + (old @spouts).output(dye)
-  }
-
-  if @companion.release(@steps, edit @rng) is some(parcel) { @parcels.push(parcel) }
+  @companion.release(@steps, edit @parcels, edit @rng)
   @spouts.release(edit @parcels, edit @rng)
-  for edit parcel in @parcels { parcel.step(edit @disk, rotation) }
-  @parcels.retain(parcel => not parcel.is_spent())
+  move_parcels(edit @parcels, edit @disk, rotation)
+  @disk.step(rotation)
+  @history = proof_only(@history + [@disk])
+  if @steps % (steps_per_day / readings_per_day) == 0 { @curve.add(Reading.of(@disk)) }
 }
