@@ -110,4 +110,8 @@ pub fn LightCurve.reading_before(self, count: Size) -> Reading {
   @readings.get(max(@readings.size - 1 - count, 0)) else Reading { brightness: 0, hot_share: 0 }
 }
 
-pub fn LightCurve.latest(self) -> Reading { @reading_before(0) }
+pub fn LightCurve.latest(self) -> Reading {
+  claim if @readings.last() is some(last) { identical(result, last) }
+
+  @reading_before(0)
+}

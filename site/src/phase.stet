@@ -73,6 +73,12 @@ pub fn phase_of(curve: LightCurve) -> Phase {
   claim if is_cold_with_gas and has_only_lost(curve.readings) { result is :draining | :cooling }
   claim if is_cold_with_gas and has_only_gained(curve.readings) { result == :resting }
 
+  // Only "Cooling" may be said both with hot cells and without.
+  spec is_cold = curve.latest().hot_share == 0
+  claim if result is :sparking | :spreading | :flaring | :steady { not is_cold }
+  claim if result is :resting | :draining { is_cold }
+  claim (result == :starved) == (is_cold and curve.latest().brightness < 0.3)
+
   now = curve.latest()
   if now.hot_share == 0 {
     if now.brightness < 0.3 { return :starved }

@@ -4,10 +4,10 @@ import ./world { World, steps_per_day }
 
 // Runs a world on to the start of a day, and returns the titles that it shows, without repeats.
 fn titles_until(edit world: World, day: Int) -> List<Text> {
-  var seen: List<Text> = [title(phase_of(world.curve))]
+  var seen: List<Text> = [title(world.phase())]
   while world.day() < day {
     world.step()
-    shown = title(phase_of(world.curve))
+    shown = title(world.phase())
     if seen.last() != shown { seen.push(shown) }
   }
 

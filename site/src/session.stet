@@ -9,7 +9,6 @@ import ./draw/scene { Scene }
 import ./gas { Dye }
 import ./layout { Layout, box_of }
 import ./ledger { Books }
-import ./phase { phase_of }
 import ./spouts { Flow }
 import ./world { World, steps_per_day }
 
@@ -36,7 +35,7 @@ pub var shows_cells = false
 
 pub live readings_taken = @running.curve.taken
 pub live day = @running.day()
-pub live phase_now = phase_of(@running.curve)
+pub live phase_now = @running.phase()
 pub live flare_count = @running.curve.flare_count
 pub live flares = @running.curve.flares
 

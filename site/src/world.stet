@@ -8,6 +8,7 @@ import ./disk { Disk }
 import ./gas { Dye }
 import ./light_curve { LightCurve, Reading, readings_per_day }
 import ./parcel { Parcel, in_flight, move_parcels }
+import ./phase { Phase, phase_of }
 import ./rings { Rotation, cell_count }
 import ./spouts { Spouts }
 
@@ -89,6 +90,51 @@ pub fn World.day(self) -> Size {
   claim result == (@curve.taken - 1) / 10
 
   @steps / steps_per_day
+}
+
+// The disk as it was this many tenths of a day before the curve's latest reading.
+spec fn World.disk_before(self, tenths: Int) -> Disk {
+  @history[max(6 * (@steps / 6 - max(tenths, 0)), 0)]
+}
+
+// At each tenth of the last five days, the disk has held less gas than at those before it.
+spec fn World.has_only_lost(self) -> Bool {
+  @steps >= 300 and every earlier in 0..=50 {
+    every later in 0..earlier { @gain(earlier, later) < 0 }
+  }
+}
+
+spec fn World.has_only_gained(self) -> Bool {
+  @steps >= 300 and every earlier in 0..=50 {
+    every later in 0..earlier { @gain(earlier, later) > 0 }
+  }
+}
+
+spec fn World.gain(self, earlier: Int, later: Int) -> Int {
+  @disk_before(later).total_held() - @disk_before(earlier).total_held()
+}
+
+// What the caption says. These claims are about the disk itself, where phase_of's are about a
+// curve.
+pub fn World.phase(self) -> Phase {
+  spec now = @disk_before(0)
+  claim if result is :sparking | :spreading | :flaring | :steady { now.has_hot_cell() }
+  claim if result is :resting | :draining | :starved { not now.has_hot_cell() }
+  claim if @has_only_lost() { result != :resting and result != :steady }
+  claim if @has_only_gained() { result != :draining }
+  claim if result == :steady {
+    now.supplied.total() - @disk_before(10).supplied.total() >= 2_000_000
+  }
+
+  spec readings = @curve.readings
+  spec last = readings.size - 1
+  prove every later in 0..=last {
+    every earlier in 0..later {
+      readings[later].held - readings[earlier].held == @gain(last - earlier, last - later)
+    }
+  }
+
+  phase_of(@curve)
 }
 
 // Gas that's in flight moves too, so that the stream stays joined to the companion.
