@@ -63,11 +63,29 @@ spec fn supplied_in_past_day(readings: [Reading]) -> Int {
   readings[last].supplied - readings[last - readings_per_day].supplied
 }
 
+spec fn has_fallen_by_a_tenth(readings: [Reading]) -> Bool {
+  last = readings.size - 1
+  last > 0 and readings[last].brightness < readings[max(last - 5, 0)].brightness * 0.9
+}
+
+// The last four days began at their highest and ended at their lowest.
+spec fn is_four_day_fall(readings: [Reading]) -> Bool {
+  (first, last) = (readings.size - 41, readings.size - 1)
+  first >= 0 and every at in first + 1..last {
+    readings[first].held > readings[at].held > readings[last].held
+  }
+}
+
+spec fn has_flared_for_two_weeks(curve: LightCurve) -> Bool {
+  curve.flares.last() is some(flare) and not flare.is_over and curve.taken - 1 - flare.began >= 140
+}
+
 pub fn phase_of(curve: LightCurve) -> Phase {
   claim if result == :cooling { is_getting_dimmer(curve.readings) }
   claim if has_only_lost(curve.readings) { result != :resting and result != :steady }
   claim if has_only_gained(curve.readings) { result != :draining }
   claim if result == :steady { supplied_in_past_day(curve.readings) >= 2_000_000 }
+  claim if result == :cooling { has_fallen_by_a_tenth(curve.readings) }
 
   spec is_cold_with_gas = curve.latest().hot_share == 0 and curve.latest().brightness >= 0.3
   claim if is_cold_with_gas and has_only_lost(curve.readings) { result is :draining | :cooling }
@@ -78,6 +96,11 @@ pub fn phase_of(curve: LightCurve) -> Phase {
   claim if result is :sparking | :spreading | :flaring | :steady { not is_cold }
   claim if result is :resting | :draining { is_cold }
   claim (result == :starved) == (is_cold and curve.latest().brightness < 0.3)
+  claim (result == :steady)
+    == (not is_cold
+      and has_flared_for_two_weeks(curve)
+      and supplied_in_past_day(curve.readings) >= 2_000_000
+      and not is_four_day_fall(curve.readings))
 
   now = curve.latest()
   if now.hot_share == 0 {

@@ -196,3 +196,14 @@ test phase_of_long_flare {
   8_000_000, 7_000_000 => :steady
   8_000_000, 9_000_000 => :flaring
 }
+
+test "a flare is stuck from two weeks after it began, and not a reading sooner" {
+  var curve = LightCurve(), phases = List<Phase>()
+  for at in 0..200 {
+    brightness: F32 = if at < 30 { 7 } else { 20 }
+    curve.add(Reading { brightness, hot_share: 0.1, supplied: at * 1_000_000 })
+    phases.push(phase_of(curve))
+  }
+
+  expect phases.find(:steady) == 30 + 140
+}
