@@ -96,11 +96,15 @@ test "a world that's fed and poured into keeps the figures and the curve that it
   expect (light, world.curve.flare_count) == (2_229_811, 1)
 }
 
+fn tap(edit world: World, at: Vec2) {
+  world.spouts.press(1, at, :rose)
+  world.spouts.let_go(1, false)
+}
+
 test "all of a tap lands in its own dye, even if the companion moves while it's falling" {
   var world = World(Companion { feed: 0 })
   before = world.disk.supplied
-  world.spouts.press(1, shading.vec2(0, each(0, 30, 48.5, 120)), :rose)
-  world.spouts.let_go(1, false)
+  tap(edit world, shading.vec2(0, each(0, 30, 48.5, 120)))
   for step in 0..6 * steps_per_day {
     if step == 5 { world.move_companion(-1) }
     world.step()
@@ -109,6 +113,68 @@ test "all of a tap lands in its own dye, even if the companion moves while it's 
   // That's ten steps, at 40% of 72,000 units each.
   expect world.disk.supplied == Gas { ..before, rose: before.rose + 288_000 }
   expect world.parcels.is_empty()
+}
+
+// Runs a world for some days, and returns the most cells that were hot at once.
+fn most_hot_in(edit world: World, days: Int) -> Int {
+  var most = 0
+  for _ in 0..days * steps_per_day {
+    world.step()
+    most = max(most, world.disk.cells.count(cell => cell.is_hot))
+  }
+
+  most
+}
+
+test "a tap sets off a full disk, from a third to four fifths of the way out" {
+  set_time_limit(3m)
+  var world = World(Companion { feed: 0 })
+  tap(edit world, shading.direction(each(0, 2, 4)) * each(16.2, 23, 31, 39))
+  expect most_hot_in(edit world, 4) > cell_count / 2 and world.curve.flare_count == 1
+}
+
+test "by the star or the rim it takes a greater flow, and the least flow does nothing" {
+  set_time_limit(3m)
+  var world = World(Companion { feed: 0 })
+  (radius, flow, flares) = each((8, 40, 0), (8, 200, 1), (45, 40, 0), (45, 200, 1), (30, 10, 0))
+  world.spouts.flow = flow
+  tap(edit world, shading.vec2(0, F32(radius)))
+  _ = most_hot_in(edit world, 6)
+  expect world.curve.flare_count == flares
+}
+
+test "just under a third of the way out, a tap can fall short of tipping any cell" {
+  var world = World(Companion { feed: 0 })
+  tap(edit world, shading.vec2(15, 0))
+  expect most_hot_in(edit world, 4) == 0
+}
+
+test "the same tap fizzles just after a flare, and sets one off once the disk has refilled" {
+  set_time_limit(3m)
+  var world = World()
+  _ = most_hot_in(edit world, 14)
+  tap(edit world, shading.vec2(0, 35))
+  expect 0 < most_hot_in(edit world, 4) < 60
+  expect world.phase() == :resting and world.curve.flare_count == 1
+
+  expect most_hot_in(edit world, 9) == 0
+  var untapped = copy world
+  expect most_hot_in(edit untapped, 4) == 0
+  tap(edit world, shading.vec2(0, 35))
+  expect most_hot_in(edit world, 4) > cell_count / 2 and world.curve.flare_count == 2
+}
+
+test "even the heaviest tap fizzles in a disk that has drained for two months" {
+  set_time_limit(3m)
+  var drained = World(Companion { feed: 0 })
+  _ = most_hot_in(edit drained, 60)
+  drained.spouts.flow = 200
+  for radius in [0, 8, 15, 23, 31, 39, 45] {
+    var world = copy drained
+    tap(edit world, shading.vec2(0, F32(radius)))
+    expect 0 < most_hot_in(edit world, 6) < cell_count / 8
+    expect world.curve.flare_count == 0 and world.curve.latest().hot_share == 0
+  }
 }
 
 // The fewest steps for which any cell stayed hot, stayed cold, and took to do one and then the
