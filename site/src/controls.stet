@@ -1,5 +1,6 @@
 // The controls for the gas that goes in, and for time.
 import icons { Icon }
+import ./forecast { forecast_for }
 import ./gas { Dye }
 import ./help
 import ./session { Pace }
@@ -59,17 +60,8 @@ pub view Feeding() {
       />
       <output>"{session.feed}%"</output>
     </label>
-    <small>{forecast(session.feed)}</small>
+    <small>{forecast_for(session.feed)}</small>
   </section>
-}
-
-table forecast(feed: Int) -> Str {
-  0         => "Off. The disk gets only what you pour."
-  1..=49    => "A trickle drains away without a flare."
-  50..=79   => "Flares are few and far between."
-  80..=109  => "A flare comes every few weeks."
-  110..=129 => "Flares crowd together, and may merge."
-  else      => "A flood keeps the disk hot."
 }
 
 pub view Timing() {

@@ -1,5 +1,5 @@
 import shading { vec2 }
-import test_tabs { css, wait }
+import test_tabs { css, open_tab, wait }
 import ./helpers { color_of, is_jade, is_violet, lightness, look, open_world, point_at }
 
 with test_tabs
@@ -69,4 +69,17 @@ test "turning the feed off ends the companion's stream" {
   wait(3s)
   look(tab)
   expect helpers.colors_across_stream(tab).all(color => lightness(color) < 140)
+}
+
+test "the line under the Feed slider follows it" {
+  tab = open_tab("/")
+  expect tab.is_visible("A flare comes every few weeks.")
+  tab.type("Feed", "40")
+  expect tab.is_visible("A trickle drains away without a flare.")
+  tab.type("Feed", "130")
+  expect tab.is_visible("A flood keeps the disk hot.")
+
+  // These are the settings that forecast.tests tries on a disk.
+  expect ["min", "max", "step"].map(name => tab.attribute("Feed", name) else "")
+    == ["0", "200", "10"]
 }
