@@ -27,6 +27,9 @@ pub type Holder = pointer(id: Int) | left_running | nobody
 pub data Spout { at: Vec2, goal: Vec2, dye: Dye, holder: Holder, age: Size = 0 }
 
 pub type Spouts { pub readonly all: List<Spout> = [], pub flow: Flow = 40 }
+  // At most six are left running, and no finger pours two.
+  claim @all.count(spout => spout.holder == :left_running) <= 6
+  claim every id: Int { @all.count(spout => spout.holder == :pointer(id)) <= 1 }
 
 pub fn Spouts.new() -> Spouts { Spouts {} }
 
@@ -44,7 +47,11 @@ pub fn Spouts.drag(edit self, id: Int, to: Vec2) {
 
 // If that leaves too many running, the oldest stops.
 pub fn Spouts.let_go(edit self, id: Int, keeps_running: Bool) {
+  claim every spout in @all { spout.holder != :pointer(id) }
+
   for edit spout in @all {
+    invariant @all.count(is_left_running) + @all.count(held => held.holder == :pointer(id)) <= 7
+
     if spout.holder == :pointer(id) {
       spout.holder = if keeps_running { :left_running } else { :nobody }
     }
