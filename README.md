@@ -3,12 +3,14 @@ Why do some stars brighten suddenly every few weeks? This is a dwarf nova, drawn
 
     stet run    # builds it, and serves it at http://127.0.0.1:8080
 
-- **Press and hold** anywhere to pour gas, in one of four dyes. A tap sets off a full disk, and fizzles in a thin one. Each finger pours a stream, and up to six can be left running.
+- **Press and hold** anywhere to pour gas, in one of four dyes. A tap about halfway out sets off a full disk, and fizzles in a thin one. Each finger pours a stream, and up to six can be left running.
 - **Change the companion's feed.** A trickle drains away without a flare, and a flood keeps the disk hot. Even at the usual feed it can stick hot for some months, as Z Camelopardalis does.
 - **Show the cells,** and slow time down to watch them tip one by one. A diagram has a dot for every cell, going round the loop between the two thresholds.
 - Press **?** for an explanation, things to try and the keys.
 
 ## Its rules
+A day has 60 steps. In each, the streams shed some gas into the cells, and then friction acts.
+
 Gas is counted in whole units. It counts as supplied when it lands in a cell, so a stream that's still in flight isn't in the books. The gas that the disk begins with is.
 
 The caption tells a flare as "A hot patch", "Heat front", "Flare" and "Cooling". It says **"Cooling"** once the blaze is past, while the light is at its dimmest of the last half day and has fallen by a tenth in that time.
@@ -18,18 +20,28 @@ A cold disk is **"Storing gas" or "Draining"** by the last four days of "In the 
 A flare that has lasted two weeks is **"Stuck hot"** as long as two million units have landed in the last day, which is nearly half the usual feed, and the last four days don't show it draining by that same rule. Otherwise it's "Flare" or "Cooling", by its light.
 
 These are proved, for any pouring and any number of steps:
-- **Gas in the disk plus gas swallowed or flung off equals gas supplied,** for each dye by itself. Pouring adds just what was poured, to just that cell. A step supplies nothing, and never lowers the total that's been swallowed or flung off. The four figures that are worked out for the page add up too.
-- **A cell turns hot when it holds over 40,000 units, cools when it holds under 10,000, and otherwise stays as it was.** So it can't flicker: it holds over four times as much whenever it turns hot as whenever it cools, and one that has just turned hot is still hot after the next step.
-- **The caption never says "Cooling" while the disk is getting brighter.** It says it only when the curve's latest point is the lowest of the last half day.
+- **Gas in the disk plus gas swallowed or flung off equals gas supplied,** for each dye by itself. Pouring adds just what was poured, to just that cell, and friction supplies nothing. No dye that's been swallowed or flung off ever comes back. The four figures that are worked out for the page are the disk's own, so they add up too.
+- **No gas is lost or made on its way to the disk.** In each dye, all that the companion and the viewer's streams have given off is still in flight, or has landed. At most six streams are left running.
+- **A cell turns hot when it holds over 40,000 units, cools when it holds under 10,000, and otherwise stays as it was.** So it can't flicker: it holds over four times as much whenever it turns hot as whenever it cools.
+  - One that has just turned hot is still hot after friction next acts.
+  - One that has just cooled is still cold then, unless gas lands in it first, or the cells that touch it hold over 90,000 units between them. A cell never gains more by friction than a third of what they hold.
+- **The curve is read from the disk ten times a day, and keeps the last 120 days in order.** The caption goes by the latest reading, so the rules below are about the disk as it was then, under a tenth of a day ago.
+- **"A hot patch", "Heat front", "Flare" and "Stuck hot" are said only when some cell is hot,** and "Storing gas", "Draining" and "Running dry" only when none is. "Cooling" may be either.
+- **The caption never says "Cooling" while the disk is getting brighter.** It says it only when the curve's latest point is the lowest of the last half day, and has fallen by a tenth.
 - **It never says "Storing gas" once the disk has only lost gas for five days,** or "Draining" once it has only gained. By then a cold disk that isn't running dry has the other title, or is still "Cooling".
-- **It never says "Stuck hot" once the disk has only lost gas for five days,** or when under two million units have landed in the last day.
+- **It never says "Stuck hot" once the disk has only lost gas for five days,** or when under two million units have landed in the last day. It says "Stuck hot" and "Running dry" just when their rules above call for them.
+
+The proofs don't rule out a panic. Overflows and indexes that the compiler can't prove safe are checked at run time.
 
 These are only tested:
-- Gas moves, and only to a cell's neighbors, the star or space. Hot gas spreads ten times as fast as cold, and sinks over four times as fast once it has warmed through.
-- A front crosses a full disk and dies in a thin one. The usual feed gives flares a few weeks apart, a trickle gives none, and a flood never lets the disk cool.
+- Gas does move, and the cells that touch really lie side by side. Hot gas spreads ten times as fast as cold, and sinks over four times as fast once it has warmed through.
+- Every parcel of gas lands in the end, in the cells below it. How much the companion gives off is only tested too.
+- How long a cell keeps its state. Left alone at three feeds, none stays hot or cold for under 6 steps, and under ten fingers at full Flow, for under 3. None goes right round its loop in under 20.
+- A front crosses a full disk and dies in a thin one. At the usual Flow, a tap sets off a new disk from a third to four fifths of the way out, and nearer the star or the rim it takes more. A tap fizzles just after a flare, and even the heaviest does in a disk that has drained for two months.
+- The line under the Feed slider comes true of a new disk at all 21 settings, in runs of 60 to 220 days, and at six of them when the slider is just moved. It tells how the disk will settle: gas in flight can set off one more flare after the feed is cut, and a flood of 130% has three ordinary flares first.
+- How bright a disk is, and when a flare is counted as beginning and ending, on which the "two weeks" rest.
 - The caption tells flares in order, and a flood as "Stuck hot". Away from heat fronts, "Storing gas" and "Draining" take turns at most once in four days.
-- The page shows the title that the curve's readings call for. The three proofs about the caption cover those readings, whose totals are proved to be the disk's, but not the view.
-- All of a parcel of poured gas reaches the disk.
+- The page steps the world, passes it the viewer's presses, and shows the title and the figures that were worked out. No proof covers a handler or a view.
 - What's shown. Tests open the page with a GPU, look in the picture for the disk, both stars, the streams, a front, sparks, the cells, the diagram and the curve, and read back the words and figures.
 - In windows from a phone's to 1920 by 1080, the caption and the hint keep off the companion, and the buttons for time share a row. The diagram's labels are clear of its dots.
 
@@ -42,9 +54,9 @@ It's all in site/src.
 
 | | |
 |-|-|
-| The proved rules | gas, cell and disk. Other modules can only pour into a Disk or step it |
-| How gas moves | rings, friction, parcel, companion and spouts. world.stet puts them together |
-| What's measured | light_curve, phase and ledger |
+| The gas and its books | gas, cell and disk. Other modules can only pour into a Disk or step it |
+| How gas moves | rings, friction, parcel, companion and spouts. world.stet puts them together, and has the claims that tie the streams, the curve and the caption to the disk |
+| What's measured | light_curve, phase and ledger. forecast has the lines under the Feed slider |
 | The shaders | draw/, starting with scene.stet |
 | The page | app.stet has its views, and session.stet its state and its loop |
 
