@@ -87,6 +87,16 @@ test "when the feed is cut, the disk stores what's still landing, then drains, t
   expect titles_until(edit world, 150) == ["Draining", "Running dry"]
 }
 
+test "a dry disk that's fed again is storing gas, while it's still dim" {
+  set_time_limit(5m)
+  var world = World(Companion { feed: 0 })
+  expect title_on(edit world, 150) == "Running dry"
+  world.companion.feed = 100
+  titles = titles_until(edit world, 167)
+  expect world.disk.held().total() > 50_000_000 and world.curve.latest().brightness < 0.3
+  expect titles == ["Running dry", "Storing gas"]
+}
+
 test "a stream that the viewer leaves running counts as much as the companion's" {
   set_time_limit(5m)
   var world = World(Companion { feed: 0 })
