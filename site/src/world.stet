@@ -122,6 +122,7 @@ pub fn World.phase(self) -> Phase {
   claim if result is :resting | :draining | :starved { not now.has_hot_cell() }
   claim if @has_only_lost() { result != :resting and result != :steady }
   claim if @has_only_gained() { result != :draining }
+  claim if result == :starved { now.total_held() < 20_000_000 }
   claim if result == :steady {
     now.supplied.total() - @disk_before(10).supplied.total() >= 2_000_000
   }
