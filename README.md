@@ -15,7 +15,7 @@ Gas is counted in whole units. It counts as supplied when it lands in a cell, so
 
 The caption tells a flare as "A hot patch", "Heat front", "Flare" and "Cooling". It says **"Cooling"** once the blaze is past, while the light is at its dimmest of the last half day and has fallen by a tenth in that time.
 
-A cold disk is **"Storing gas" or "Draining"** by the last four days of "In the disk", whoever supplied the gas. If they began at their highest and ended at their lowest, it's draining, and if the other way round, it's storing. Otherwise the title stays as it was. It begins as "Storing gas", and for a day after a heat front it simply follows whether the figure is falling. A cold disk that's under 0.3 times its resting brightness is "Running dry".
+A cold disk is **"Storing gas" or "Draining"** by the last four days of "In the disk", whoever supplied the gas. If they began at their highest and ended at their lowest, it's draining, and if the other way round, it's storing. Otherwise the title stays as it was. It begins as "Storing gas", and for a day after a heat front it simply follows whether the figure is falling. A cold disk is "Running dry" while it holds under 20 million units, an eighth of what it began with, and is under 0.3 times its resting brightness.
 
 A flare that has lasted two weeks is **"Stuck hot"** as long as two million units have landed in the last day, which is nearly half the usual feed, and the last four days don't show it draining by that same rule. Otherwise it's "Flare" or "Cooling", by its light.
 
@@ -29,7 +29,7 @@ These are proved, for any pouring and any number of steps:
 - **"A hot patch", "Heat front", "Flare" and "Stuck hot" are said only when some cell is hot,** and "Storing gas", "Draining" and "Running dry" only when none is. "Cooling" may be either.
 - **The caption never says "Cooling" while the disk is getting brighter.** It says it only when the curve's latest point is the lowest of the last half day, and has fallen by a tenth.
 - **It never says "Storing gas" once the disk has only lost gas for five days,** or "Draining" once it has only gained. By then a cold disk that isn't running dry has the other title, or is still "Cooling".
-- **It never says "Stuck hot" once the disk has only lost gas for five days,** or when under two million units have landed in the last day. It says "Stuck hot" and "Running dry" just when their rules above call for them.
+- **It never says "Stuck hot" once the disk has only lost gas for five days,** or when under two million units have landed in the last day. It says "Stuck hot" and "Running dry" just when their rules above call for them, so a disk that holds 20 million units is never "Running dry".
 
 The proofs don't rule out a panic. Overflows and indexes that the compiler can't prove safe are checked at run time.
 

@@ -31,6 +31,10 @@ const longest_flare_days = 14
 // Less gas than this is just a trickle. It's nearly half of the companion's usual feed.
 const trickle_per_day = 2_000_000
 
+// Gas in the outer rings hardly shines, so a dim disk isn't always an empty one. This is an eighth
+// of what a disk begins with.
+const nearly_empty = 20_000_000
+
 // Once this share of the cells is hot, a patch has become a front.
 const front_share: F32 = 0.03
 
@@ -87,15 +91,16 @@ pub fn phase_of(curve: LightCurve) -> Phase {
   claim if result == :steady { supplied_in_past_day(curve.readings) >= 2_000_000 }
   claim if result == :cooling { has_fallen_by_a_tenth(curve.readings) }
 
-  spec is_cold_with_gas = curve.latest().hot_share == 0 and curve.latest().brightness >= 0.3
+  spec is_cold = curve.latest().hot_share == 0
+  spec is_dry = curve.latest().brightness < 0.3 and curve.latest().held < 20_000_000
+  spec is_cold_with_gas = is_cold and not is_dry
   claim if is_cold_with_gas and has_only_lost(curve.readings) { result is :draining | :cooling }
   claim if is_cold_with_gas and has_only_gained(curve.readings) { result == :resting }
 
   // Only "Cooling" may be said both with hot cells and without.
-  spec is_cold = curve.latest().hot_share == 0
   claim if result is :sparking | :spreading | :flaring | :steady { not is_cold }
   claim if result is :resting | :draining { is_cold }
-  claim (result == :starved) == (is_cold and curve.latest().brightness < 0.3)
+  claim (result == :starved) == (is_cold and is_dry)
   claim (result == :steady)
     == (not is_cold
       and has_flared_for_two_weeks(curve)
@@ -104,7 +109,7 @@ pub fn phase_of(curve: LightCurve) -> Phase {
 
   now = curve.latest()
   if now.hot_share == 0 {
-    if now.brightness < 0.3 { return :starved }
+    if now.brightness < 0.3 and now.held < nearly_empty { return :starved }
     if not is_draining(curve.readings) { return :resting }
 
     // The last of a flare's gas is still sliding in for a moment after its cells switch off.
