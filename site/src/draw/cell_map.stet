@@ -27,8 +27,9 @@ pub fn color_at(surface: Surface, at: Vec2, pixel_size: F32) -> Rgba? {
   (color_of(cell) * smoothstep(0, pixel_size * 1.1, from_side)).opaque()
 }
 
-// The crowding at the right edge of the diagram.
+// The crowding at the right edge of the diagram. Cells that are fuller still wait just inside it.
 const most_crowding: F32 = 1.5
+const last_place: F32 = 0.99
 
 // How far across the diagram a density is, from 0.0 to 1.0.
 pub fn across_diagram(density: Int) -> F32 { F32(density) / heats_above / most_crowding }
@@ -40,7 +41,7 @@ fn place_on_diagram(cell: Patch) -> Vec2 {
 
   // The last digits of its gas spread the dots out, so that they don't hide each other.
   scatter = fract(cell.crowding() * 97) - 0.5
-  vec2(cell.crowding() / most_crowding, mix(0.82, 0.18, height) + scatter * 0.14)
+  vec2(min(cell.crowding() / most_crowding, last_place), mix(0.82, 0.18, height) + scatter * 0.14)
 }
 
 pub fn plot(canvas: HTMLCanvasElement, surface: Surface) {
