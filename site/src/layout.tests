@@ -27,6 +27,13 @@ test "on a phone nothing overlaps, and a finger pours" with test_tabs {
   expect is_amber(color_of(tab, shading.direction(-1.05) * 76))
 }
 
+test "on a very wide screen, the companion is in view to the left" with test_tabs {
+  set_time_limit(12m)
+  tab = open_world(3440, 1440)
+  look(tab)
+  expect is_amber(color_of(tab, vec2(-73, 4)))
+}
+
 // The boxes that the caption's words and the hint are in.
 fn word_boxes(tab: BrowserTab) -> List<BoundingBox> {
   tab.bounding_boxes(css("h1, .tally, .phase > *, .hint")).filter(box => box.height > 0.0)
