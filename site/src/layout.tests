@@ -81,7 +81,14 @@ fn is_on_companion(layout: Layout, box: BoundingBox) -> Bool {
   })
 }
 
-test "in windows of all shapes, the words are clear and the buttons share a row" with test_tabs {
+// Whether the end of the companion that its stream leaves from is in the window.
+fn shows_companion(layout: Layout) -> Bool {
+  camera = layout.camera()
+  at = shading.direction(layout.companion_bearing()) * 70 - camera.top_left
+  0 < at.x < camera.size.x and 0 < at.y < camera.size.y
+}
+
+test "in windows of all shapes, the companion, words and buttons have room" with test_tabs {
   set_time_limit(12m)
   tab = open_world()
   wait(4400ms)
@@ -89,8 +96,8 @@ test "in windows of all shapes, the words are clear and the buttons share a row"
   expect tab.has_text(css(".phase"), "A hot patch")  // It has the longest sentence.
 
   var crowded = List<Text>()
-  for width in [360, 390, 480, 600, 667, 800, 900, 1024, 1280, 1920] {
-    for height in [360, 390, 512, 520, 600, 667, 710, 800, 1080] {
+  for width in [360, 390, 480, 600, 667, 800, 900, 1024, 1280, 1920, 2560, 3440, 3840, 5120] {
+    for height in [360, 390, 512, 520, 600, 667, 710, 800, 1080, 1440, 2160] {
       // A window that's small both ways has no room for the disk itself.
       if width < 600 and height < 600 { continue }
       tab.resize(width, height)
@@ -105,6 +112,7 @@ test "in windows of all shapes, the words are clear and the buttons share a row"
         crowded.push("words at {width} by {height}")
       }
 
+      if not shows_companion(layout) { crowded.push("companion at {width} by {height}") }
       if not has_one_row_of_buttons(tab) { crowded.push("buttons at {width} by {height}") }
     }
   }
