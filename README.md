@@ -43,7 +43,7 @@ These are only tested:
 - The caption tells flares in order, and a flood as "Stuck hot". Away from heat fronts, "Storing gas" and "Draining" take turns at most once in four days.
 - The page steps the world, passes it the viewer's presses, and shows the title and the figures that were worked out. No proof covers a handler or a view.
 - What's shown. Tests open the page with a GPU, look in the picture for the disk, both stars, the streams, a front, sparks, the cells, the diagram and the curve, and read back the words and figures.
-- In windows from a phone's to 1920 by 1080, the caption and the hint keep off the companion, and the buttons for time share a row. The diagram's labels are clear of its dots.
+- In windows from a phone's to 5120 by 2160, the companion is in view, the caption and the hint keep off it, and the buttons for time share a row. The diagram's labels are clear of its dots.
 
 It has been run only on Chromium's software GPU, so its frame rate on a real one hasn't been measured.
 

@@ -26,8 +26,7 @@ pub fn Layout.camera(self) -> Camera2d {
   Camera2d { top_left: @place_at(Vec2.zero()), size: @window * @scale() }
 }
 
-// The companion goes wherever there's room: to the left if the stage has a margin there, or else
-// above.
+// The companion goes wherever there's more room: to the left of the stage, or above it.
 pub fn Layout.companion_bearing(self) -> F32 {
-  if @stage.size.x < @window.x * 0.8 { 3.08 } else { -1.05 }
+  if @stage.top_left.x > @stage.top_left.y { 3.08 } else { -1.05 }
 }
