@@ -115,6 +115,15 @@ test "all of a tap lands in its own dye, even if the companion moves while it's 
   expect world.parcels.is_empty()
 }
 
+test "a stream stays below the finger that pours it when the phone is turned" {
+  var world = World(Companion { feed: 0 })
+  world.spouts.press(1, shading.vec2(0, 60), :rose)
+  for _ in 0..30 { world.step() }
+  world.move_companion(-1.05)
+  expect world.parcels.size == 120
+  expect world.parcels.count(parcel => parcel.at().y < 45) == 0
+}
+
 // Runs a world for some days, and returns the most cells that were hot at once.
 fn most_hot_in(edit world: World, days: Int) -> Int {
   var most = 0
