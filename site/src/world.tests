@@ -124,6 +124,26 @@ test "a stream stays below the finger that pours it when the phone is turned" {
   expect world.parcels.count(parcel => parcel.at().y < 45) == 0
 }
 
+test "wherever the companion goes, only its own gas goes with it" (x: i8, y: i8, steps: u8) {
+  var world = World()
+  world.spouts.press(1, shading.vec2(F32(x), F32(y)), :rose)
+  for _ in 0..=steps % 50 { world.step() }
+  before = copy world.parcels
+  turn = F32(steps) / 40
+  world.move_companion(world.companion.bearing + turn)
+
+  // The companion's gas is all amber for its first ten days.
+  for k, parcel in before {
+    place = if parcel.dye == :amber {
+      parcel.at().rotate(shading.direction(turn))
+    } else {
+      parcel.at()
+    }
+
+    expect (world.parcels[k].at() - place).length() < 0.01
+  }
+}
+
 // Runs a world for some days, and returns the most cells that were hot at once.
 fn most_hot_in(edit world: World, days: Int) -> Int {
   var most = 0
