@@ -40,7 +40,9 @@ pub fn Companion.release(self, steps: Size, edit parcels: List<Parcel>, edit rng
   (x, y) = rng.normal32_pair()
   drift = (0.022 + reach * 0.03) * (1 + y * 0.4)
   at = direction(@bearing + x * 0.004) * (tip + 1)
-  parcels.push(Parcel(at, dye_at(steps), portion_at(steps, @feed), portions, max(drift, 0.002)))
+  parcels.push(
+    Parcel(:companion, at, dye_at(steps), portion_at(steps, @feed), portions, max(drift, 0.002))
+  )
 }
 
 fn portion_at(steps: Size, feed: Feed) -> Size {

@@ -14,10 +14,13 @@ const gravity: F32 = (rings.orbit_speed(1) * tau).powi(2)
 // the disk. Left alone, it would circle at this radius.
 const natural_orbit: F32 = 26
 
+pub type Source = companion | spout
+
 // `angle` is in radians, `fall` is the speed toward the star, and `spin` is the angular momentum.
 // Once the parcel is over the disk it sheds a `portion` at each step, and its fall slows to
 // `drift`.
 pub type Parcel {
+  pub readonly source: Source,
   pub readonly dye: Dye,
   pub readonly radius: F32,
   pub readonly portions_left: Size,
@@ -40,7 +43,14 @@ pub spec fn in_flight(parcels: [Parcel], dye: Dye) -> Int {
 
 // The parcel holds `portions` times `portion` of gas. One that's dropped on the star itself lands
 // in the innermost ring.
-pub fn Parcel.new(at: Vec2, dye: Dye, portion: Size, portions: Size, drift: F32) -> Parcel {
+pub fn Parcel.new(
+  source: Source,
+  at: Vec2,
+  dye: Dye,
+  portion: Size,
+  portions: Size,
+  drift: F32,
+) -> Parcel {
   claim every other: Dye {
     result.load(other) == (if other == dye { portion * portions } else { 0 })
   }
@@ -48,6 +58,7 @@ pub fn Parcel.new(at: Vec2, dye: Dye, portion: Size, portions: Size, drift: F32)
   radius = max(at.length(), first_radius)
   height = radius - outer_edge
   Parcel {
+    source,
     dye,
     radius,
     portions_left: portions,

@@ -2,7 +2,7 @@ import shading { vec2 }
 
 // The disk, after a parcel of 30,000 has had ten seconds to land in it.
 fn land(at: Vec2) -> Disk {
-  var disk = Disk(), parcel = Parcel(at, :jade, 1000, 30, 0.02)
+  var disk = Disk(), parcel = Parcel(:spout, at, :jade, 1000, 30, 0.02)
   for step in 0..600 {
     if not parcel.is_spent() { parcel.step(edit disk, Rotation.at(F64(step))) }
   }

@@ -99,7 +99,7 @@ pub fn Spouts.release(edit self, edit parcels: List<Parcel>, edit rng: Rng) {
 
       spout.at = spout.at.mix(spout.goal, 0.12)
       (x, y) = rng.normal32_pair()
-      parcels.push(Parcel(spout.at + vec2(x, y) * 1.1, spout.dye, portion, portions, 0.02))
+      parcels.push(Parcel(:spout, spout.at + vec2(x, y) * 1.1, spout.dye, portion, portions, 0.02))
     }
 
     spout.age += 1

@@ -138,10 +138,13 @@ pub fn World.phase(self) -> Phase {
   phase_of(@curve)
 }
 
-// Gas that's in flight moves too, so that the stream stays joined to the companion.
+// Its own gas that's in flight moves too, so that its stream stays joined to it.
 pub fn World.move_companion(edit self, bearing: F32) {
   if bearing == @companion.bearing { return }
-  for edit parcel in @parcels { parcel.swing(bearing - @companion.bearing) }
+  for edit parcel in @parcels {
+    if parcel.source == :companion { parcel.swing(bearing - @companion.bearing) }
+  }
+
   @companion.bearing = bearing
 }
 
