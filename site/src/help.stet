@@ -2,16 +2,18 @@
 import widgets/dialog
 import widgets/shortcuts { Command }
 import ./gas { Dye }
-import ./session
+import ./session { Band }
 
-type Action = choose(Dye) | drop | pause | show_cells | help
+type Action = choose(Dye) | drop(Band) | pause | show_cells | help
+
+const midway = Band { nearest: 15, farthest: 39 }
 
 const commands: List<Command<Action>> = [
   Command { id: :choose(:amber), label: "Pour amber", keys: "1" },
   Command { id: :choose(:rose), label: "Pour rose", keys: "2" },
   Command { id: :choose(:violet), label: "Pour violet", keys: "3" },
   Command { id: :choose(:jade), label: "Pour jade", keys: "4" },
-  Command { id: :drop, label: "Drop some gas", keys: "d" },
+  Command { id: :drop(midway), label: "Drop some gas", keys: "d" },
   Command { id: :pause, label: "Pause or play", keys: "p" },
   Command { id: :show_cells, label: "Show or hide the cells", keys: "c" },
   Command { id: :help, label: "Open this sheet", keys: "?" },
@@ -26,7 +28,7 @@ pub fn hear_key(event: KeyEvent) {
   chosen = @listener.press(event, commands) else return
   match chosen {
     :choose(dye) => session.choose_dye(dye)
-    :drop => session.drop_gas()
+    :drop(band) => session.drop_gas(band)
     :pause => session.toggle_pause()
     :show_cells => session.set_shows_cells(not session.shows_cells)
     :help => open()

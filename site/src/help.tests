@@ -1,5 +1,8 @@
+import shading
 import test_tabs { css, open_tab, role, wait }
+import ./companion { Companion }
 import ./helpers { open_world }
+import ./world { World, steps_per_day }
 
 with test_tabs
 
@@ -29,4 +32,17 @@ test "gas that's dropped by a key can set off a flare" {
   tab.press("d")
   wait(3s)
   expect tab.texts(css(".tally")) == ["Day 3 · 1 flare"]
+}
+
+// Whether a tap at the usual flow sets off a new disk, with no help from the companion.
+fn sets_off_new_disk(radius: Int, angle: F32) -> Bool {
+  var world = World(Companion { feed: 0 })
+  world.spouts.press(1, shading.direction(angle) * F32(radius), :jade)
+  world.spouts.let_go(1, false)
+  for _ in 0..3 * steps_per_day { world.step() }
+  world.curve.flare_count == 1
+}
+
+test "the d key sets off a new disk even when its drop falls nearest to the star" {
+  expect sets_off_new_disk(midway.nearest, 0)
 }

@@ -87,10 +87,13 @@ pub fn let_go(event: PointerEvent) { @running.spouts.let_go(event.id, @leaves_ru
 // No real pointer has this id.
 const keyboard_id = -99
 
-// Taps the disk somewhere about halfway out, for someone who has no pointer.
-pub fn drop_gas() {
-  at = shading.direction(F32(Random.below(628)) / 100) * F32(15 + Random.below(25))
-  begin_pouring(keyboard_id, at)
+// The radii of a band of rings, from the first to the last.
+pub data Band { nearest: Int, farthest: Int } where nearest <= farthest
+
+// Taps the disk somewhere in a band, for someone who has no pointer.
+pub fn drop_gas(band: Band) {
+  radius = band.nearest + Random.below(band.farthest - band.nearest + 1)
+  begin_pouring(keyboard_id, shading.direction(F32(Random.below(628)) / 100) * F32(radius))
   @running.spouts.let_go(keyboard_id, @leaves_running)
 }
 
