@@ -46,3 +46,13 @@ fn sets_off_new_disk(radius: Int, angle: F32) -> Bool {
 test "the d key sets off a new disk even when its drop falls nearest to the star" {
   expect sets_off_new_disk(midway.nearest, 0)
 }
+
+test "the d key sets off a new disk from every ring that it can drop in" {
+  set_time_limit(5m)
+  var missed = List<Int>()
+  for radius in midway.nearest..=midway.farthest {
+    if not [0, 2, 4].all(angle => sets_off_new_disk(radius, F32(angle))) { missed.push(radius) }
+  }
+
+  expect missed == []
+}
