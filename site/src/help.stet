@@ -6,7 +6,7 @@ import ./session { Band }
 
 type Action = choose(Dye) | drop(Band) | pause | show_cells | help
 
-const midway = Band { nearest: 15, farthest: 39 }
+const midway = Band { nearest: 17, farthest: 39 }
 
 const commands: List<Command<Action>> = [
   Command { id: :choose(:amber), label: "Pour amber", keys: "1" },
