@@ -1,7 +1,7 @@
 import shading
 import test_tabs { css, open_tab, role, wait }
 import ./companion { Companion }
-import ./helpers { open_world }
+import ./helpers { colors_around, is_fiery, look, open_world }
 import ./world { World, steps_per_day }
 
 with test_tabs
@@ -32,6 +32,21 @@ test "gas that's dropped by a key can set off a flare" {
   tab.press("d")
   wait(3s)
   expect tab.texts(css(".tally")) == ["Day 3 · 1 flare"]
+}
+
+test "a front can be sent from the inside out, with only the keyboard" {
+  set_time_limit(12m)
+  tab = open_world()
+  tab.type("Feed", "0")
+  tab.type("Flow", "200")
+  tab.press("c")
+  tab.press("s")
+  wait(1s)
+  look(tab)
+  expect colors_around(tab, 10).any(is_fiery) and not colors_around(tab, 35).any(is_fiery)
+  wait(2s)
+  look(tab)
+  expect colors_around(tab, 35).any(is_fiery)
 }
 
 // Whether a tap at the usual flow sets off a new disk, with no help from the companion.

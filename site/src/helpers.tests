@@ -55,6 +55,8 @@ pub fn is_violet(c: TestColor) -> Bool { c.b > c.r + 25 and c.r > c.g + 5 }
 
 pub fn is_jade(c: TestColor) -> Bool { c.g > c.r + 40 and c.g > c.b + 5 }
 
+pub fn is_fiery(c: TestColor) -> Bool { c.r > c.b + 70 }
+
 pub fn point_at(tab: BrowserTab, at: Vec2) {
   (x, y) = point_of(tab, at)
   tab.point_at(css("#sky"), x, y)

@@ -1,11 +1,9 @@
 import test_tabs { BrowserTab, TestColor, css, wait }
-import ./helpers { colors_around, lightness, look, open_world }
+import ./helpers { colors_around, is_fiery, lightness, look, open_world }
 
 with test_tabs
 
 fn is_blue(c: TestColor) -> Bool { c.b > c.g > c.r + 20 }
-
-fn is_fiery(c: TestColor) -> Bool { c.r > c.b + 70 }
 
 // The colors along the diagram, at a fraction of the way down it, between two fractions across.
 fn row(tab: BrowserTab, down: F64, from: F64, to: F64) -> List<TestColor> {
