@@ -3,6 +3,7 @@ import test_tabs { css, open_tab, role, wait }
 import ./companion { Companion }
 import ./helpers { colors_around, is_fiery, look, open_world }
 import ./world { World, steps_per_day }
+import ./rings
 
 with test_tabs
 
@@ -47,6 +48,15 @@ test "a front can be sent from the inside out, with only the keyboard" {
   wait(2s)
   look(tab)
   expect colors_around(tab, 35).any(is_fiery)
+}
+
+fn has_key_for(radius: Int) -> Bool {
+  commands.any(command => command.id is :drop(band) and band.nearest <= radius <= band.farthest)
+}
+
+test "every ring can be poured into by some key" {
+  radii = List.filled_by(rings.ring_count, ring => rings.radius(ring))
+  expect radii.filter(radius => not has_key_for(radius)) == []
 }
 
 // Whether a tap at the usual flow sets off a new disk, with no help from the companion.
