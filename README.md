@@ -6,7 +6,7 @@ Why do some stars brighten suddenly every few weeks? This is a dwarf nova, drawn
 - **Press and hold** anywhere to pour gas, in one of four dyes. A tap about halfway out sets off a full disk, and fizzles in a thin one. Each finger pours a stream, and up to six can be left running.
 - **Change the companion's feed.** A trickle drains away without a flare, and a flood keeps the disk hot. Even at the usual feed it can stick hot for some months, as Z Camelopardalis does.
 - **Show the cells,** and slow time down to watch them tip one by one. A diagram has a dot for every cell, going round the loop between the two thresholds. Cells of about 60,000 units or more line up at its right edge.
-- Press **?** for an explanation, things to try and the keys.
+- Press **?** for an explanation, things to try and the keys. Without a pointer, **s**, **d** and **r** drop gas close to the star, midway and close to the rim.
 
 ## Its rules
 A day has 60 steps. In each, the streams shed some gas into the cells, and then friction acts.

@@ -6,7 +6,10 @@ import ./session { Band }
 
 type Action = choose(Dye) | drop(Band) | pause | show_cells | help
 
+// Between them these cover the disk. Anywhere midway, a tap at the usual flow sets off a new one.
+const by_star = Band { nearest: 5, farthest: 16 }
 const midway = Band { nearest: 17, farthest: 39 }
+const by_rim = Band { nearest: 40, farthest: 48 }
 
 const commands: List<Command<Action>> = [
   Command { id: :choose(:amber), label: "Pour amber", keys: "1" },
@@ -14,6 +17,8 @@ const commands: List<Command<Action>> = [
   Command { id: :choose(:violet), label: "Pour violet", keys: "3" },
   Command { id: :choose(:jade), label: "Pour jade", keys: "4" },
   Command { id: :drop(midway), label: "Drop some gas", keys: "d" },
+  Command { id: :drop(by_star), label: "Drop it close to the star", keys: "s" },
+  Command { id: :drop(by_rim), label: "Drop it close to the rim", keys: "r" },
   Command { id: :pause, label: "Pause or play", keys: "p" },
   Command { id: :show_cells, label: "Show or hide the cells", keys: "c" },
   Command { id: :help, label: "Open this sheet", keys: "?" },
