@@ -25,6 +25,13 @@ test "the keys choose a dye, pause, show the cells and open the explanation" {
   expect tab.count(role(:dialog)) == 1
 }
 
+test "the cells stay shown while the c key is held" {
+  tab = open_tab("/")
+  tab.key_down("c")
+  tab.key_repeat("c")
+  expect tab.is_checked("Show the cells in the disk")
+}
+
 test "gas that's dropped by a key can set off a flare" {
   set_time_limit(12m)
   tab = open_world()
