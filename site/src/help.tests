@@ -32,6 +32,25 @@ test "the cells stay shown while the c key is held" {
   expect tab.is_checked("Show the cells in the disk")
 }
 
+test "holding any key leaves the controls as its first press did" {
+  set_time_limit(5m)
+  key = each(commands).keys
+  tab = open_tab("/")
+  tab.key_down(key)
+  shown = tab.screen()
+  tab.key_repeat(key)
+  expect tab.screen() == shown
+}
+
+test "holding a key that drops gas goes on dropping it" {
+  set_time_limit(12m)
+  tab = open_world()
+  tab.key_down("d")
+  tab.click("Pause")
+  tab.key_repeat("d")
+  expect tab.is_visible("Pause")  // Pouring sets time going again.
+}
+
 test "gas that's dropped by a key can set off a flare" {
   set_time_limit(12m)
   tab = open_world()
