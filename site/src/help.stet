@@ -31,6 +31,9 @@ pub fn open() { @is_open = true }
 
 pub fn hear_key(event: KeyEvent) {
   chosen = @listener.press(event, commands) else return
+
+  // A key that's held goes on dropping gas, but mustn't go on flipping a switch.
+  if event.repeat and chosen is not :drop(_) { return }
   match chosen {
     :choose(dye) => session.choose_dye(dye)
     :drop(band) => session.drop_gas(band)
