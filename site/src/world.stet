@@ -114,9 +114,11 @@ spec fn World.gain(self, earlier: Int, later: Int) -> Int {
   @disk_before(later).total_held() - @disk_before(earlier).total_held()
 }
 
-// What the caption says. These claims are about the disk itself, where phase_of's are about a
-// curve.
+// What the caption says. All that phase_of claims of a curve holds here too, and the other claims
+// are about the disk itself.
 pub fn World.phase(self) -> Phase {
+  claim result == phase_of(@curve)
+
   spec now = @disk_before(0)
   claim if result is :sparking | :spreading | :flaring | :steady { now.has_hot_cell() }
   claim if result is :resting | :draining | :starved { not now.has_hot_cell() }
