@@ -37,7 +37,12 @@ pub fn Gas.of(self, dye: Dye) -> Size {
   }
 }
 
-pub fn Gas.total(self) -> Int { @amber + @rose + @violet + @jade }
+pub fn Gas.total(self) -> Int {
+  // The thresholds and the ledger's figures are claimed in totals, so no dye may be left out.
+  claim result == Dye.all.sum(dye => @of(dye))
+
+  @amber + @rose + @violet + @jade
+}
 
 pub spec fn Gas.is_at_least(self, other: Gas) -> Bool {
   @amber >= other.amber and @rose >= other.rose and @violet >= other.violet and @jade >= other.jade
