@@ -8,6 +8,16 @@ Why do some stars brighten suddenly every few weeks? This is a dwarf nova, drawn
 - **Show the cells,** and slow time down to watch them tip one by one. A diagram has a dot for every cell, going round the loop between the two thresholds. Cells of about 60,000 units or more line up at its right edge.
 - Press **?** for an explanation, things to try and the keys. Without a pointer, **s**, **d** and **r** drop gas close to the star, midway and close to the rim.
 
+## Open questions
+The spec doesn't settle these, and no claim rules them out.
+- **Should a hot region that just stands there have a title of its own?** With no feed, one stream at the usual Flow can hold one for good. Near the rim that's told as "Heat front" for months, and at three fifths of the way out as "Flare", at a level ×5. "Stuck hot" doesn't fit as it's ruled, since the disk is very slowly losing gas.
+- **Should a flare end once it has fallen far from its peak?** Today it ends only below ×3. With the usual feed and a stream at full Flow close to the star, the light never gets that low. So nine outbursts in 200 days, from about ×4 to ×35 or more, count as one flare, and are mostly told as "Stuck hot".
+- **Should each title stay long enough to be read?** Under a running stream it can change 15 times in five seconds, and "Stuck hot" can give way for a tenth of one. A screen reader is sent every change. Holding a title would loosen the rules below that tie it to the latest reading.
+- **Should the line under the Feed slider follow the disk?** It goes by the setting alone. After a flood, a "trickle" of 40% kept the disk hot for four more months. At 120% the flares merge after about 165 days, and had not parted by Day 1,000.
+- **Should the chart go above ×80?** Six streams at full Flow reach about ×105, which is drawn with a flat top.
+- **Should a window under about 500 pixels wide, on its side, scroll?** The disk shrinks away there. At 320 by 256, which is a laptop zoomed to 400%, it's gone, and the panel is cut off.
+- **Should the keys aim?** They choose a band of rings, and chance picks the place. So only a pointer can hold a stream on one spot, or move one.
+
 ## Its rules
 A day has 60 steps. In each, the streams shed some gas into the cells, and then friction acts.
 
@@ -38,11 +48,12 @@ These are only tested:
 - Every parcel of gas lands in the end, in the cells below it. How much the companion gives off is only tested too.
 - How long a cell keeps its state. Left alone at three feeds, none stays hot or cold for under 6 steps, and under ten fingers at full Flow, for under 3. None goes right round its loop in under 20.
 - A front crosses a full disk and dies in a thin one. At the usual Flow, a tap sets off a new disk from a third to four fifths of the way out, and nearer the star or the rim it takes more. A tap fizzles just after a flare, and even the heaviest does in a disk that has drained for two months.
-- The line under the Feed slider comes true of a new disk at all 21 settings, in runs of 60 to 220 days, and at six of them when the slider is just moved. It tells how the disk will settle: gas in flight can set off one more flare after the feed is cut, and a flood of 130% has three ordinary flares first.
+- The line under the Feed slider comes true of a new disk at all 21 settings, in runs of 60 to 220 days, and at six of them when the slider is just moved. It doesn't tell what comes first: gas in flight can set off one more flare after the feed is cut, and a flood of 130% has three ordinary flares first.
 - How bright a disk is, and when a flare is counted as beginning and ending, on which the "two weeks" rest.
 - The caption tells flares in order, and a flood as "Stuck hot". Away from heat fronts, "Storing gas" and "Draining" take turns at most once in four days.
+- Some key pours into every ring, and "d" sets off a new disk from each ring that it reaches. A held key repeats only if it drops gas. When the companion moves, only its own gas goes with it.
 - The page steps the world, passes it the viewer's presses, and shows the title and the figures that were worked out. No proof covers a handler or a view.
-- What's shown. Tests open the page with a GPU, look in the picture for the disk, both stars, the streams, a front, sparks, the cells, the diagram and the curve, and read back the words and figures.
+- What's shown. Tests open the page with a GPU, look in the picture for the disk, both stars, the streams, a front, sparks, the cells, the diagram and the curve, and read back the words and figures. A cell of any density has its dot on the diagram.
 - In windows from a phone's to 5120 by 2160, the companion is in view, the caption and the hint keep off it, and the buttons for time share a row. The diagram's labels are clear of its dots.
 
 It has been run only on Chromium's software GPU, so its frame rate on a real one hasn't been measured.
