@@ -1,6 +1,8 @@
-// Steps that the tests of the page share.
+// Steps that the tests share.
 import shading { Vec2 }
 import test_tabs { BrowserTab, TestColor, css, open_blank_tab, wait }
+import ./spouts { Flow }
+import ./world { World }
 
 // The GPU is drawn in software, so it only draws when a test calls `look`.
 pub fn open_world(width: Int = 900, height: Int = 600) -> BrowserTab {
@@ -60,4 +62,10 @@ pub fn is_fiery(c: TestColor) -> Bool { c.r > c.b + 70 }
 pub fn point_at(tab: BrowserTab, at: Vec2) {
   (x, y) = point_of(tab, at)
   tab.point_at(css("#sky"), x, y)
+}
+
+pub fn leave_stream(edit world: World, flow: Flow, at: Vec2) {
+  world.spouts.flow = flow
+  world.spouts.press(1, at, :jade)
+  world.spouts.let_go(1, true)
 }

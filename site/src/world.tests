@@ -1,4 +1,5 @@
 import ./gas { Gas }
+import ./helpers { leave_stream }
 
 test "the disk begins cold, more than half full, and with all four dyes" {
   disk = World().disk
@@ -50,6 +51,15 @@ test "the first flare shows in the light curve, at over twenty times the resting
   expect world.curve.taken == 16 * readings_per_day + 1
   expect world.curve.flares is [flare] and flare.is_over and 20 < flare.peak < 60
   expect 0.7 < world.curve.latest().brightness < 2
+}
+
+test "five outbursts are five flares, though a stream by the star keeps the disk bright" {
+  set_time_limit(5m)
+  var world = World()
+  leave_stream(edit world, 200, shading.vec2(0, 8))
+  for _ in 0..120 * steps_per_day { world.step() }
+  expect world.curve.flare_count == 5
+  expect world.curve.flares.count(flare => flare.is_over and flare.peak > 30) == 5
 }
 
 test "a held stream sets off a flare in a disk that would have stayed cold" {
