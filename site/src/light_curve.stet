@@ -68,6 +68,7 @@ pub type LightCurve {
   pub readonly flare_count: Size = 0,
 }
   claim @readings.size == min(@taken, readings_kept)
+  claim every at in 0..@flares.size - 1 { @flares[at].is_over }
 
 pub fn LightCurve.new() -> LightCurve { LightCurve {} }
 
@@ -77,6 +78,15 @@ pub fn LightCurve.add(edit self, reading: Reading) {
   claim @readings.last() is some(last) and identical(last, reading)
   claim every back in 1..@readings.size {
     identical(@readings[@readings.size - 1 - back], (old @readings)[old @readings.size - back])
+  }
+
+  // A flare begins above ×12 and ends below ×5, and is counted once, as it begins.
+  spec was_flaring = old @flare_now() is not none
+  spec begins = not was_flaring and reading.brightness > 12
+  claim (@flare_now() is not none) == (begins or (was_flaring and not (reading.brightness < 5)))
+  claim @flare_count == old @flare_count + (if begins { 1 } else { 0 })
+  claim if @flare_now() is some(flare) {
+    flare.began == (if old @flare_now() is some(same) { same.began } else { old @taken })
   }
 
   @watch_for_flare(reading.brightness)
@@ -90,7 +100,7 @@ pub fn LightCurve.add(edit self, reading: Reading) {
 
 fn LightCurve.watch_for_flare(edit self, brightness: F32) {
   if @flare_now() is none {
-    if brightness <= flare_begins_above { return }
+    if not (brightness > flare_begins_above) { return }
     @flare_count += 1
     @flares.push(Flare { number: @flare_count, began: @taken, peaked: @taken, peak: brightness })
   }

@@ -12,6 +12,23 @@ test "a ragged flare counts once, at its highest peak" {
   ]
 }
 
+type Outbursts = List<(u8, u8)> where it.size <= 20
+
+test "each outburst is a flare with its own peak, however bright the rests" (outbursts: Outbursts) {
+  var light = List<F32>(), peaks = List<F32>()
+  for (height, rest) in outbursts + [(0, 255), (0, 0)] {
+    peak = 12.1 + F32(height)
+
+    // A dip to ×5 doesn't part it, and a bump to ×12 after it isn't another.
+    light.extend([12.1, 5, peak, F32(rest) / 52, 12])
+    peaks.push(peak)
+  }
+
+  curve = curve_of(light)
+  expect curve.flare_count == peaks.size
+  expect curve.flares.filter(flare => flare.is_over).map(flare => flare.peak) == peaks
+}
+
 test "old readings and flares drop off, but are still counted" {
   var curve = curve_of([1, 9, 1])
   for _ in 0..readings_kept { curve.add(Reading { brightness: 2, hot_share: 0 }) }
