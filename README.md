@@ -11,7 +11,6 @@ Why do some stars brighten suddenly every few weeks? This is a dwarf nova, drawn
 ## Open questions
 The spec doesn't settle these, and no claim rules them out.
 - **Should a hot region that just stands there have a title of its own?** With no feed, one stream at the usual Flow can hold one for good. Near the rim that's told as "Heat front" for months, and at three fifths of the way out as "Flare", at a level ×5. "Stuck hot" doesn't fit as it's ruled, since the disk is very slowly losing gas.
-- **Should a flare end once it has fallen far from its peak?** Today it ends only below ×3. With the usual feed and a stream at full Flow close to the star, the light never gets that low. So nine outbursts in 200 days, from about ×4 to ×35 or more, count as one flare, and are mostly told as "Stuck hot".
 - **Should each title stay long enough to be read?** Under a running stream it can change 15 times in five seconds, and "Stuck hot" can give way for a tenth of one. A screen reader is sent every change. Holding a title would loosen the rules below that tie it to the latest reading.
 - **Should the line under the Feed slider follow the disk?** It goes by the setting alone. After a flood, a "trickle" of 40% kept the disk hot for four more months. At 120% the flares merge after about 165 days, and had not parted by Day 1,000.
 - **Should the chart go above ×80?** Six streams at full Flow reach about ×105, which is drawn with a flat top.
@@ -22,6 +21,8 @@ The spec doesn't settle these, and no claim rules them out.
 A day has 60 steps. In each, the streams shed some gas into the cells, and then friction acts.
 
 Gas is counted in whole units. It counts as supplied when it lands in a cell, so a stream that's still in flight isn't in the books. The gas that the disk begins with is.
+
+**A flare begins when the light goes above ×12, and ends when it goes below ×5.** It's counted as it begins, and its peak is labeled once it has ended. So smaller bumps aren't counted, and outbursts that never fall below ×5 between them are one flare.
 
 The caption tells a flare as "A hot patch", "Heat front", "Flare" and "Cooling". It says **"Cooling"** once the blaze is past, while the light is at its dimmest of the last half day and has fallen by a tenth in that time.
 
@@ -36,6 +37,7 @@ These are proved, for any pouring and any number of steps:
   - One that has just turned hot is still hot after friction next acts.
   - One that has just cooled is still cold then, unless gas lands in it first, or the cells that touch it hold over 90,000 units between them. A cell never gains more by friction than a third of what they hold.
 - **The curve is read from the disk ten times a day, and keeps the last 120 days in order.** The caption goes by the latest reading, so the rules below are about the disk as it was then, under a tenth of a day ago.
+- **A flare begins at the first reading above ×12, and ends at the next below ×5.** The count goes up by one as each begins, and at no other time.
 - **"A hot patch", "Heat front", "Flare" and "Stuck hot" are said only when some cell is hot,** and "Storing gas", "Draining" and "Running dry" only when none is. "Cooling" may be either.
 - **The caption never says "Cooling" while the disk is getting brighter.** It says it only when the curve's latest point is the lowest of the last half day, and has fallen by a tenth.
 - **It never says "Storing gas" once the disk has only lost gas for five days,** or "Draining" once it has only gained. By then a cold disk that isn't running dry has the other title, or is still "Cooling".
@@ -49,7 +51,7 @@ These are only tested:
 - How long a cell keeps its state. Left alone at three feeds, none stays hot or cold for under 6 steps, and under ten fingers at full Flow, for under 3. None goes right round its loop in under 20.
 - A front crosses a full disk and dies in a thin one. At the usual Flow, a tap sets off a new disk from a third to four fifths of the way out, and nearer the star or the rim it takes more. A tap fizzles just after a flare, and even the heaviest does in a disk that has drained for two months.
 - The line under the Feed slider comes true of a new disk at all 21 settings, in runs of 60 to 220 days, and at six of them when the slider is just moved. It doesn't tell what comes first: gas in flight can set off one more flare after the feed is cut, and a flood of 130% has three ordinary flares first.
-- How bright a disk is, and when a flare is counted as beginning and ending, on which the "two weeks" rest.
+- How bright a disk is, and which reading is a flare's peak.
 - The caption tells flares in order, and a flood as "Stuck hot". Away from heat fronts, "Storing gas" and "Draining" take turns at most once in four days.
 - Some key pours into every ring, and "d" sets off a new disk from each ring that it reaches. A held key repeats only if it drops gas. When the companion moves, only its own gas goes with it.
 - The page steps the world, passes it the viewer's presses, and shows the title and the figures that were worked out. No proof covers a handler or a view.

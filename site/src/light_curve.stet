@@ -53,8 +53,8 @@ pub fn Reading.infall(self) -> F32 { @brightness - @hot_share * heat_light }
 pub fn height_of(brightness: F32) -> F32 { saturate(ln(max(brightness, 0.01) / 0.5) / ln(160)) }
 
 // Like a cell, a flare has two thresholds, so that a ragged one is counted only once.
-const flare_begins_above: F32 = 8
-const flare_ends_below: F32 = 3
+const flare_begins_above: F32 = 12
+const flare_ends_below: F32 = 5
 
 // `began` and `peaked` count readings from the start of the world.
 pub data Flare { key number: Size, began: Size, peaked: Size, peak: F32, is_over: Bool = false }

@@ -5,10 +5,10 @@ fn curve_of(brightnesses: [F32]) -> LightCurve {
 }
 
 test "a ragged flare counts once, at its highest peak" {
-  curve = curve_of([1, 7.9, 9, 4, 20, 4, 9, 2, 7, 1, 9])
+  curve = curve_of([1, 11.9, 13, 6, 20, 6, 13, 4, 11, 1, 13])
   expect curve.flares == [
     Flare { number: 1, began: 2, peaked: 4, peak: 20, is_over: true },
-    Flare { number: 2, began: 10, peaked: 10, peak: 9 },
+    Flare { number: 2, began: 10, peaked: 10, peak: 13 },
   ]
 }
 
@@ -30,14 +30,14 @@ test "each outburst is a flare with its own peak, however bright the rests" (out
 }
 
 test "old readings and flares drop off, but are still counted" {
-  var curve = curve_of([1, 9, 1])
+  var curve = curve_of([1, 13, 1])
   for _ in 0..readings_kept { curve.add(Reading { brightness: 2, hot_share: 0 }) }
   expect curve.readings.size == readings_kept and curve.readings[0].brightness == 2
   expect curve.flares.is_empty() and curve.flare_count == 1
 }
 
 test "a flare that never ends stays one flare" {
-  curve = curve_of(List.filled(readings_kept * 2, F32(9)))
+  curve = curve_of(List.filled(readings_kept * 2, F32(13)))
   expect curve.flare_count == 1 and curve.flare_now()?.began == 0
 }
 

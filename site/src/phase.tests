@@ -210,7 +210,7 @@ test phase_of_long_flare {
 test "a flare is stuck from two weeks after it began, and not a reading sooner" {
   var curve = LightCurve(), phases = List<Phase>()
   for at in 0..200 {
-    brightness: F32 = if at < 30 { 7 } else { 20 }
+    brightness: F32 = if at < 30 { 11 } else { 20 }
     curve.add(Reading { brightness, hot_share: 0.1, supplied: at * 1_000_000 })
     phases.push(phase_of(curve))
   }

@@ -53,6 +53,17 @@ test "the first flare shows in the light curve, at over twenty times the resting
   expect 0.7 < world.curve.latest().brightness < 2
 }
 
+test "left alone, the count of flares goes up on Days 6, 34, 57, 77 and 105" {
+  set_time_limit(5m)
+  var world = World(), days = List<Int>()
+  while world.day() < 120 {
+    world.step()
+    if world.curve.flare_count > days.size { days.push(world.day()) }
+  }
+
+  expect days == [6, 34, 57, 77, 105]
+}
+
 test "five outbursts are five flares, though a stream by the star keeps the disk bright" {
   set_time_limit(5m)
   var world = World()
