@@ -1,5 +1,6 @@
 import shading
 import ./companion { Companion }
+import ./helpers { leave_stream }
 import ./world { World, steps_per_day }
 
 // Runs a world on to the start of a day, and returns the titles that it shows, without repeats.
@@ -216,4 +217,12 @@ test "a flare is stuck from two weeks after it began, and not a reading sooner" 
   }
 
   expect phases.find(:steady) == 30 + 140
+}
+
+test "a hot region that stands under a stream by the rim is simmering, for months" {
+  set_time_limit(5m)
+  var world = World(Companion { feed: 0 })
+  leave_stream(edit world, 40, shading.vec2(0, 45))
+  _ = titles_until(edit world, 20)
+  expect titles_until(edit world, 121) == ["Simmering"] and world.curve.flare_count == 1
 }
