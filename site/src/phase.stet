@@ -84,6 +84,11 @@ spec fn has_flared_for_two_weeks(curve: LightCurve) -> Bool {
   curve.flares.last() is some(flare) and not flare.is_over and curve.taken - 1 - flare.began >= 140
 }
 
+spec fn has_been_hot_for_two_weeks(readings: [Reading]) -> Bool {
+  first = readings.size - 141
+  first >= 0 and every at in first..readings.size { readings[at].hot_share != 0 }
+}
+
 pub fn phase_of(curve: LightCurve) -> Phase {
   claim if result == :cooling { is_getting_dimmer(curve.readings) }
   claim if has_only_lost(curve.readings) { result != :resting and result != :steady }
@@ -106,6 +111,11 @@ pub fn phase_of(curve: LightCurve) -> Phase {
       and has_flared_for_two_weeks(curve)
       and supplied_in_past_day(curve.readings) >= 2_000_000
       and not is_four_day_fall(curve.readings))
+
+  // Heat that has stood for two weeks, with no flare under way, is never told as a flare on its
+  // way.
+  spec is_standing = has_been_hot_for_two_weeks(curve.readings) and curve.flare_now() is none
+  claim if is_standing { result is not (:sparking | :spreading | :flaring) }
 
   now = curve.latest()
   if now.hot_share == 0 {
