@@ -10,7 +10,6 @@ Why do some stars brighten suddenly every few weeks? This is a dwarf nova, drawn
 
 ## Open questions
 The spec doesn't settle these, and no claim rules them out.
-- **Should a hot region that just stands there have a title of its own?** With no feed, one stream at the usual Flow can hold one for good. Near the rim that's told as "Heat front" for months, and at three fifths of the way out as "Flare", at a level ×5. "Stuck hot" doesn't fit as it's ruled, since the disk is very slowly losing gas.
 - **Should each title stay long enough to be read?** Under a running stream it can change 15 times in five seconds, and "Stuck hot" can give way for a tenth of one. A screen reader is sent every change. Holding a title would loosen the rules below that tie it to the latest reading.
 - **Should the line under the Feed slider follow the disk?** It goes by the setting alone. After a flood, a "trickle" of 40% kept the disk hot for four more months. At 120% the flares merge after about 165 days, and had not parted by Day 1,000.
 - **Should the chart go above ×80?** Six streams at full Flow reach about ×105, which is drawn with a flat top.
@@ -30,6 +29,8 @@ A cold disk is **"Storing gas" or "Draining"** by the last four days of "In the 
 
 A flare that has lasted two weeks is **"Stuck hot"** as long as two million units have landed in the last day, which is nearly half the usual feed, and the last four days don't show it draining by that same rule. Otherwise it's "Flare" or "Cooling", by its light.
 
+A disk is **"Simmering"** when some cell has been hot at every reading for two weeks, not always the same one, and no flare is under way. That comes ahead of the other titles, except that the "Cooling" in which a flare ends goes on until its first break.
+
 These are proved, for any pouring and any number of steps:
 - **Gas in the disk plus gas swallowed or flung off equals gas supplied,** for each dye by itself. Pouring adds just what was poured, to just that cell, and friction supplies nothing. No dye that's been swallowed or flung off ever comes back. The four figures that are worked out for the page are the disk's own, so they add up too.
 - **No gas is lost or made on its way to the disk.** In each dye, all that the companion and the viewer's streams have given off is still in flight, or has landed. At most six streams are left running.
@@ -38,10 +39,10 @@ These are proved, for any pouring and any number of steps:
   - One that has just cooled is still cold then, unless gas lands in it first, or the cells that touch it hold over 90,000 units between them. A cell never gains more by friction than a third of what they hold.
 - **The curve is read from the disk ten times a day, and keeps the last 120 days in order.** The caption goes by the latest reading, so the rules below are about the disk as it was then, under a tenth of a day ago.
 - **A flare begins at the first reading above ×12, and ends at the next below ×5.** The count goes up by one as each begins, and at no other time.
-- **"A hot patch", "Heat front", "Flare" and "Stuck hot" are said only when some cell is hot,** and "Storing gas", "Draining" and "Running dry" only when none is. "Cooling" may be either.
+- **"A hot patch", "Heat front", "Flare", "Stuck hot" and "Simmering" are said only when some cell is hot,** and "Storing gas", "Draining" and "Running dry" only when none is. "Cooling" may be either.
 - **The caption never says "Cooling" while the disk is getting brighter.** It says it only when the curve's latest point is the lowest of the last half day, and has fallen by a tenth.
 - **It never says "Storing gas" once the disk has only lost gas for five days,** or "Draining" once it has only gained. By then a cold disk that isn't running dry has the other title, or is still "Cooling".
-- **It never says "Stuck hot" once the disk has only lost gas for five days,** or when under two million units have landed in the last day. It says "Stuck hot" and "Running dry" just when their rules above call for them, so a disk that holds 20 million units is never "Running dry".
+- **It never says "Stuck hot" once the disk has only lost gas for five days,** or when under two million units have landed in the last day. It says "Stuck hot", "Simmering" and "Running dry" just when their rules above call for them, so a disk that holds 20 million units is never "Running dry".
 
 The proofs don't rule out a panic. Overflows and indexes that the compiler can't prove safe are checked at run time.
 

@@ -1,7 +1,16 @@
 // What the disk is doing, in words, as told from its light curve and the gas that it has held.
 import ./light_curve { LightCurve, Reading, readings_per_day }
 
-pub type Phase = starved | draining | resting | sparking | spreading | flaring | cooling | steady
+pub type Phase =
+  | starved
+  | draining
+  | resting
+  | sparking
+  | spreading
+  | flaring
+  | cooling
+  | steady
+  | simmering
 
 pub table title(phase: Phase) -> Str {
   :starved   => "Running dry"
@@ -12,6 +21,7 @@ pub table title(phase: Phase) -> Str {
   :flaring   => "Flare"
   :cooling   => "Cooling"
   :steady    => "Stuck hot"
+  :simmering => "Simmering"
 }
 
 pub table story(phase: Phase) -> Str {
@@ -23,6 +33,7 @@ pub table story(phase: Phase) -> Str {
   :flaring   => "Hot gas slides inward fast, and the star swallows what was stored."
   :cooling   => "Drained cells switch off, and the disk goes dark."
   :steady    => "Gas arrives as fast as it drains, so the disk can't cool."
+  :simmering => "Part of the disk stays hot, without setting off the rest."
 }
 
 // An ordinary flare is over well within this many days.
@@ -89,6 +100,15 @@ spec fn has_been_hot_for_two_weeks(readings: [Reading]) -> Bool {
   first >= 0 and every at in first..readings.size { readings[at].hot_share != 0 }
 }
 
+// The light has been falling as "Cooling" requires at every reading, from the one that ended a
+// flare.
+spec fn has_cooled_since_flare(curve: LightCurve) -> Bool {
+  curve.flare_ended is some(ended) and every ago in 0..curve.taken - ended {
+    so_far = curve.readings[..max(curve.readings.size - ago, 0)]
+    is_getting_dimmer(so_far) and has_fallen_by_a_tenth(so_far)
+  }
+}
+
 pub fn phase_of(curve: LightCurve) -> Phase {
   claim if result == :cooling { is_getting_dimmer(curve.readings) }
   claim if has_only_lost(curve.readings) { result != :resting and result != :steady }
@@ -103,7 +123,7 @@ pub fn phase_of(curve: LightCurve) -> Phase {
   claim if is_cold_with_gas and has_only_gained(curve.readings) { result == :resting }
 
   // Only "Cooling" may be said both with hot cells and without.
-  claim if result is :sparking | :spreading | :flaring | :steady { not is_cold }
+  claim if result is :sparking | :spreading | :flaring | :steady | :simmering { not is_cold }
   claim if result is :resting | :draining { is_cold }
   claim (result == :starved) == (is_cold and is_dry)
   claim (result == :steady)
@@ -112,10 +132,11 @@ pub fn phase_of(curve: LightCurve) -> Phase {
       and supplied_in_past_day(curve.readings) >= 2_000_000
       and not is_four_day_fall(curve.readings))
 
-  // Heat that has stood for two weeks, with no flare under way, is never told as a flare on its
-  // way.
+  // Heat that has stood for two weeks is simmering, unless a flare is under way or still dying
+  // down.
   spec is_standing = has_been_hot_for_two_weeks(curve.readings) and curve.flare_now() is none
-  claim if is_standing { result is not (:sparking | :spreading | :flaring) }
+  claim if is_standing { result is :simmering | :cooling }
+  claim (result == :simmering) == (is_standing and not has_cooled_since_flare(curve))
 
   now = curve.latest()
   if now.hot_share == 0 {
@@ -124,6 +145,10 @@ pub fn phase_of(curve: LightCurve) -> Phase {
 
     // The last of a flare's gas is still sliding in for a moment after its cells switch off.
     return if is_fading(curve) { :cooling } else { :draining }
+  }
+
+  if curve.flare_now() is none and has_stayed_hot(curve.readings) {
+    return if is_flare_dying_down(curve) { :cooling } else { :simmering }
   }
 
   is_long = curve.flare_now() is some(flare)
@@ -141,14 +166,30 @@ fn is_kept_fed(curve: LightCurve) -> Bool {
   arrived >= trickle_per_day and trend_of(curve.readings) != :falling
 }
 
-// The light often sags a little on its way to a peak, so it has to fall by a tenth in half a day.
-fn is_fading(curve: LightCurve) -> Bool {
-  (light, half_day) = (curve.latest().brightness, readings_per_day / 2)
-  for count in 1..=half_day {
-    if not (light < curve.reading_before(count).brightness) { return false }
+// The rings turn under a stream, so it needn't be the same cell that's hot each time.
+fn has_stayed_hot(readings: [Reading]) -> Bool {
+  first = readings.size - 1 - longest_flare_days * readings_per_day
+  first >= 0 and readings[first..].all(reading => reading.hot_share != 0)
+}
+
+// A simmering disk's light dips now and then too, so a fade counts only until its first break.
+fn is_flare_dying_down(curve: LightCurve) -> Bool {
+  ended = curve.flare_ended else return false
+  for ago in 0..curve.taken - ended {
+    if not is_fading(curve, ago: ago) { return false }
   }
 
-  light < curve.reading_before(half_day).brightness * 0.9
+  true
+}
+
+// The light often sags a little on its way to a peak, so it has to fall by a tenth in half a day.
+fn is_fading(curve: LightCurve, ago: Size = 0) -> Bool {
+  (light, half_day) = (curve.reading_before(ago).brightness, readings_per_day / 2)
+  for count in 1..=half_day {
+    if not (light < curve.reading_before(ago + count).brightness) { return false }
+  }
+
+  light < curve.reading_before(ago + half_day).brightness * 0.9
 }
 
 // The latest clear trend decides, so a disk that's about level keeps the title that it has.

@@ -226,3 +226,39 @@ test "a hot region that stands under a stream by the rim is simmering, for month
   _ = titles_until(edit world, 20)
   expect titles_until(edit world, 121) == ["Simmering"] and world.curve.flare_count == 1
 }
+
+test "between the flares that a stream by the star sets off, the disk simmers and is never stuck" {
+  set_time_limit(5m)
+  var world = World()
+  leave_stream(edit world, 200, shading.vec2(0, 8))
+  titles = titles_until(edit world, 120)
+  expect titles.last() == "Simmering" and not titles.has("Stuck hot")
+}
+
+// The phase at each reading of a disk that has some cell hot all along, and is this bright.
+fn phases_of_hot_disk(brightnesses: [F32]) -> List<Phase> {
+  var curve = LightCurve(), phases = List<Phase>()
+  for brightness in brightnesses {
+    curve.add(Reading { brightness, hot_share: 0.1 })
+    phases.push(phase_of(curve))
+  }
+
+  phases
+}
+
+test "a disk simmers from two weeks after its last cold reading, and not a reading sooner" {
+  var curve = LightCurve(), phases = List<Phase>()
+  for at in 0..300 {
+    curve.add(Reading { brightness: 4, hot_share: if at == 99 { 0 } else { 0.01 } })
+    phases.push(phase_of(curve))
+  }
+
+  expect phases.find(:simmering) == 100 + 140
+}
+
+test "a flare of any length cools before the disk simmers, and a later dip is still simmering" {
+  blaze = List.filled(each(150, light_curve.readings_kept + 50), F32(20))
+  phases = phases_of_hot_disk(blaze + [6, 4.5, 4, 3.5, 3.5, 3, 2.5, 2, 11, 12.1])
+  expect phases[blaze.size..]
+    == List.filled(4, Phase.cooling) + List.filled(5, Phase.simmering) + [:flaring]
+}

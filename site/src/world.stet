@@ -120,7 +120,7 @@ pub fn World.phase(self) -> Phase {
   claim result == phase_of(@curve)
 
   spec now = @disk_before(0)
-  claim if result is :sparking | :spreading | :flaring | :steady { now.has_hot_cell() }
+  claim if result is :sparking | :spreading | :flaring | :steady | :simmering { now.has_hot_cell() }
   claim if result is :resting | :draining | :starved { not now.has_hot_cell() }
   claim if @has_only_lost() { result != :resting and result != :steady }
   claim if @has_only_gained() { result != :draining }
