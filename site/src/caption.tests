@@ -35,3 +35,29 @@ test "the caption says that an unfed disk is draining, and forgets that on start
   tab.click("Start over")
   expect tab.texts(css(".phase strong")) == ["Storing gas"]
 }
+
+test "under a stream in a thin disk, each title stays on the page for a day" {
+  set_time_limit(12m)
+  tab = open_world()
+  tab.type("Feed", "0")
+  tab.click("Start over")
+  tab.click("Fast")
+  wait(30s)
+  tab.click("Usual")
+  tab.click("Leave streams running")
+  point_at(tab, vec2(0, 39))
+  tab.pointer_down()
+  tab.pointer_up()
+
+  // Each frame is a tenth of a day.
+  var shown = tab.texts(css(".phase > *")), changes = List<Int>()
+  for frame in 0..200 {
+    wait(100ms)
+    now = tab.texts(css(".phase > *"))
+    if now != shown { changes.push(frame) }
+    shown = now
+  }
+
+  expect changes.size >= 5
+  for k in 1..changes.size { expect changes[k] - changes[k - 1] >= 10 }
+}
