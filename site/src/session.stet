@@ -35,7 +35,7 @@ pub var shows_cells = false
 
 pub live readings_taken = @running.curve.taken
 pub live day = @running.day()
-pub live phase_now = @running.phase()
+pub live phase_now = @running.headline.phase
 pub live flare_count = @running.curve.flare_count
 pub live flares = @running.curve.flares
 

@@ -6,6 +6,7 @@ import ./cell { heats_above }
 import ./companion { Companion }
 import ./disk { Disk }
 import ./gas { Dye }
+import ./headline { Headline }
 import ./light_curve { LightCurve, Reading, readings_per_day }
 import ./parcel { Parcel, in_flight, move_parcels }
 import ./phase { Phase, phase_of }
@@ -21,6 +22,7 @@ pub type World {
   pub readonly disk: Disk,
   pub readonly parcels: List<Parcel> = [],
   pub readonly curve: LightCurve,
+  pub readonly headline: Headline,
   pub readonly steps: Size = 0,
   pub companion: Companion,
   pub spouts: Spouts = Spouts(),
@@ -29,7 +31,11 @@ pub type World {
 }
   claim @history.size == @steps + 1 and @history[@steps] == @disk
   claim is_curve_of(@curve, @history)
+  // The headline is told what's right at every reading, and at no other time.
+  claim @headline.was_right.size == @curve.taken
+  claim if phase_of(@curve) returns right { @headline.was_right.last() == right }
   claim every method except [step] { @history == old @history }
+  claim every method except [step] { identical(@headline, old @headline) }
   // Only a step lets gas in, and nothing else can lose what's on its way.
   claim every method except [step] {
     every dye: Dye {
@@ -61,7 +67,8 @@ pub fn World.new(companion: Companion = Companion {}) -> World {
   }
 
   curve.add(Reading.of(disk))
-  World { disk, parcels, curve, companion, rng, history: proof_only([disk]) }
+  headline = Headline(phase_of(curve))
+  World { disk, parcels, curve, headline, companion, rng, history: proof_only([disk]) }
 }
 
 // The disk begins nearly full, so that the first flare isn't long in coming.
@@ -114,8 +121,8 @@ spec fn World.gain(self, earlier: Int, later: Int) -> Int {
   @disk_before(later).total_held() - @disk_before(earlier).total_held()
 }
 
-// What the caption says. All that phase_of claims of a curve holds here too, and the other claims
-// are about the disk itself.
+// The title that's right just now, which the headline may be up to a day behind. All that phase_of
+// claims of a curve holds here too, and the other claims are about the disk itself.
 pub fn World.phase(self) -> Phase {
   claim result == phase_of(@curve)
 
@@ -161,6 +168,9 @@ pub fn World.step(edit self) {
 
   claim @history == old @history + [@disk]
 
+  // A title goes up only when it's right, so every rule about it holds at that moment.
+  claim if @headline.phase != old @headline.phase { @headline.phase == @phase() }
+
   @steps += 1
   rotation = Rotation.at(F64(@steps))
   @companion.release(@steps, edit @parcels, edit @rng)
@@ -168,5 +178,8 @@ pub fn World.step(edit self) {
   move_parcels(edit @parcels, edit @disk, rotation)
   @disk.step(rotation)
   @history = proof_only(@history + [@disk])
-  if @steps % (steps_per_day / readings_per_day) == 0 { @curve.add(Reading.of(@disk)) }
+  if @steps % (steps_per_day / readings_per_day) == 0 {
+    @curve.add(Reading.of(@disk))
+    @headline.follow(phase_of(@curve))
+  }
 }
