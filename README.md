@@ -10,7 +10,6 @@ Why do some stars brighten suddenly every few weeks? This is a dwarf nova, drawn
 
 ## Open questions
 The spec doesn't settle these, and no claim rules them out.
-- **Should each title stay long enough to be read?** Under a running stream it can change 15 times in five seconds, and "Stuck hot" can give way for a tenth of one. A screen reader is sent every change. Holding a title would loosen the rules below that tie it to the latest reading.
 - **Should the line under the Feed slider follow the disk?** It goes by the setting alone. After a flood, a "trickle" of 40% kept the disk hot for four more months. At 120% the flares merge after about 165 days, and had not parted by Day 1,000.
 - **Should the chart go above ×80?** Six streams at full Flow reach about ×105, which is drawn with a flat top.
 - **Should a window under about 500 pixels wide, on its side, scroll?** The disk shrinks away there. At 320 by 256, which is a laptop zoomed to 400%, it's gone, and the panel is cut off.
@@ -31,13 +30,16 @@ A flare that has lasted two weeks is **"Stuck hot"** as long as two million unit
 
 A disk is **"Simmering"** when some cell has been hot at every reading for two weeks, not always the same one, and no flare is under way. That comes ahead of the other titles, except that the "Cooling" in which a flare ends goes on until its first break.
 
+**Every title, with its line, stays for at least one day** of the disk's time. After that it changes as soon as another is right, and to that one. "Start over" resets it at once. So a title may be up to a day old, and each rule about one holds at the moment when it appears. The day, the flare count, the ledger and the curve aren't delayed.
+
 These are proved, for any pouring and any number of steps:
 - **Gas in the disk plus gas swallowed or flung off equals gas supplied,** for each dye by itself. Pouring adds just what was poured, to just that cell, and friction supplies nothing. No dye that's been swallowed or flung off ever comes back. The four figures that are worked out for the page are the disk's own, so they add up too.
 - **No gas is lost or made on its way to the disk.** In each dye, all that the companion and the viewer's streams have given off is still in flight, or has landed. At most six streams are left running.
 - **A cell turns hot when it holds over 40,000 units, cools when it holds under 10,000, and otherwise stays as it was.** So it can't flicker: it holds over four times as much whenever it turns hot as whenever it cools.
   - One that has just turned hot is still hot after friction next acts.
   - One that has just cooled is still cold then, unless gas lands in it first, or the cells that touch it hold over 90,000 units between them. A cell never gains more by friction than a third of what they hold.
-- **The curve is read from the disk ten times a day, and keeps the last 120 days in order.** The caption goes by the latest reading, so the rules below are about the disk as it was then, under a tenth of a day ago.
+- **The curve is read from the disk ten times a day, and keeps the last 120 days in order.** A title goes up only at a reading, and the rules below about what the caption says are about the disk at that moment.
+- **The title never changes twice within a day, and was right at some reading in the last day.** Once it has stood for a day, it's the one that's right at the latest reading. "Start over" makes a new world, which is only tested.
 - **A flare begins at the first reading above ×12, and ends at the next below ×5.** The count goes up by one as each begins, and at no other time.
 - **"A hot patch", "Heat front", "Flare", "Stuck hot" and "Simmering" are said only when some cell is hot,** and "Storing gas", "Draining" and "Running dry" only when none is. "Cooling" may be either.
 - **The caption never says "Cooling" while the disk is getting brighter.** It says it only when the curve's latest point is the lowest of the last half day, and has fallen by a tenth.

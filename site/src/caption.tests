@@ -29,7 +29,9 @@ test "the caption says that an unfed disk is draining, and forgets that on start
   tab = open_world(1280, 760)
   tab.type("Feed", "0")
   tab.click("Start over")
-  wait(5s)
+
+  // That's under a day after the title goes up.
+  wait(4500ms)
   expect tab.texts(css(".phase strong")) == ["Draining"]
   expect tab.has_text(css(".phase"), "Gas leaves faster than it arrives")
   tab.click("Start over")

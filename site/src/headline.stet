@@ -1,4 +1,5 @@
 // The title that the caption shows, which stays up long enough to be read.
+import ./light_curve { readings_per_day }
 import ./phase { Phase }
 
 // `age` is how many readings have come since it went up. `was_right` and `was_shown` have the title
@@ -38,7 +39,7 @@ pub fn Headline.follow(edit self, right: Phase) {
   claim @phase == (if old @age + 1 >= 10 { right } else { old @phase })
 
   @age += 1
-  if right != @phase { (@phase, @age) = (right, 0) }
+  if right != @phase and @age >= readings_per_day { (@phase, @age) = (right, 0) }
   @was_right = proof_only(@was_right + [right])
   @was_shown = proof_only(@was_shown + [@phase])
 }

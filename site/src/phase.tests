@@ -3,7 +3,7 @@ import ./companion { Companion }
 import ./helpers { leave_stream }
 import ./world { World, steps_per_day }
 
-// Runs a world on to the start of a day, and returns the titles that it shows, without repeats.
+// Runs a world on to the start of a day, and returns the titles that are right, without repeats.
 fn titles_until(edit world: World, day: Int) -> List<Text> {
   var seen: List<Text> = [title(world.phase())]
   while world.day() < day {
@@ -224,6 +224,7 @@ test "a hot region that stands under a stream by the rim is simmering, for month
   var world = World(Companion { feed: 0 })
   leave_stream(edit world, 40, shading.vec2(0, 45))
   _ = titles_until(edit world, 20)
+  expect world.headline.phase == :simmering
   expect titles_until(edit world, 121) == ["Simmering"] and world.curve.flare_count == 1
 }
 
@@ -233,6 +234,7 @@ test "between the flares that a stream by the star sets off, the disk simmers an
   leave_stream(edit world, 200, shading.vec2(0, 8))
   titles = titles_until(edit world, 120)
   expect titles.last() == "Simmering" and not titles.has("Stuck hot")
+  expect world.headline.phase == :simmering
 }
 
 // The phase at each reading of a disk that has some cell hot all along, and is this bright.

@@ -1,0 +1,66 @@
+import shading { vec2 }
+import ./companion { Companion }
+import ./helpers { leave_stream }
+import ./phase { title }
+import ./world { World, steps_per_day }
+
+test "a title that has had its day gives way to the one that's right then, not one in between" {
+  var headline = Headline(:resting), shown = List<Phase>()
+  for right in List.filled(9, Phase.sparking) + List.filled(14, Phase.spreading) + [:flaring] {
+    headline.follow(right)
+    shown.push(headline.phase)
+  }
+
+  expect shown == List.filled(9, Phase.resting) + List.filled(14, Phase.spreading) + [:flaring]
+}
+
+// Runs a world on to the start of a day, and returns the titles that it shows, without repeats.
+// Each has to be right as it goes up, and stand for a day, and no longer unless it's still right.
+fn shown_until(edit world: World, day: Int) -> List<Text> {
+  var seen: List<Text> = [title(world.headline.phase)], went_up: Int? = none
+  while world.day() < day {
+    before = world.headline.phase
+    world.step()
+    is_new = world.headline.phase != before
+    if went_up is some(step) {
+      expect world.headline.phase
+        == (if world.steps - step < steps_per_day { before } else { world.phase() })
+    }
+
+    if is_new {
+      expect world.headline.phase == world.phase()
+      went_up = world.steps
+      seen.push(title(world.headline.phase))
+    }
+  }
+
+  seen
+}
+
+test "left alone, five flares are each shown in order, with no title held over another" {
+  set_time_limit(5m)
+  var world = World(), expected: List<Text> = ["Storing gas"]
+  for _ in 0..5 {
+    expected.extend(["A hot patch", "Heat front", "Flare", "Cooling", "Storing gas"])
+  }
+
+  expect shown_until(edit world, 120) == expected
+}
+
+test "a stream in a thin disk shows each title for a day, and ends up simmering with no flare" {
+  set_time_limit(5m)
+  var world = World(Companion { feed: 0 })
+  _ = shown_until(edit world, 90)
+  leave_stream(edit world, 40, vec2(0, 39))
+  expect shown_until(edit world, 140).size > 10
+  expect shown_until(edit world, 171) == ["Simmering"] and world.curve.flare_count == 0
+}
+
+test "when a flood is cut off, its flare plays out with no simmering" {
+  set_time_limit(5m)
+  var world = World(Companion { feed: each(200, 100) })
+  world.companion.feed = 200
+  _ = shown_until(edit world, 30)
+  world.companion.feed = 0
+  expect shown_until(edit world, 60) == ["Stuck hot", "Flare", "Cooling", "Draining"]
+}
