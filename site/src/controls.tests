@@ -83,3 +83,21 @@ test "the line under the Feed slider follows it" {
   expect ["min", "max", "step"].map(name => tab.attribute("Feed", name) else "")
     == ["0", "200", "10"]
 }
+
+test "a trickle that keeps a flooded disk hot isn't said to drain away, until starting over" {
+  set_time_limit(12m)
+  tab = open_world()
+  tab.type("Feed", "200")
+  tab.click("Fast")
+  wait(10s)
+  tab.type("Feed", "40")
+  wait(23400ms)
+  expect tab.texts(css(".tally")) == ["Day 100 · 1 flare"]
+  expect tab.texts(css(".phase > *"))
+    == ["Simmering", "Part of the disk stays hot, without setting off the rest."]
+  expect tab.texts(css("aside small")) == ["A hot disk needs less gas to stay hot."]
+
+  tab.click("Start over")
+  expect tab.texts(css(".phase strong")) == ["Storing gas"]
+  expect tab.texts(css("aside small")) == ["A trickle drains away without a flare."]
+}
