@@ -1,5 +1,5 @@
 import shading { vec2 }
-import test_tabs { css, open_tab, wait }
+import test_tabs { BrowserTab, css, open_tab, wait }
 import ./helpers { color_of, is_jade, is_violet, lightness, look, open_world, point_at }
 
 with test_tabs
@@ -100,4 +100,37 @@ test "a trickle that keeps a flooded disk hot isn't said to drain away, until st
   tab.click("Start over")
   expect tab.texts(css(".phase strong")) == ["Storing gas"]
   expect tab.texts(css("aside small")) == ["A trickle drains away without a flare."]
+}
+
+fn lines_at_every_feed(tab: BrowserTab) -> List<Text> {
+  var lines = List<Text>()
+  for feed in 0..=200 by 10 {
+    tab.type("Feed", "{feed}")
+    lines.extend(tab.texts(css("aside small")))
+  }
+
+  lines
+}
+
+test "under each title of a flood's story, every setting of Feed has the line that fits" {
+  set_time_limit(12m)
+  tab = open_world()
+  tab.click("Pause")
+  usual = lines_at_every_feed(tab)
+  hot = usual[..1] + List.filled(12, Text("A hot disk needs less gas to stay hot.")) + usual[13..]
+
+  stages: List<(Int, Duration, Text)> = [
+    (200, 3s, "Flare"),
+    (200, 7s, "Stuck hot"),
+    (40, 6s, "Simmering"),
+  ]
+
+  for (feed, time, title) in stages {
+    tab.type("Feed", "{feed}")
+    tab.click("Fast")
+    wait(time)
+    tab.click("Pause")
+    expect tab.texts(css(".phase strong")) == [title]
+    expect lines_at_every_feed(tab) == (if title == "Flare" { usual } else { hot })
+  }
 }
