@@ -10,7 +10,6 @@ Why do some stars brighten suddenly every few weeks? This is a dwarf nova, drawn
 
 ## Open questions
 The spec doesn't settle these, and no claim rules them out.
-- **Should the line under the Feed slider follow the disk?** It goes by the setting alone. After a flood, a "trickle" of 40% kept the disk hot for four more months. At 120% the flares merge after about 165 days, and had not parted by Day 1,000.
 - **Should the chart go above ×80?** Six streams at full Flow reach about ×105, which is drawn with a flat top.
 - **Should a window under about 500 pixels wide, on its side, scroll?** The disk shrinks away there. At 320 by 256, which is a laptop zoomed to 400%, it's gone, and the panel is cut off.
 - **Should the keys aim?** They choose a band of rings, and chance picks the place. So only a pointer can hold a stream on one spot, or move one.
@@ -31,6 +30,8 @@ A flare that has lasted two weeks is **"Stuck hot"** as long as two million unit
 A disk is **"Simmering"** when some cell has been hot at every reading for two weeks, not always the same one, and no flare is under way. That comes ahead of the other titles, except that the "Cooling" in which a flare ends goes on until its first break.
 
 **Every title, with its line, stays for at least one day** of the disk's time. After that it changes as soon as another is right, and to that one. "Start over" resets it at once. So a title may be up to a day old, and each rule about one holds at the moment when it appears. The day, the flare count, the ledger and the curve aren't delayed.
+
+The line under Feed says what a new disk does at that setting. But while the title is "Stuck hot" or "Simmering" and Feed is from 10% to 120%, it reads "A hot disk needs less gas to stay hot."
 
 These are proved, for any pouring and any number of steps:
 - **Gas in the disk plus gas swallowed or flung off equals gas supplied,** for each dye by itself. Pouring adds just what was poured, to just that cell, and friction supplies nothing. No dye that's been swallowed or flung off ever comes back. The four figures that are worked out for the page are the disk's own, so they add up too.
@@ -53,7 +54,7 @@ These are only tested:
 - Every parcel of gas lands in the end, in the cells below it. How much the companion gives off is only tested too.
 - How long a cell keeps its state. Left alone at three feeds, none stays hot or cold for under 6 steps, and under ten fingers at full Flow, for under 3. None goes right round its loop in under 20.
 - A front crosses a full disk and dies in a thin one. At the usual Flow, a tap sets off a new disk from a third to four fifths of the way out, and nearer the star or the rim it takes more. A tap fizzles just after a flare, and even the heaviest does in a disk that has drained for two months.
-- The line under the Feed slider comes true of a new disk at all 21 settings, in runs of 60 to 220 days, and at six of them when the slider is just moved. It doesn't tell what comes first: gas in flight can set off one more flare after the feed is cut, and a flood of 130% has three ordinary flares first.
+- The line under the Feed slider comes true of a new disk at all 21 settings, in runs of 60 to 220 days, and at six of them when the slider is just moved. It doesn't tell what comes first: gas in flight can set off one more flare after the feed is cut, and a flood of 130% has three ordinary flares first. The line for a hot disk is read back at every setting.
 - How bright a disk is, and which reading is a flare's peak.
 - The caption tells flares in order, and a flood as "Stuck hot". Away from heat fronts, "Storing gas" and "Draining" take turns at most once in four days.
 - Some key pours into every ring, and "d" sets off a new disk from each ring that it reaches. A held key repeats only if it drops gas. When the companion moves, only its own gas goes with it.

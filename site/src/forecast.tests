@@ -30,7 +30,7 @@ fn Record.flares_every(self, least: Int, most: Int) -> Bool {
 
 // The words pick the test, so a setting that's given the wrong line fails.
 fn expect_forecast_comes_true(edit world: World) {
-  match forecast_for(world.companion.feed) {
+  match forecast_for(world.companion.feed, world.headline.phase) {
     "Off. The disk gets only what you pour." => {
       record = watch_until(edit world, 60)
       expect record.landed == 0 and record.hot_steps == 0
@@ -91,4 +91,9 @@ test "the line comes true too if the slider is just moved, without starting over
   var world = World()
   world.companion.feed = each(70, 80, 120, 130)
   expect_forecast_comes_true(edit world)
+}
+
+test "no title but the two for a disk that stays hot changes the line" (feed: Feed, shown: Phase) {
+  if phase.title(shown) is "Stuck hot" | "Simmering" { return }
+  expect forecast_for(feed, shown) == forecast_for(feed, :resting)
 }
