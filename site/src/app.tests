@@ -56,9 +56,9 @@ test "a bright front crosses the disk, the middle blazes, and then it all goes d
 fn curve_height(tab: BrowserTab, day: F64) -> F64? {
   chart = tab.bounding_box(css("#chart"))
   x = chart.x + chart.width * day / 120.0
-  for down in 0..40 {
-    y = chart.y + chart.height * F64(down) / 40.0
-    if lightness(tab.color_at(css("#sky"), x, y)) > 110 { return 1.0 - F64(down) / 40.0 }
+  for down in 0..chart.height.to_int_clamped() {
+    y = chart.y + F64(down)
+    if lightness(tab.color_at(css("#sky"), x, y)) > 110 { return 1.0 - F64(down) / chart.height }
   }
 
   none
@@ -78,6 +78,26 @@ test "the light curve grows from the left, with a labeled peak for the flare" {
   expect tab.texts(css(".day")) == ["Day 0", "Day 20", "Day 40", "Day 60", "Day 80", "Day 100"]
   expect tab.texts(css(".level")) == ["×1", "×10"]
   expect tab.texts(css(".peak")) is [peak] and 20 < (peak.replace("×", "").to_int() else 0) < 60
+}
+
+test "under six full streams, the light above ×80 rises and falls below the top of the chart" {
+  set_time_limit(12m)
+  tab = open_world(1280, 1000)
+  tab.type("Feed", "200")
+  tab.type("Flow", "200")
+  tab.click("Leave streams running")
+  for k in 0..6 {
+    helpers.point_at(tab, shading.direction(F32(k) * 1.047) * 34)
+    tab.pointer_down()
+    tab.pointer_up()
+  }
+
+  wait(13s)
+  look(tab)
+
+  // The light is about ×100 at its peak, and ×84 two days later.
+  [some(peak), some(later)] = [5.7, 8.0].map(day => curve_height(tab, day)) else panic("no curve")
+  expect 0.88 < later < peak - 0.02 and peak < 0.96
 }
 
 // How many of 300 places just beyond the rim, on the side away from the companion, are bright.
