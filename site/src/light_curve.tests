@@ -45,3 +45,14 @@ test "an empty disk is dark, and sits at the foot of the chart" {
   expect Reading.of(Disk()) == Reading { brightness: 0, hot_share: 0 }
   expect height_of(0) == 0 and height_of(1e9) == 1
 }
+
+test "from ×0.5 to ×150, each hundredth more light is drawn the same amount higher" {
+  var light: F32 = 0.5
+  step = height_of(1.01) - height_of(1)
+  while light * 1.01 <= 150 {
+    expect (height_of(light * 1.01) - height_of(light) - step).abs() < step / 100
+    light *= 1.01
+  }
+
+  expect height_of(149) < 1 and height_of(150.1) == 1
+}
