@@ -10,7 +10,6 @@ Why do some stars brighten suddenly every few weeks? This is a dwarf nova, drawn
 
 ## Open questions
 The spec doesn't settle these, and no claim rules them out.
-- **Should the chart go above ×80?** Six streams at full Flow reach about ×105, which is drawn with a flat top.
 - **Should a window under about 500 pixels wide, on its side, scroll?** The disk shrinks away there. At 320 by 256, which is a laptop zoomed to 400%, it's gone, and the panel is cut off.
 - **Should the keys aim?** They choose a band of rings, and chance picks the place. So only a pointer can hold a stream on one spot, or move one.
 
@@ -20,6 +19,8 @@ A day has 60 steps. In each, the streams shed some gas into the cells, and then 
 Gas is counted in whole units. It counts as supplied when it lands in a cell, so a stream that's still in flight isn't in the books. The gas that the disk begins with is.
 
 **A flare begins when the light goes above ×12, and ends when it goes below ×5.** It's counted as it begins, and its peak is labeled once it has ended. So smaller bumps aren't counted, and outbursts that never fall below ×5 between them are one flare.
+
+The chart goes up to ×150, and anything brighter sits at the top.
 
 The caption tells a flare as "A hot patch", "Heat front", "Flare" and "Cooling". It says **"Cooling"** once the blaze is past, while the light is at its dimmest of the last half day and has fallen by a tenth in that time.
 

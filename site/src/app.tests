@@ -69,11 +69,11 @@ test "the light curve grows from the left, with a labeled peak for the flare" {
   tab = open_world()
   wait(16s)
   look(tab)
-  expect curve_height(tab, 2.0) is some(resting) and 0.1 < resting < 0.3
+  expect curve_height(tab, 2.0) is some(resting) and 0.09 < resting < 0.26
   (chart, label) = (tab.bounding_box(css("#chart")), tab.bounding_box(css(".peak")))
   peak_day = (label.x + label.width / 2.0 - chart.x) / chart.width * 120.0
   expect 6.0 < peak_day < 11.0
-  expect curve_height(tab, peak_day) is some(flaring) and flaring > 0.75
+  expect curve_height(tab, peak_day) is some(flaring) and flaring > 0.67
   expect curve_height(tab, 20.0) is none
   expect tab.texts(css(".day")) == ["Day 0", "Day 20", "Day 40", "Day 60", "Day 80", "Day 100"]
   expect tab.texts(css(".level")) == ["×1", "×10"]
@@ -146,6 +146,6 @@ test "once the chart is full it scrolls, and its labels go with it" {
   expect 3 <= labels.size <= 6
   for label in labels {
     day = (label.x + label.width / 2.0 - chart.x) / chart.width * 120.0
-    expect curve_height(tab, day) is some(height) and height > 0.7
+    expect curve_height(tab, day) is some(height) and height > 0.63
   }
 }

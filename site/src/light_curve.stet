@@ -49,8 +49,8 @@ pub fn Reading.of(disk: Disk) -> Reading {
 pub fn Reading.infall(self) -> F32 { @brightness - @hot_share * heat_light }
 
 // How far up the chart a brightness goes, from 0.0 to 1.0. Equal steps are equal ratios, as they
-// are in magnitudes.
-pub fn height_of(brightness: F32) -> F32 { saturate(ln(max(brightness, 0.01) / 0.5) / ln(160)) }
+// are in magnitudes, from ×0.5 to ×150.
+pub fn height_of(brightness: F32) -> F32 { saturate(ln(max(brightness, 0.01) / 0.5) / ln(300)) }
 
 // Like a cell, a flare has two thresholds, so that a ragged one is counted only once.
 const flare_begins_above: F32 = 12
