@@ -1,6 +1,6 @@
 // Steps that the tests share.
 import shading { Vec2 }
-import test_tabs { BrowserTab, TestColor, css, open_blank_tab, wait }
+import test_tabs { BoundingBox, BrowserTab, TestColor, css, open_blank_tab, wait }
 import ./spouts { Flow }
 import ./world { World }
 
@@ -22,9 +22,15 @@ pub fn look(tab: BrowserTab) {
   tab.set_gpu_drawing(false)
 }
 
-// Where a place in the world should be in the window. The stage is 104 ring widths across.
+// Where an element is on the canvas, however far the page has scrolled.
+pub fn box_on_sky(tab: BrowserTab, selector: Str) -> BoundingBox {
+  (sky, box) = (tab.bounding_box(css("#sky")), tab.bounding_box(css(selector)))
+  BoundingBox { ..box, x: box.x - sky.x, y: box.y - sky.y }
+}
+
+// Where a place in the world should be on the canvas. The stage is 104 ring widths across.
 pub fn point_of(tab: BrowserTab, at: Vec2) -> (F64, F64) {
-  stage = tab.bounding_box(css("#stage"))
+  stage = box_on_sky(tab, "#stage")
   scale = min(stage.width, stage.height) / 104.0
   (
     stage.x + stage.width / 2.0 + F64(at.x) * scale,

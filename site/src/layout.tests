@@ -119,3 +119,40 @@ test "in windows of all shapes, the companion, words and buttons have room" with
 
   expect crowded == []
 }
+
+fn disk_width(tab: BrowserTab) -> F64 {
+  helpers.point_of(tab, vec2(outer_edge, 0)).0 - helpers.point_of(tab, vec2(-outer_edge, 0)).0
+}
+
+fn is_in_window(box: BoundingBox, width: Int, height: Int) -> Bool {
+  box.x >= 0.0
+    and box.x + box.width <= F64(width)
+    and box.y >= -0.5
+    and box.y + box.height <= F64(height) + 0.5
+}
+
+test "in a small window, the disk takes gas where it's pressed, and Feed works" with test_tabs {
+  set_time_limit(12m)
+  (width, height) = each((320, 256), (480, 320))
+  tab = open_world(width, height)
+  expect disk_width(tab) >= 150.0
+
+  tab.scroll_by(css("header"), 0.0, 60.0)
+  expect is_in_window(tab.bounding_box(css("#stage")), width, height)
+  helpers.point_at(tab, vec2(-42, 42))
+  tab.pointer_down()
+  wait(300ms)
+  look(tab)
+  tab.pointer_up()
+  expect is_jade(color_of(tab, vec2(-42, 42))) and lightness(color_of(tab, Vec2.zero())) > 240
+  expect helpers.colors_around(tab, 30).count(color => lightness(color) > 50) > 12
+
+  tab.focus("Feed")
+  expect is_in_window(tab.bounding_box("Feed"), width, height)
+  tab.press("left")
+  expect tab.texts(css("output")) == ["40%", "90%"]
+
+  // The companion keeps its place while the page scrolls, or its gas would land elsewhere.
+  look(tab)
+  expect is_amber(color_of(tab, shading.direction(-1.05) * 76))
+}
