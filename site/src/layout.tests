@@ -96,10 +96,8 @@ test "in windows of all shapes, the companion, words and buttons have room" with
   expect tab.has_text(css(".phase"), "A hot patch")  // It has the longest sentence.
 
   var crowded = List<Text>()
-  for width in [360, 390, 480, 600, 667, 800, 900, 1024, 1280, 1920, 2560, 3440, 3840, 5120] {
+  for width in [320, 360, 390, 480, 600, 667, 800, 900, 1024, 1280, 1920, 2560, 3440, 3840, 5120] {
     for height in [360, 390, 512, 520, 600, 667, 710, 800, 1080, 1440, 2160] {
-      // A window that's small both ways has no room for the disk itself.
-      if width < 600 and height < 600 { continue }
       tab.resize(width, height)
       box = tab.bounding_box(css("#stage"))
       stage = Camera2d {
@@ -155,4 +153,71 @@ test "in a small window, the disk takes gas where it's pressed, and Feed works" 
   // The companion keeps its place while the page scrolls, or its gas would land elsewhere.
   look(tab)
   expect is_amber(color_of(tab, shading.direction(-1.05) * 76))
+}
+
+// Whether anything that's written or can be pressed sticks out at a side of the window.
+fn is_cut_off(tab: BrowserTab, width: Int) -> Bool {
+  boxes = tab.bounding_boxes(css("header *, #stage, aside, aside *, #chart, #chart *"))
+  boxes.any(box => box.x < 0.0 or box.x + box.width > F64(width) + 0.5)
+    or tab.overflows_horizontally(css("html, aside"))
+}
+
+test "in any window from 320 by 256 up, the disk has 150 pixels, and nothing is lost"
+    with test_tabs {
+  set_time_limit(12m)
+  tab = open_world()
+  tab.click("Fast")
+  wait(40100ms)  // The label for Day 120 has just come in at the right.
+  tab.click("Pause")
+
+  var faults = List<Text>()
+  for width in [320, 360, 390, 480, 520, 568, 583, 584, 639, 640, 667, 800, 1280] {
+    for height in [256, 320, 360, 480, 490, 513, 534, 560, 600, 639, 640, 800] {
+      tab.resize(width, height)
+      size = "{width} by {height}"
+      if disk_width(tab) < 150.0 { faults.push("small disk at {size}") }
+      if is_cut_off(tab, width) { faults.push("cut off at {size}") }
+
+      // The page either fits in the window or scrolls, and the panel scrolls if it needs to.
+      is_scrolling = tab.bounding_box(css("main")).height > F64(height)
+      if is_scrolling and width >= 640 { faults.push("scrolls at {size}") }
+      chart = helpers.box_on_sky(tab, "#chart")
+      if chart.y + chart.height > tab.bounding_box(css("#sky")).height {
+        faults.push("no curve at {size}")
+      }
+
+      tab.scroll_by(css("aside"), 0.0, 2000.0)
+      if not is_in_window(tab.bounding_box(css(".entry:last-child")), width, height) {
+        faults.push("no end of the panel at {size}")
+      }
+    }
+  }
+
+  expect faults == []
+
+  // The first peak's label goes out at the left.
+  tab.resize(320, 256)
+  tab.click("Fast")
+  expect tab.count(css(".peak")) == 5
+  while tab.count(css(".peak")) == 5 {
+    expect not is_cut_off(tab, 320)
+    wait(100ms)
+  }
+}
+
+test "in a small window, a finger can scroll to the curve and on, and pours nothing"
+    with test_tabs {
+  set_time_limit(12m)
+  (width, height) = each((320, 256), (480, 320))
+  tab = open_world(width, height)
+  for part in ["header", "#chart"] {
+    top = tab.bounding_box(css("#chart")).y
+    tab.finger_down(css(part), 30.0, 40.0)
+    tab.finger_move(css(part), 30.0, -60.0)
+    tab.finger_up()
+    expect tab.bounding_box(css("#chart")).y < top - 50.0
+  }
+
+  expect is_in_window(tab.bounding_box(css("#chart")), width, height)
+  expect tab.is_visible("Press and hold anywhere to pour gas.")
 }
