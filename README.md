@@ -10,7 +10,6 @@ Why do some stars brighten suddenly every few weeks? This is a dwarf nova, drawn
 
 ## Open questions
 The spec doesn't settle these, and no claim rules them out.
-- **Should a window under about 500 pixels wide, on its side, scroll?** The disk shrinks away there. At 320 by 256, which is a laptop zoomed to 400%, it's gone, and the panel is cut off.
 - **Should the keys aim?** They choose a band of rings, and chance picks the place. So only a pointer can hold a stream on one spot, or move one.
 
 ## Its rules
@@ -33,6 +32,8 @@ A disk is **"Simmering"** when some cell has been hot at every reading for two w
 **Every title, with its line, stays for at least one day** of the disk's time. After that it changes as soon as another is right, and to that one. "Start over" resets it at once. So a title may be up to a day old, and each rule about one holds at the moment when it appears. The day, the flare count, the ledger and the curve aren't delayed.
 
 The line under Feed says what a new disk does at that setting. But while the title is "Stuck hot" or "Simmering" and Feed is from 10% to 120%, it reads "A hot disk needs less gas to stay hot."
+
+In any window of 320 by 256 or more, the disk is at least 150 pixels across, and nothing is cut off at the sides. Under 584 pixels wide and 640 high, the page is one column that scrolls up and down. A finger scrolls it by the words, the curve or the panel, since on the sky it pours.
 
 These are proved, for any pouring and any number of steps:
 - **Gas in the disk plus gas swallowed or flung off equals gas supplied,** for each dye by itself. Pouring adds just what was poured, to just that cell, and friction supplies nothing. No dye that's been swallowed or flung off ever comes back. The four figures that are worked out for the page are the disk's own, so they add up too.
@@ -61,7 +62,8 @@ These are only tested:
 - Some key pours into every ring, and "d" sets off a new disk from each ring that it reaches. A held key repeats only if it drops gas. When the companion moves, only its own gas goes with it.
 - The page steps the world, passes it the viewer's presses, and shows the title and the figures that were worked out. No proof covers a handler or a view.
 - What's shown. Tests open the page with a GPU, look in the picture for the disk, both stars, the streams, a front, sparks, the cells, the diagram and the curve, and read back the words and figures. A cell of any density has its dot on the diagram.
-- In windows from a phone's to 5120 by 2160, the companion is in view, the caption and the hint keep off it, and the buttons for time share a row. The diagram's labels are clear of its dots.
+- In 156 windows from 320 by 256 up, the disk has its 150 pixels, nothing is cut off at the sides, and the end of the panel can be scrolled to. At 320 by 256 and 480 by 320, a press pours where it should, Feed works, and a finger scrolls to the curve.
+- In windows from 320 by 360 to 5120 by 2160, the companion is in view, the caption and the hint keep off it, and the buttons for time share a row. The diagram's labels are clear of its dots.
 
 It has been run only on Chromium's software GPU, so its frame rate on a real one hasn't been measured.
 

@@ -11,6 +11,9 @@ html, body { margin: 0; height: 100%; overflow: hidden; background: #03040a; }
 
 /* The canvas fills the window, and draws the disk in #stage and the light curve in #chart. */
 main {
+  --gutter: 1.5rem;
+  /* This leaves the disk itself just over 150 pixels. */
+  --least-stage: 162px;
   position: fixed;
   inset: 0;
   display: grid;
@@ -18,11 +21,11 @@ main {
     "caption stage panel" minmax(0, 1fr)
     "chart chart chart" clamp(3rem, 13vh, 8rem)
     / clamp(10rem, 21vw, 18rem) minmax(0, 1fr) clamp(13rem, 32vw, 17.5rem);
-  padding: 0.5rem 1.5rem 1.75rem;
+  padding: 0.5rem var(--gutter) 1.75rem;
   font-variant-numeric: tabular-nums;
 }
 
-#sky { position: fixed; inset: 0; width: 100%; height: 100%; touch-action: none; cursor: crosshair; }
+#sky { position: absolute; inset: 0; width: 100%; height: 100%; touch-action: none; cursor: crosshair; }
 #stage { grid-area: stage; position: relative; display: grid; place-items: center; pointer-events: none; }
 #chart { grid-area: chart; pointer-events: none; }
 
@@ -48,19 +51,39 @@ aside section { display: grid; align-content: start; gap: 0.3rem; }
 aside label { font-size: inherit; font-weight: 400; }
 aside h2, #chart figcaption { margin: 0; font: var(--heading); letter-spacing: 0.09em; text-transform: uppercase; color: var(--faint); }
 
-/* In a tall window the panel goes below the disk, and scrolls. */
-@media (max-aspect-ratio: 6/5) {
+/* In a tall or narrow window the panel goes below the disk, and scrolls. */
+@media (max-aspect-ratio: 6/5), (width < 36.5rem) {
   main {
+    --gutter: 0.6rem;
     grid-template:
       "caption" auto
-      "stage" minmax(0, 1fr)
-      "panel" min(27vh, 19rem)
+      "stage" minmax(var(--least-stage), 1fr)
+      "panel" minmax(0, min(27vh, 19rem))
       "chart" clamp(3rem, 10vh, 7rem)
       / minmax(0, 1fr);
-    padding-inline: 0.6rem;
   }
 
   aside { grid-template-columns: repeat(auto-fit, minmax(14rem, 1fr)); column-gap: 1.5rem; }
+}
+
+/* In a small one the whole page scrolls, canvas and all. A finger on the canvas pours, so the chart
+   takes touches for itself, to scroll by. */
+@media (width < 36.5rem) and (height < 40rem) {
+  html, body { height: auto; overflow: visible; }
+
+  main {
+    position: relative;
+    grid-template:
+      "caption" auto
+      "stage" max(var(--least-stage), 45vh)
+      "chart" 3.5rem
+      "panel" auto
+      / minmax(0, 1fr);
+    padding-bottom: var(--gutter);
+  }
+
+  #chart { pointer-events: auto; }
+  aside { max-height: none; margin-top: 1.75rem; }
 }
 
 dialog { width: min(38rem, 94vw); max-width: none; background: #0e0f20; }

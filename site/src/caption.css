@@ -12,19 +12,24 @@ p { margin: 0; font-size: 0.85rem; line-height: 1.35; }
 
 /* In a narrow window, the companion has the top right corner, and the lower the window, the nearer
    it is to the middle. There's room for three lines, so that a long sentence can't jolt the disk. */
-@media (max-aspect-ratio: 6/5) and (max-width: 32rem) {
+@media (max-width: 32rem) {
   header { max-width: min(18rem, 60vw, 50vw + 14vh - 4rem); }
   .phase { min-height: 5rem; }
 }
 
 /* In a low window, the companion is just below the caption, so the hint goes under the companion. */
-@media (aspect-ratio > 6/5) and (max-height: 44rem) {
+@media (aspect-ratio > 6/5) and (width >= 36.5rem) and (max-height: 44rem) {
   header { margin-top: 0; }
   .phase { min-height: 0; margin-top: 0.3rem; }
   .hint { position: absolute; bottom: 1rem; }
 }
 
-/* In a very low one, the companion needs the sentence's room too. */
+/* Where the page scrolls, the words make room for the disk, and a finger on them scrolls. */
+@media (width < 36.5rem) and (height < 40rem) {
+  header { max-width: min(18rem, 50vw + 8vh); margin-top: 0; pointer-events: auto; }
+}
+
+/* In a very low window, the companion needs the sentence's room too. */
 @media (max-height: 32rem) {
   .phase { min-height: 0; margin-top: 0.3rem; }
   .phase span { display: none; }

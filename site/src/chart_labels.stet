@@ -16,14 +16,14 @@ pub view ChartLabels(taken: Size, flares: [Flare]) {
     for mark in first_mark..first_mark + light_curve.days_kept / days_between_marks {
       day = mark * days_between_marks
       <span class="day" style.left="{percent_across(day * readings_per_day - oldest)}%">
-        "Day {day}"
+        <span>"Day {day}"</span>
       </span>
     }
     for flare in flares {
       if not flare.is_over { continue }
       <span
         class="peak"
-        style.left="{percent_across(flare.peaked - oldest)}%"
+        style.left="max({percent_across(flare.peaked - oldest)}%, 0.3rem)"
         style.bottom="{height_of(flare.peak) * 100}%"
       >
         "×{flare.peak.to_fixed(0)}"

@@ -3,13 +3,15 @@ import page { Rect }
 import shading { Camera2d, Vec2, vec2 }
 import ./rings { outer_edge }
 
-// `window` is the window's size, `stage` is the part that's free for the disk, and `chart` is the
-// part for the light curve. They're all in CSS pixels.
+// `window` is the size of the canvas, which is the window's unless the page scrolls. `stage` is the
+// part that's free for the disk, and `chart` is the part for the light curve. They're all in CSS
+// pixels.
 pub data Layout { window: Vec2, stage: Camera2d, chart: Camera2d }
 
-pub fn box_of(rect: Rect) -> Camera2d {
+// Where a part of the page is on the canvas, which stays the same as the page scrolls.
+pub fn box_of(rect: Rect, canvas: Rect) -> Camera2d {
   Camera2d {
-    top_left: vec2(F32(rect.x), F32(rect.y)),
+    top_left: vec2(F32(rect.x - canvas.x), F32(rect.y - canvas.y)),
     size: vec2(F32(rect.width), F32(rect.height)).max(vec2(1, 1)),
   }
 }

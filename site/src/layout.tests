@@ -96,7 +96,9 @@ test "in windows of all shapes, the companion, words and buttons have room" with
   expect tab.has_text(css(".phase"), "A hot patch")  // It has the longest sentence.
 
   var crowded = List<Text>()
-  for width in [320, 360, 390, 480, 600, 667, 800, 900, 1024, 1280, 1920, 2560, 3440, 3840, 5120] {
+  for width in [
+    320, 360, 390, 480, 568, 600, 667, 800, 900, 1024, 1280, 1920, 2560, 3440, 3840, 5120,
+  ] {
     for height in [360, 390, 512, 520, 600, 667, 710, 800, 1080, 1440, 2160] {
       tab.resize(width, height)
       box = tab.bounding_box(css("#stage"))
@@ -210,10 +212,10 @@ test "in a small window, a finger can scroll to the curve and on, and pours noth
   set_time_limit(12m)
   (width, height) = each((320, 256), (480, 320))
   tab = open_world(width, height)
-  for part in ["header", "#chart"] {
+  for (part, from) in [("header", 85.0), ("#chart", 20.0)] {
     top = tab.bounding_box(css("#chart")).y
-    tab.finger_down(css(part), 30.0, 40.0)
-    tab.finger_move(css(part), 30.0, -60.0)
+    tab.finger_down(css(part), 30.0, from)
+    tab.finger_move(css(part), 30.0, from - 80.0)
     tab.finger_up()
     expect tab.bounding_box(css("#chart")).y < top - 50.0
   }

@@ -44,10 +44,11 @@ pub fn draw_on(canvas: HTMLCanvasElement) { @screen = canvas }
 pub fn draw_diagram_on(canvas: HTMLCanvasElement) { @diagram = canvas }
 
 fn measure() -> Layout? {
+  sky = try page.rect("#sky")
   Layout {
-    window: box_of(try page.rect("#sky")).size,
-    stage: box_of(try page.rect("#stage")),
-    chart: box_of(try page.rect("#chart")),
+    window: box_of(sky, sky).size,
+    stage: box_of(try page.rect("#stage"), sky),
+    chart: box_of(try page.rect("#chart"), sky),
   }
 }
 
