@@ -6,11 +6,7 @@ Why do some stars brighten suddenly every few weeks? This is a dwarf nova, drawn
 - **Press and hold** anywhere to pour gas, in one of four dyes. A tap about halfway out sets off a full disk, and fizzles in a thin one. Each finger pours a stream, and up to six can be left running.
 - **Change the companion's feed.** A trickle drains away without a flare, and a flood keeps the disk hot. Even at the usual feed it can stick hot for some months, as Z Camelopardalis does.
 - **Show the cells,** and slow time down to watch them tip one by one. A diagram has a dot for every cell, going round the loop between the two thresholds. Cells of about 60,000 units or more line up at its right edge.
-- Press **?** for an explanation, things to try and the keys. Without a pointer, **s**, **d** and **r** drop gas close to the star, midway and close to the rim.
-
-## Open questions
-The spec doesn't settle these, and no claim rules them out.
-- **Should the keys aim?** They choose a band of rings, and chance picks the place. So only a pointer can hold a stream on one spot, or move one.
+- Press **?** for an explanation, things to try and the keys. Without a pointer, **s**, **d** and **r** drop gas close to the star, midway and close to the rim. They choose a band of rings, and chance picks the place.
 
 ## Its rules
 A day has 60 steps. In each, the streams shed some gas into the cells, and then friction acts.
@@ -21,7 +17,7 @@ Gas is counted in whole units. It counts as supplied when it lands in a cell, so
 
 The chart goes up to ×150, and anything brighter sits at the top.
 
-The caption tells a flare as "A hot patch", "Heat front", "Flare" and "Cooling". It says **"Cooling"** once the blaze is past, while the light is at its dimmest of the last half day and has fallen by a tenth in that time.
+The caption tells a flare as "A hot patch", "Heat front", "Flare" and "Cooling". It says **"Cooling"** once the blaze is past, while the light is at its dimmest of the last half day and has fallen by a tenth in that time. It may give way to a hot title if the light returns.
 
 A cold disk is **"Storing gas" or "Draining"** by the last four days of "In the disk", whoever supplied the gas. If they began at their highest and ended at their lowest, it's draining, and if the other way round, it's storing. Otherwise the title stays as it was. It begins as "Storing gas", and for a day after a heat front it simply follows whether the figure is falling. A cold disk is "Running dry" while it holds under 20 million units, an eighth of what it began with, and is under 0.3 times its resting brightness.
 
@@ -41,8 +37,8 @@ These are proved, for any pouring and any number of steps:
 - **A cell turns hot when it holds over 40,000 units, cools when it holds under 10,000, and otherwise stays as it was.** So it can't flicker: it holds over four times as much whenever it turns hot as whenever it cools.
   - One that has just turned hot is still hot after friction next acts.
   - One that has just cooled is still cold then, unless gas lands in it first, or the cells that touch it hold over 90,000 units between them. A cell never gains more by friction than a third of what they hold.
-- **The curve is read from the disk ten times a day, and keeps the last 120 days in order.** A title goes up only at a reading, and the rules below about what the caption says are about the disk at that moment.
-- **The title never changes twice within a day, and was right at some reading in the last day.** Once it has stood for a day, it's the one that's right at the latest reading. "Start over" makes a new world, which is only tested.
+- **The curve is read from the disk ten times a day, and keeps the last 120 days in order.** Each reading has one right title. The rules below about what the caption says are rules for that title, so they hold at the moment when it goes up.
+- **The title never changes twice within a day, and was right at some reading in the last day.** It's right when it goes up, and once it has stood for a day, it's the one that's right at the latest reading. That "Start over" resets it is only tested.
 - **A flare begins at the first reading above ×12, and ends at the next below ×5.** The count goes up by one as each begins, and at no other time.
 - **"A hot patch", "Heat front", "Flare", "Stuck hot" and "Simmering" are said only when some cell is hot,** and "Storing gas", "Draining" and "Running dry" only when none is. "Cooling" may be either.
 - **The caption never says "Cooling" while the disk is getting brighter.** It says it only when the curve's latest point is the lowest of the last half day, and has fallen by a tenth.
@@ -56,9 +52,9 @@ These are only tested:
 - Every parcel of gas lands in the end, in the cells below it. How much the companion gives off is only tested too.
 - How long a cell keeps its state. Left alone at three feeds, none stays hot or cold for under 6 steps, and under ten fingers at full Flow, for under 3. None goes right round its loop in under 20.
 - A front crosses a full disk and dies in a thin one. At the usual Flow, a tap sets off a new disk from a third to four fifths of the way out, and nearer the star or the rim it takes more. A tap fizzles just after a flare, and even the heaviest does in a disk that has drained for two months.
-- The line under the Feed slider comes true of a new disk at all 21 settings, in runs of 60 to 220 days, and at six of them when the slider is just moved. It doesn't tell what comes first: gas in flight can set off one more flare after the feed is cut, and a flood of 130% has three ordinary flares first. The line for a hot disk is read back at every setting.
-- How bright a disk is, and which reading is a flare's peak.
-- The caption tells flares in order, and a flood as "Stuck hot". Away from heat fronts, "Storing gas" and "Draining" take turns at most once in four days.
+- The line under the Feed slider comes true of a new disk at all 21 settings, in runs of 60 to 220 days, and at six of them when the slider is just moved. It doesn't tell what comes first: gas in flight can set off one more flare after the feed is cut, and a flood of 130% has a few ordinary flares first. The line for a hot disk is read back at every setting.
+- How bright a disk is, which reading is a flare's peak, and how high the chart draws each brightness.
+- The caption tells flares in order, a flood as "Stuck hot", and a standing hot region as "Simmering". Away from heat fronts, "Storing gas" and "Draining" take turns at most once in four days.
 - Some key pours into every ring, and "d" sets off a new disk from each ring that it reaches. A held key repeats only if it drops gas. When the companion moves, only its own gas goes with it.
 - The page steps the world, passes it the viewer's presses, and shows the title and the figures that were worked out. No proof covers a handler or a view.
 - What's shown. Tests open the page with a GPU, look in the picture for the disk, both stars, the streams, a front, sparks, the cells, the diagram and the curve, and read back the words and figures. A cell of any density has its dot on the diagram.
@@ -76,7 +72,7 @@ It's all in site/src.
 |-|-|
 | The gas and its books | gas, cell and disk. Other modules can only pour into a Disk or step it |
 | How gas moves | rings, friction, parcel, companion and spouts. world.stet puts them together, and has the claims that tie the streams, the curve and the caption to the disk |
-| What's measured | light_curve, phase and ledger. forecast has the lines under the Feed slider |
+| What's measured | light_curve, phase and ledger. headline keeps each title up for a day, and forecast has the lines under the Feed slider |
 | The shaders | draw/, starting with scene.stet |
 | The page | app.stet has its views, and session.stet its state and its loop |
 
