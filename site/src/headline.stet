@@ -6,14 +6,16 @@ import ./phase { Phase }
 // that was right at each reading, and the one that was shown. They're only there for the proofs.
 pub type Headline {
   pub readonly phase: Phase,
-  pub readonly age: Size = 0,
+  age: Size = 0,
   pub readonly was_right: ProofOnly<List<Phase>>,
   was_shown: ProofOnly<List<Phase>>,
 }
   claim @age < @was_shown.size == @was_right.size
-  claim every at in @was_shown.size - 1 - @age..@was_shown.size { @was_shown[at] == @phase }
-  claim @was_right[@was_right.size - 1 - (if @age < 10 { @age } else { 0 })] == @phase
+  // It went up `age` readings ago, and has stood since.
   claim goes_up_at(@was_shown, @was_shown.size - 1 - @age)
+  claim every at in @was_shown.size - 1 - @age..@was_shown.size { @was_shown[at] == @phase }
+  // In its first day it's what was right when it went up, and after that it's what's right now.
+  claim @was_right[@was_right.size - 1 - (if @age < 10 { @age } else { 0 })] == @phase
   // The title never changes twice within a day, which is ten readings.
   claim every later in 0..@was_shown.size {
     every earlier in max(later - 9, 0)..later {

@@ -70,6 +70,7 @@ pub type LightCurve {
   pub readonly flare_ended: Size? = none,
 }
   claim @readings.size == min(@taken, readings_kept)
+  // Only the latest flare can be under way.
   claim every at in 0..@flares.size - 1 { @flares[at].is_over }
   claim if @flare_ended is some(ended) { ended < @taken }
 
