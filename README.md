@@ -6,6 +6,7 @@ Why do some stars brighten suddenly every few weeks? This is a dwarf nova, drawn
 - **Press and hold** anywhere to pour gas, in one of four dyes. A tap about halfway out sets off a full disk, and fizzles in a thin one. Each finger pours a stream, and up to six can be left running.
 - **Change the companion's feed.** A trickle drains away without a flare, and a flood keeps the disk hot. Even at the usual feed it can stick hot for some months, as Z Camelopardalis does.
 - **Show the cells,** and slow time down to watch them tip one by one. A diagram has a dot for every cell, going round the loop between the two thresholds. Cells of about 60,000 units or more line up at its right edge.
+- **Open the logbook,** by its button or **l**, to measure the flares. It has a row for each one, a table of the usual gap at each Feed, and a download for a spreadsheet.
 - Press **?** for an explanation, things to try and the keys. Without a pointer, **s**, **d** and **r** drop gas close to the star, midway and close to the rim. They choose a band of rings, and chance picks the place.
 
 ## Its rules
@@ -15,7 +16,16 @@ Gas is counted in whole units. It counts as supplied when it lands in a cell, so
 
 **A flare begins when the light goes above ×12, and ends when it goes below ×5.** It's counted as it begins, and its peak is labeled once it has ended. So smaller bumps aren't counted, and outbursts that never fall below ×5 between them are one flare.
 
-The chart goes up to ×150, and anything brighter sits at the top.
+The chart goes up to ×150, and anything brighter sits at the top. Its dashed line is **"In the disk"**, over the same days, on an even scale from 0 to 200 million units. That top doubles as often as it takes to fit the days shown, so it comes down again once they've scrolled off.
+
+**The logbook gets a row for each flare as it's counted,** newest first. It has the day when the flare began, the gap since the previous one began, how long it lasted, and its peak. It opens to show the gas in the disk at the flare's first reading, what arrived, was swallowed and was flung off, and the gas at its last reading. A flare that's "under way" runs to the latest reading, and a finished row never changes.
+- A row has a **Feed** if every step from the previous flare's beginning, or Day 0, to its own ran at that setting. Otherwise it says "changed". So moving the slider and moving it back is a change, unless the disk was paused all the while.
+- It's marked **"poured"** if any of the viewer's gas landed in those same steps, whenever that was poured. A tap that's still landing as a flare begins marks the next row too.
+- A gap is **fair** if its row has a Feed and isn't "poured". The table has a line for each Feed with a fair gap, lowest first: how many, their mean to a tenth with halves up, the shortest and the longest.
+- The latest 100 rows are kept, and the table still counts those that were dropped. "Start over" empties both, and so does reloading the page.
+- "Download" saves the kept rows as flares.csv, oldest first.
+
+The logbook lies over the sky, and never over the controls or the curve. Nothing moves to make room for it, and a press in it pours nothing. From 1280 by 760 up, it leaves the white dwarf and the caption in view. The keys go on working while it's open.
 
 The caption tells a flare as "A hot patch", "Heat front", "Flare" and "Cooling". It says **"Cooling"** once the blaze is past, while the light is at its dimmest of the last half day and has fallen by a tenth in that time. It may give way to a hot title if the light returns.
 
