@@ -75,3 +75,7 @@ pub fn leave_stream(edit world: World, flow: Flow, at: Vec2) {
   world.spouts.press(1, at, :jade)
   world.spouts.let_go(1, true)
 }
+
+pub fn run_until(edit world: World, day: Int) {
+  while world.day() < day { world.step() }
+}

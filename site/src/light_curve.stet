@@ -10,8 +10,15 @@ pub const days_kept = 120
 pub const readings_kept = readings_per_day * days_kept
 
 // A resting disk's `brightness` is about 1.0. `hot_share` is the fraction of its cells that are
-// hot. `held` and `supplied` are the ledger's totals at the time.
-pub data Reading { brightness: F32, hot_share: F32, held: Int = 0, supplied: Int = 0 }
+// hot. The rest are the ledger's totals at the time.
+pub data Reading {
+  brightness: F32,
+  hot_share: F32,
+  held: Int = 0,
+  swallowed: Int = 0,
+  flung_off: Int = 0,
+  supplied: Int = 0,
+}
 
 const resting_light: F32 = 36_000
 
@@ -22,6 +29,8 @@ const heat_light: F32 = 36
 pub spec fn Reading.is_true_of(self, disk: Disk) -> Bool {
   @supplied == disk.supplied.total()
     and @held == disk.total_held()
+    and @swallowed == disk.swallowed.total()
+    and @flung_off == disk.flung_off.total()
     and (@hot_share != 0) == disk.has_hot_cell()
 }
 
@@ -41,6 +50,8 @@ pub fn Reading.of(disk: Disk) -> Reading {
     brightness: sinking_light / resting_light + hot_share * heat_light,
     hot_share,
     held: disk.held().total(),
+    swallowed: disk.swallowed.total(),
+    flung_off: disk.flung_off.total(),
     supplied: disk.supplied.total(),
   }
 }

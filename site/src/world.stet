@@ -8,6 +8,7 @@ import ./disk { Disk }
 import ./gas { Dye }
 import ./headline { Headline }
 import ./light_curve { LightCurve, Reading, readings_per_day }
+import ./logbook { Logbook }
 import ./parcel { Parcel, in_flight, move_parcels }
 import ./phase { Phase, phase_of }
 import ./rings { Rotation, cell_count }
@@ -23,6 +24,7 @@ pub type World {
   pub readonly parcels: List<Parcel> = [],
   pub readonly curve: LightCurve,
   pub readonly headline: Headline,
+  pub readonly logbook: Logbook,
   pub readonly steps: Size = 0,
   pub companion: Companion,
   pub spouts: Spouts = Spouts(),
@@ -68,7 +70,9 @@ pub fn World.new(companion: Companion = Companion {}) -> World {
 
   curve.add(Reading.of(disk))
   headline = Headline(phase_of(curve))
-  World { disk, parcels, curve, headline, companion, rng, history: proof_only([disk]) }
+  var logbook = Logbook()
+  logbook.follow(curve)
+  World { disk, parcels, curve, headline, logbook, companion, rng, history: proof_only([disk]) }
 }
 
 // The disk begins nearly full, so that the first flare isn't long in coming.
@@ -181,5 +185,6 @@ pub fn World.step(edit self) {
   if @steps % (steps_per_day / readings_per_day) == 0 {
     @curve.add(Reading.of(@disk))
     @headline.follow(phase_of(@curve))
+    @logbook.follow(@curve)
   }
 }

@@ -1,0 +1,58 @@
+// A row for each flare, which outlasts the curve. Times count readings, which are tenths of a day.
+import ./light_curve { LightCurve, Reading }
+
+// `first` is the reading that began the flare, and `last` is the one that ended it, or the latest.
+pub data Row {
+  number: Size,
+  began: Size,
+  gap: Size?,
+  lasted: Size = 0,
+  peak: F32,
+  is_over: Bool = false,
+  first: Reading,
+  last: Reading,
+}
+
+pub data FlareGas { before: Int, arrived: Int, swallowed: Int, flung_off: Int, after: Int }
+
+// Each figure is counted by itself, so the viewer can check the sum.
+pub fn Row.gas(self) -> FlareGas {
+  FlareGas {
+    before: @first.held,
+    arrived: @last.supplied - @first.supplied,
+    swallowed: @last.swallowed - @first.swallowed,
+    flung_off: @last.flung_off - @first.flung_off,
+    after: @last.held,
+  }
+}
+
+// The rows are oldest first.
+pub type Logbook { pub readonly rows: List<Row> = [] }
+
+pub fn Logbook.new() -> Logbook { Logbook {} }
+
+pub fn Logbook.is_flaring(self) -> Bool { @rows.last() is some(row) and not row.is_over }
+
+// Takes in the curve's latest reading. It has to be given every one.
+pub fn Logbook.follow(edit self, curve: LightCurve) {
+  require curve.taken > 0
+
+  (now, reading) = (curve.taken - 1, curve.latest())
+  if not @is_flaring() {
+    flare = curve.flare_now() else return
+    gap = @rows.last().map(previous => Size(now - previous.began))
+    @rows.push(Row {
+      number: flare.number,
+      began: now,
+      gap,
+      peak: flare.peak,
+      first: reading,
+      last: reading,
+    })
+  }
+
+  // The curve may forget a long flare as soon as it's over, but its peak has come by then.
+  edit row = @rows[@rows.size - 1]
+  (row.lasted, row.last) = (now - row.began, reading)
+  if curve.flare_now() is some(flare) { row.peak = flare.peak } else { row.is_over = true }
+}
