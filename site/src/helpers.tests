@@ -76,6 +76,11 @@ pub fn leave_stream(edit world: World, flow: Flow, at: Vec2) {
   world.spouts.let_go(1, true)
 }
 
+pub fn tap(edit world: World, at: Vec2) {
+  world.spouts.press(1, at, :rose)
+  world.spouts.let_go(1, false)
+}
+
 pub fn run_until(edit world: World, day: Int) {
   while world.day() < day { world.step() }
 }

@@ -1,13 +1,18 @@
 // A row for each flare, which outlasts the curve. Times count readings, which are tenths of a day.
+import ./companion { Feed }
 import ./light_curve { LightCurve, Reading }
 
 // `first` is the reading that began the flare, and `last` is the one that ended it, or the latest.
+// `feed` and `is_poured` tell of the steps since the previous flare began, or the world did. `feed`
+// is none if it changed.
 pub data Row {
   number: Size,
   began: Size,
   gap: Size?,
   lasted: Size = 0,
   peak: F32,
+  feed: Feed?,
+  is_poured: Bool,
   is_over: Bool = false,
   first: Reading,
   last: Reading,
@@ -26,12 +31,24 @@ pub fn Row.gas(self) -> FlareGas {
   }
 }
 
-// The rows are oldest first.
-pub type Logbook { pub readonly rows: List<Row> = [] }
+// What went into the disk over some steps. Until there's been one, `lowest` is above `highest`.
+data Supply { lowest: Feed = 200, highest: Feed = 0, is_poured: Bool = false }
+
+// The rows are oldest first. `supply` covers the steps since the latest flare began.
+pub type Logbook { pub readonly rows: List<Row> = [], supply: Supply = Supply {} }
 
 pub fn Logbook.new() -> Logbook { Logbook {} }
 
 pub fn Logbook.is_flaring(self) -> Bool { @rows.last() is some(row) and not row.is_over }
+
+// `poured` is how much of the viewer's own gas landed in the step.
+pub fn Logbook.note_step(edit self, feed: Feed, poured: Int) {
+  @supply = Supply {
+    lowest: min(@supply.lowest, feed),
+    highest: max(@supply.highest, feed),
+    is_poured: @supply.is_poured or poured > 0,
+  }
+}
 
 // Takes in the curve's latest reading. It has to be given every one.
 pub fn Logbook.follow(edit self, curve: LightCurve) {
@@ -40,12 +57,14 @@ pub fn Logbook.follow(edit self, curve: LightCurve) {
   (now, reading) = (curve.taken - 1, curve.latest())
   if not @is_flaring() {
     flare = curve.flare_now() else return
-    gap = @rows.last().map(previous => Size(now - previous.began))
+    supply = replace(edit @supply, Supply {})
     @rows.push(Row {
       number: flare.number,
       began: now,
-      gap,
+      gap: @rows.last().map(previous => Size(now - previous.began)),
       peak: flare.peak,
+      feed: if supply.lowest == supply.highest { supply.lowest } else { none },
+      is_poured: supply.is_poured,
       first: reading,
       last: reading,
     })

@@ -1,5 +1,6 @@
+import shading { vec2 }
 import ./companion { Companion }
-import ./helpers { run_until }
+import ./helpers { run_until, tap }
 import ./light_curve { readings_kept }
 import ./world { World }
 
@@ -53,6 +54,7 @@ test "left alone, the disk's first five flares are logged, and outlast the curve
   expect rows.map(row => row.lasted) == [63, 66, 65, 71, 67]
   expect rows.map(row => row.peak.round()) == [41, 36, 31, 28, 31]
   expect rows.all(row => row.is_over and is_balanced(row))
+  expect rows.all(row => row.feed == 100 and not row.is_poured)
   expect rows[0].gas() == FlareGas {
     before: 169_118_682,
     arrived: 22_864_535,
@@ -70,6 +72,63 @@ test "a flood is one flare, which is still under way after 150 days" {
   var world = World(Companion { feed: 200 })
   run_until(edit world, 150)
   [row] = world.logbook.rows else panic("there should be one row")
-  expect (row.began, row.lasted, row.is_over) == (27, 1473, false)
+  expect (row.began, row.lasted, row.feed, row.is_over) == (27, 1473, 200, false)
   expect is_balanced(row) and row.gas().after == world.disk.held().total()
+}
+
+test "a row has no Feed if that changed since the previous flare began, and the next has the new one" {
+  set_time_limit(5m)
+  var world = World()
+  run_until(edit world, 65)
+  world.companion.feed = 70
+  run_until(edit world, 177)
+  rows = world.logbook.rows
+  expect rows.map(row => row.feed) == [100, 100, 100, none, 70, 70]
+  expect rows[3..].map(row => (row.began, row.is_over))
+    == [(908, true), (1376, true), (1742, false)]
+}
+
+test "a Feed that's moved and moved back has changed, if the disk ran at it for even one step" {
+  set_time_limit(3m)
+  (steps, feed) = each((60, none), (1, none), (0, some(100)))
+  var world = World()
+  run_until(edit world, 20)
+  world.companion.feed = 90
+  for _ in 0..steps { world.step() }
+  world.companion.feed = 100
+  run_until(edit world, 45)
+  expect world.logbook.rows is [first, second] and first.feed == 100 and second.feed == feed
+}
+
+test "a Feed that's moved just as a flare has begun holds for all of the next gap" {
+  set_time_limit(3m)
+  var world = World()
+  while world.logbook.rows.is_empty() { world.step() }
+  world.companion.feed = 90
+  run_until(edit world, 45)
+  expect world.logbook.rows.map(row => row.feed) == [100, 90]
+}
+
+test "a tap marks the next flare as poured, whether or not it sets it off, and no other" {
+  set_time_limit(3m)
+
+  // On Day 26 the disk is only full enough on one side.
+  (y, began) = each((-24.25, 294), (24.25, 336))
+  var world = World()
+  run_until(edit world, 26)
+  tap(edit world, vec2(0, F32(y)))
+  run_until(edit world, 65)
+  rows = world.logbook.rows
+  expect rows.map(row => row.is_poured) == [false, true, false]
+  expect rows[1].began == began and rows[1].feed == 100
+}
+
+test "gas is poured when it lands, so a tap that's in flight as a flare begins marks the next" {
+  set_time_limit(3m)
+  (radius, marks) = each((120, [false, true]), (24, [true, true]))
+  var world = World()
+  for _ in 0..345 { world.step() }  // The first flare begins at step 360.
+  tap(edit world, vec2(0, F32(radius)))
+  run_until(edit world, 45)
+  expect world.logbook.rows.map(row => row.is_poured) == marks
 }

@@ -41,6 +41,11 @@ pub spec fn in_flight(parcels: [Parcel], dye: Dye) -> Int {
   parcels.sum(parcel => parcel.load(dye))
 }
 
+// The viewer's own gas that it has yet to shed.
+fn Parcel.poured_load(self) -> Int {
+  if @source == :spout { @portion * @portions_left } else { 0 }
+}
+
 // The parcel holds `portions` times `portion` of gas. One that's dropped on the star itself lands
 // in the innermost ring.
 pub fn Parcel.new(
@@ -107,13 +112,21 @@ pub fn Parcel.step(edit self, edit disk: Disk, rotation: Rotation) {
   @angle += @spin / @radius.powi(2)
 }
 
-pub fn move_parcels(edit parcels: List<Parcel>, edit disk: Disk, rotation: Rotation) {
+// Returns how much of the viewer's own gas landed.
+pub fn move_parcels(edit parcels: List<Parcel>, edit disk: Disk, rotation: Rotation) -> Int {
   // No parcel is dropped while it still holds gas.
   claim every dye: Dye {
     in_flight(parcels, dye) + disk.supplied.of(dye)
       == in_flight(old parcels, dye) + old disk.supplied.of(dye)
   }
 
-  for edit parcel in parcels { parcel.step(edit disk, rotation) }
+  var poured = 0
+  for edit parcel in parcels {
+    before = parcel.poured_load()
+    parcel.step(edit disk, rotation)
+    poured += before - parcel.poured_load()
+  }
+
   parcels.retain(parcel => not parcel.is_spent())
+  poured
 }

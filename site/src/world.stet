@@ -65,7 +65,7 @@ pub fn World.new(companion: Companion = Companion {}) -> World {
   var disk = starting_disk(), parcels = List<Parcel>(), curve = LightCurve(), rng = random.new(1)
   for step in -200..0 {
     companion.release(0, edit parcels, edit rng)
-    move_parcels(edit parcels, edit disk, Rotation.at(F64(step)))
+    _ = move_parcels(edit parcels, edit disk, Rotation.at(F64(step)))
   }
 
   curve.add(Reading.of(disk))
@@ -179,7 +179,8 @@ pub fn World.step(edit self) {
   rotation = Rotation.at(F64(@steps))
   @companion.release(@steps, edit @parcels, edit @rng)
   @spouts.release(edit @parcels, edit @rng)
-  move_parcels(edit @parcels, edit @disk, rotation)
+  poured = move_parcels(edit @parcels, edit @disk, rotation)
+  @logbook.note_step(@companion.feed, poured)
   @disk.step(rotation)
   @history = proof_only(@history + [@disk])
   if @steps % (steps_per_day / readings_per_day) == 0 {

@@ -1,5 +1,5 @@
 import ./gas { Gas }
-import ./helpers { leave_stream }
+import ./helpers { leave_stream, tap }
 
 test "the disk begins cold, more than half full, and with all four dyes" {
   disk = World().disk
@@ -115,11 +115,6 @@ test "a world that's fed and poured into keeps the figures and the curve that it
   light = world.curve.readings.sum(reading => (reading.brightness * 1000).to_int_clamped())
   expect books == [136_654_975, 85_047_299, 19_711_689, 241_413_963]
   expect (light, world.curve.flare_count) == (2_229_811, 1)
-}
-
-fn tap(edit world: World, at: Vec2) {
-  world.spouts.press(1, at, :rose)
-  world.spouts.let_go(1, false)
 }
 
 test "all of a tap lands in its own dye, even if the companion moves while it's falling" {
