@@ -1,6 +1,9 @@
 // A row for each flare, which outlasts the curve. Times count readings, which are tenths of a day.
 import ./companion { Feed }
 import ./light_curve { LightCurve, Reading }
+import ./usual_gap { UsualGaps }
+
+pub const rows_kept = 100
 
 // `first` is the reading that began the flare, and `last` is the one that ended it, or the latest.
 // `feed` and `is_poured` tell of the steps since the previous flare began, or the world did. `feed`
@@ -34,8 +37,14 @@ pub fn Row.gas(self) -> FlareGas {
 // What went into the disk over some steps. Until there's been one, `lowest` is above `highest`.
 data Supply { lowest: Feed = 200, highest: Feed = 0, is_poured: Bool = false }
 
-// The rows are oldest first. `supply` covers the steps since the latest flare began.
-pub type Logbook { pub readonly rows: List<Row> = [], supply: Supply = Supply {} }
+// `rows` are the latest, oldest first, and `usual_gaps` also counts those that were `dropped`.
+// `supply` covers the steps since the latest flare began.
+pub type Logbook {
+  pub readonly rows: List<Row> = [],
+  pub readonly dropped: Size = 0,
+  pub readonly usual_gaps: UsualGaps = UsualGaps(),
+  supply: Supply = Supply {},
+}
 
 pub fn Logbook.new() -> Logbook { Logbook {} }
 
@@ -58,7 +67,7 @@ pub fn Logbook.follow(edit self, curve: LightCurve) {
   if not @is_flaring() {
     flare = curve.flare_now() else return
     supply = replace(edit @supply, Supply {})
-    @rows.push(Row {
+    @add(Row {
       number: flare.number,
       began: now,
       gap: @rows.last().map(previous => Size(now - previous.began)),
@@ -74,4 +83,17 @@ pub fn Logbook.follow(edit self, curve: LightCurve) {
   edit row = @rows[@rows.size - 1]
   (row.lasted, row.last) = (now - row.began, reading)
   if curve.flare_now() is some(flare) { row.peak = flare.peak } else { row.is_over = true }
+}
+
+fn Logbook.add(edit self, row: Row) {
+  if row.gap is some(gap) and row.feed is some(feed) and not row.is_poured {
+    @usual_gaps.add(feed, gap)
+  }
+
+  if @rows.size == rows_kept {
+    _ = @rows.remove(0)
+    @dropped += 1
+  }
+
+  @rows.push(row)
 }

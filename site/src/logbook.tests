@@ -1,14 +1,17 @@
+import random
 import shading { vec2 }
 import ./companion { Companion }
 import ./helpers { run_until, tap }
 import ./light_curve { readings_kept }
+import ./usual_gap { UsualGap }
 import ./world { World }
 
 // A curve and its logbook, with made-up light in place of a disk.
 type Watch { curve: LightCurve = LightCurve(), logbook: Logbook = Logbook() }
 
-fn Watch.see(edit self, brightnesses: [F32]) {
+fn Watch.see(edit self, brightnesses: [F32], feed: Feed = 100, poured: Int = 0) {
   for brightness in brightnesses {
+    @logbook.note_step(feed, poured)
     @curve.add(Reading { brightness, hot_share: 0 })
     @logbook.follow(@curve)
   }
@@ -44,6 +47,80 @@ test "a flare whose peak has left the curve by the time that it ends still has i
   expect watch.logbook.rows.map(timing) == [(1, 0, none, 1202, 50, true)]
 }
 
+test "the latest 100 rows are kept, and the usual gap still counts the others" {
+  var watch = Watch {}
+  watch.see([13, 1, 1, 1, 1, 1, 1, 1, 1, 1])
+  for _ in 0..99 { watch.see([13, 1]) }
+  expect (watch.logbook.rows.size, watch.logbook.dropped) == (100, 0)
+  for _ in 0..3 { watch.see([13, 1]) }
+  expect watch.logbook.rows.map(row => Int(row.number)) == List.filled_by(100, k => k + 4)
+  expect watch.logbook.dropped == 3
+  expect watch.logbook.usual_gaps.lines()
+    == [UsualGap { feed: 100, count: 102, mean: 2, shortest: 2, longest: 10 }]
+}
+
+// A reading's brightness, and what went into the disk since the one before it.
+data Tenth { light: F32, feed: Feed, poured: Int }
+
+// The ticket's words, worked out from the whole story at once.
+fn slow_rows(story: [Tenth]) -> List<Row> {
+  var rows = List<Row>(), from = 0, at = 0
+  while story[at..].find_where(tenth => tenth.light > 12) is some(wait) {
+    began = at + wait
+    end = story[began..].find_where(tenth => tenth.light < 5)
+    at = began + (end else story.size - 1 - began)
+    before = story[from..=began]
+    rows.push(Row {
+      number: rows.size + 1,
+      began,
+      gap: if rows.is_empty() { none } else { Size(began + 1 - from) },
+      lasted: at - began,
+      peak: story[began..=at].map(tenth => tenth.light).max() else 0,
+      feed: if before.all(tenth => tenth.feed == before[0].feed) { before[0].feed } else { none },
+      is_poured: before.any(tenth => tenth.poured > 0),
+      is_over: end is not none,
+      first: Reading { brightness: story[began].light, hot_share: 0 },
+      last: Reading { brightness: story[at].light, hot_share: 0 },
+    })
+
+    (from, at) = (began + 1, at + 1)
+  }
+
+  rows
+}
+
+fn slow_usual_gaps(rows: [Row]) -> List<UsualGap> {
+  var lines = List<UsualGap>()
+  for feed in 0..=200 {
+    gaps = rows.filter(row => row.feed == feed and not row.is_poured).filter_map(row => row.gap)
+    (some(shortest), some(longest)) = (gaps.min(), gaps.max()) else continue
+    mean = (F64(gaps.sum()) / F64(gaps.size) + 0.5).floor().to_int_clamped()
+    lines.push(UsualGap { feed, count: gaps.size, mean, shortest, longest })
+  }
+
+  lines
+}
+
+type Length = Int where 0 <= it <= 1500
+
+test "in any story, the logbook agrees with one that's worked out at the end" (
+  seed: u32,
+  length: Length,
+) {
+  var rng = random.new(seed), story = List<Tenth>(), feed: Feed = 100, watch = Watch {}
+  for _ in 0..length {
+    if rng.below(15) == 0 { feed = rng.below(5) * 50 }
+    tenth = Tenth { light: F32(rng.below(20)), feed, poured: rng.below(30) / 29 }
+    story.push(tenth)
+    watch.see([tenth.light], feed: feed, poured: tenth.poured)
+  }
+
+  rows = slow_rows(story)
+  expect watch.logbook.dropped == max(rows.size - 100, 0)
+  expect watch.logbook.rows == rows[watch.logbook.dropped..]
+  expect watch.logbook.usual_gaps.lines() == slow_usual_gaps(rows)
+}
+
 test "left alone, the disk's first five flares are logged, and outlast the curve" {
   set_time_limit(5m)
   var world = World()
@@ -62,6 +139,9 @@ test "left alone, the disk's first five flares are logged, and outlast the curve
     flung_off: 16_194_670,
     after: 100_125_521,
   }
+
+  expect world.logbook.usual_gaps.lines()
+    == [UsualGap { feed: 100, count: 4, mean: 249, shortest: 209, longest: 281 }]
 
   run_until(edit world, 140)
   expect world.curve.flares[0].number == 2 and world.logbook.rows[..5] == rows
@@ -86,6 +166,8 @@ test "a row has no Feed if that changed since the previous flare began, and the 
   expect rows.map(row => row.feed) == [100, 100, 100, none, 70, 70]
   expect rows[3..].map(row => (row.began, row.is_over))
     == [(908, true), (1376, true), (1742, false)]
+  expect world.logbook.usual_gaps.lines().map(line => (line.feed, line.count, line.mean))
+    == [(70, 2, 417), (100, 2, 255)]
 }
 
 test "a Feed that's moved and moved back has changed, if the disk ran at it for even one step" {
@@ -98,6 +180,7 @@ test "a Feed that's moved and moved back has changed, if the disk ran at it for 
   world.companion.feed = 100
   run_until(edit world, 45)
   expect world.logbook.rows is [first, second] and first.feed == 100 and second.feed == feed
+  expect world.logbook.usual_gaps.lines().is_empty() == (feed is none)
 }
 
 test "a Feed that's moved just as a flare has begun holds for all of the next gap" {
@@ -121,6 +204,7 @@ test "a tap marks the next flare as poured, whether or not it sets it off, and n
   rows = world.logbook.rows
   expect rows.map(row => row.is_poured) == [false, true, false]
   expect rows[1].began == began and rows[1].feed == 100
+  expect world.logbook.usual_gaps.lines() is [line] and line.count == 1 and rows[2].gap == line.mean
 }
 
 test "gas is poured when it lands, so a tap that's in flight as a flare begins marks the next" {
