@@ -6,6 +6,7 @@ import ./chart_labels { ChartLabels }
 import ./controls
 import ./help { Help }
 import ./ledger { Ledger }
+import ./logbook_panel { LogbookButton, LogbookPanel }
 import ./session
 import ./switch_diagram { SwitchDiagram }
 
@@ -26,12 +27,13 @@ view Page() {
     </div>
     <Caption/>
     <aside>
-      <controls.Timing/>
+      <section><controls.Timing/><LogbookButton/></section>
       <controls.Pouring/>
       <controls.Feeding/>
       <SwitchDiagram/>
       <Ledger books={session.books}/>
     </aside>
+    <LogbookPanel/>
     <ChartLabels taken={session.readings_taken} flares={session.flares}/>
     <Help/>
     <tooltips.Tooltips/>

@@ -1,5 +1,5 @@
 // The words and lines that lie over the light curve, which draw/chart.stet draws.
-import ./light_curve { Flare, height_of, readings_kept, readings_per_day }
+import ./light_curve { Flare, height_of, peak_figure, readings_kept, readings_per_day }
 
 const days_between_marks = 20
 
@@ -26,7 +26,7 @@ pub view ChartLabels(taken: Size, flares: [Flare]) {
         style.left="max({percent_across(flare.peaked - oldest)}%, 0.3rem)"
         style.bottom="{height_of(flare.peak) * 100}%"
       >
-        "×{flare.peak.to_fixed(0)}"
+        "×{peak_figure(flare.peak)}"
       </span>
     }
   </figure>

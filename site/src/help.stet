@@ -2,9 +2,10 @@
 import widgets/dialog
 import widgets/shortcuts { Command }
 import ./gas { Dye }
+import ./logbook_panel
 import ./session { Band }
 
-type Action = choose(Dye) | drop(Band) | pause | show_cells | help
+type Action = choose(Dye) | drop(Band) | pause | show_cells | logbook | help
 
 // Between them these cover the disk. Anywhere midway, a tap at the usual flow sets off a new one.
 const by_star = Band { nearest: 5, farthest: 16 }
@@ -21,6 +22,7 @@ const commands: List<Command<Action>> = [
   Command { id: :drop(by_rim), label: "Drop it close to the rim", keys: "r" },
   Command { id: :pause, label: "Pause or play", keys: "p" },
   Command { id: :show_cells, label: "Show or hide the cells", keys: "c" },
+  Command { id: :logbook, label: "Open or close the logbook", keys: "l" },
   Command { id: :help, label: "Open this sheet", keys: "?" },
 ]
 
@@ -39,6 +41,7 @@ pub fn hear_key(event: KeyEvent) {
     :drop(band) => session.drop_gas(band)
     :pause => session.toggle_pause()
     :show_cells => session.set_shows_cells(not session.shows_cells)
+    :logbook => logbook_panel.toggle()
     :help => open()
   }
 }

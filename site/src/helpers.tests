@@ -1,6 +1,6 @@
 // Steps that the tests share.
 import shading { Vec2 }
-import test_tabs { BoundingBox, BrowserTab, TestColor, css, open_blank_tab, wait }
+import test_tabs { BoundingBox, BrowserTab, TestColor, becomes_true, css, open_blank_tab, wait }
 import ./spouts { Flow }
 import ./world { World }
 
@@ -68,6 +68,10 @@ pub fn is_fiery(c: TestColor) -> Bool { c.r > c.b + 70 }
 pub fn point_at(tab: BrowserTab, at: Vec2) {
   (x, y) = point_of(tab, at)
   tab.point_at(css("#sky"), x, y)
+}
+
+pub fn wait_for_day(tab: BrowserTab, day: Int) {
+  expect becomes_true(3m, () => tab.has_text(css(".tally"), "Day {day} "))
 }
 
 pub fn leave_stream(edit world: World, flow: Flow, at: Vec2) {

@@ -9,6 +9,11 @@ pub const readings_per_day = 10
 pub const days_kept = 120
 pub const readings_kept = readings_per_day * days_kept
 
+// A number of readings, written as days to a tenth.
+pub fn in_days(readings: Size) -> Text {
+  "{readings / readings_per_day}.{readings % readings_per_day}"
+}
+
 // A resting disk's `brightness` is about 1.0. `hot_share` is the fraction of its cells that are
 // hot. The rest are the ledger's totals at the time.
 pub data Reading {
@@ -69,6 +74,9 @@ const flare_ends_below: F32 = 5
 
 // `began` and `peaked` count readings from the start of the world.
 pub data Flare { key number: Size, began: Size, peaked: Size, peak: F32, is_over: Bool = false }
+
+// A peak's brightness, as the curve and the logbook both give it.
+pub fn peak_figure(peak: F32) -> Text { peak.to_fixed(0) }
 
 // `readings` and `flares` hold only the last few months, oldest first. `taken` counts every
 // reading. `flare_ended` is the reading that last ended a flare, which `flares` can't tell, since a

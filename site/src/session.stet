@@ -38,6 +38,8 @@ pub live day = @running.day()
 pub live phase_now = @running.headline.phase
 pub live flare_count = @running.curve.flare_count
 pub live flares = @running.curve.flares
+pub live logged_rows = @running.logbook.rows
+pub live rows_dropped = @running.logbook.dropped
 
 pub fn draw_on(canvas: HTMLCanvasElement) { @screen = canvas }
 

@@ -1,0 +1,148 @@
+// The logbook as the page shows it. It lies over the sky, and the disk runs on behind it.
+import fields { Fields }
+import icons { Icon }
+import extra/data_table { Column, Query, column }
+import ./light_curve { in_days, peak_figure }
+import ./logbook { FlareGas, Row, rows_kept }
+import ./session
+import ./usual_gap { UsualGap }
+
+var is_open = false
+
+pub fn toggle() { @is_open = not @is_open }
+
+fn close() {
+  @is_open = false
+  Window.focus("logbook-button")
+}
+
+pub view LogbookButton() {
+  <button id="logbook-button" class="small" aria-expanded={@is_open} on.click={toggle()}>
+    <Icon name={icons.notebook_text}/>
+    "Logbook"
+  </button>
+}
+
+pub view LogbookPanel() {
+  if not @is_open { return }
+  <section
+    id="logbook"
+    aria-labelledby="logbook-title"
+    tabindex="0"
+    autofocus
+    on.keydown.escape={close()}
+  >
+    <div class="top">
+      <h2 id="logbook-title">"Logbook"</h2>
+      <button class="ghost icon small" aria-label="Close the logbook" on.click={close()}>
+        <Icon name={icons.x}/>
+      </button>
+    </div>
+    <Flares rows={session.logged_rows} dropped={session.rows_dropped}/>
+  </section>
+}
+
+// A row as it's written.
+data FlareLine {
+  flare: Text,
+  began: Text,
+  gap: Text,
+  lasted: Text,
+  peak: Text,
+  feed: Text,
+  is_poured: Bool,
+  is_over: Bool,
+  gas: FlareGas,
+}
+
+FlareLine is Fields
+
+fn FlareLine.of(row: Row) -> FlareLine {
+  FlareLine {
+    flare: "{row.number}",
+    began: in_days(row.began),
+    gap: row.gap.map(in_days) else "none",
+    lasted: in_days(row.lasted),
+    peak: "×{peak_figure(row.peak)}",
+    feed: row.feed.map(feed => "{feed}%") else "changed",
+    is_poured: row.is_poured,
+    is_over: row.is_over,
+    gas: row.gas(),
+  }
+}
+
+fn figures(field: Str, label: Str) -> Column {
+  column(field, label, sortable: false, numeric: true)
+}
+
+const flare_columns: List<Column> = [
+  column("flare", "Flare", sortable: false),
+  figures("began", "Began"),
+  figures("gap", "Gap"),
+  figures("lasted", "Lasted"),
+  figures("peak", "Peak"),
+  figures("feed", "Feed"),
+]
+
+const one_page = Query { page_size: rows_kept }
+
+view Flares(rows: [Row], dropped: Size) {
+  live lines = rows.reversed().map(FlareLine.of)
+  live flares = data_table.table(@lines, line => line.flare, flare_columns, one_page)
+
+  <h3>"Flares"</h3>
+  if rows.is_empty() {
+    <p>"No flares yet. Each gets a row as it begins."</p>
+    return
+  }
+  <p>"Times are in days. Press a flare's number to see its gas."</p>
+  if dropped > 0 { <p>"Only the latest {rows_kept} flares are kept."</p> }
+  <data_table.Table table={@flares} label="Flares" cards={false} id="flares">
+    view row(index, row) { <FlareRow flares={@flares} index={index} row={row}/> }
+  </data_table.Table>
+}
+
+view FlareRow(flares: data_table.table<FlareLine>, index: Size, row: data_table.Row<FlareLine>) {
+  var shows_gas = false
+
+  <data_table.TableRow table={flares} index={index} row={row} class="flare">
+    view cell(line, field) {
+      if field == "flare" {
+        <button
+          class="ghost small"
+          aria-label="Gas of flare {line.flare}"
+          aria-expanded={@shows_gas}
+          on.click={@shows_gas = not @shows_gas}
+        >
+          <Icon name={if @shows_gas { icons.chevron_down } else { icons.chevron_right }}/>
+          {line.flare}
+        </button>
+      } else {
+        "{flares.cell_text(line, field)}"
+      }
+      if field == "lasted" and not line.is_over { <em class="under-way">" under way"</em> }
+      if field == "feed" and line.is_poured { <em class="poured">" poured"</em> }
+    }
+  </data_table.TableRow>
+  if @shows_gas {
+    <tr class="gas">
+      <td colspan={flare_columns.size}>
+        <GasSum gas={row.record.gas} is_over={row.record.is_over}/>
+      </td>
+    </tr>
+  }
+}
+
+view GasSum(gas: FlareGas, is_over: Bool) {
+  <dl>
+    <Term label="In the disk when it began" units={gas.before}/>
+    <Term label="+ Arrived" units={gas.arrived}/>
+    <Term label="− Swallowed" units={gas.swallowed}/>
+    <Term label="− Flung off" units={gas.flung_off}/>
+    <Term label="= In the disk {if is_over { "when it ended" } else { "now" }}" units={gas.after}/>
+  </dl>
+}
+
+view Term(label: Str, units: Int) {
+  <div><dt>{label}</dt><dd>{units.with_commas()}</dd></div>
+}

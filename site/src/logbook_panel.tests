@@ -1,0 +1,110 @@
+import shading { Vec2, vec2 }
+import test_tabs { BoundingBox, BrowserTab, css, open_tab, wait }
+import ./helpers { open_world, point_at, wait_for_day }
+
+with test_tabs
+
+fn is_shown(tab: BrowserTab) -> Bool { tab.count(css("#logbook")) == 1 }
+
+// A table's lines, with a bar between cells.
+fn lines_of(tab: BrowserTab, cells: Str, columns: Size) -> List<Text> {
+  texts = tab.texts(css(cells))
+  List.filled_by(texts.size / columns, at => texts[at * columns..(at + 1) * columns].join(" | "))
+}
+
+fn flare_lines(tab: BrowserTab) -> List<Text> { lines_of(tab, ".flare > *", 6) }
+
+fn numbers(tab: BrowserTab, selector: Str) -> List<Int> {
+  tab.texts(css(selector)).map(text => text.replace(",", "").to_int() else panic("not a number"))
+}
+
+test "the button and the l key open and close the logbook, and Escape closes it" {
+  tab = open_tab("/")
+  expect not is_shown(tab)
+  tab.click("Logbook")
+  expect is_shown(tab) and tab.attribute(css("#logbook-button"), "aria-expanded") == "true"
+  expect tab.is_visible("No flares yet. Each gets a row as it begins.")
+  tab.click(css("#logbook-button"))
+  expect not is_shown(tab)
+
+  tab.press_in("Feed", "l")
+  expect tab.is_focused(css("#logbook"))
+  tab.press("l")
+  expect not is_shown(tab)
+  tab.press("l")
+  tab.press("escape")
+  expect not is_shown(tab) and tab.is_focused("Logbook")
+}
+
+test "an open logbook keeps up with the first flare, and its gas agrees with the ledger" {
+  set_time_limit(12m)
+  tab = open_world(1280, 760)
+  tab.press("l")
+  wait_for_day(tab, 6)
+  expect flare_lines(tab) == ["1 | 6.0 | none | 0.0 under way | ×12 | 100%"]
+  tab.click("Gas of flare 1")
+  first = numbers(tab, ".amount")
+
+  wait(3s)
+  expect flare_lines(tab) == ["1 | 6.0 | none | 3.0 under way | ×37 | 100%"]
+  now = numbers(tab, ".amount")
+  expect numbers(tab, ".gas dd")
+    == [first[0], now[3] - first[3], now[1] - first[1], now[2] - first[2], now[0]]
+  expect tab.texts(css(".gas dt")).last() == "= In the disk now"
+
+  wait_for_day(tab, 20)
+  expect flare_lines(tab) == ["1 | 6.0 | none | 6.3 | ×41 | 100%"]
+  expect tab.texts(css(".peak")) == ["×41"]
+  expect lines_of(tab, ".gas dt, .gas dd", 2) == [
+    "In the disk when it began | 169,118,682",
+    "+ Arrived | 22,864,535",
+    "− Swallowed | 75,663,026",
+    "− Flung off | 16,194,670",
+    "= In the disk when it ended | 100,125,521",
+  ]
+
+  tab.click("Start over")
+  expect is_shown(tab) and flare_lines(tab) == []
+}
+
+test "a press in the logbook pours nothing, and one beside it is logged" {
+  set_time_limit(12m)
+  tab = open_world(1280, 760)
+  tab.click("Pause")
+  tab.press("l")
+  tab.point_at(css("#logbook"), 400.0, 60.0)
+  tab.pointer_down()
+  tab.pointer_up()
+  expect tab.is_visible("Play") and tab.is_visible("Press and hold anywhere to pour gas.")
+
+  // A stream that's let go over the logbook stops, as it would anywhere else.
+  tab.type("Feed", "0")
+  tab.click("Start over")
+  point_at(tab, vec2(-24, 0))
+  tab.pointer_down()
+  tab.point_at(css("#logbook"), 400.0, 60.0)
+  tab.pointer_up()
+  wait(6s)
+  supplied = numbers(tab, ".amount")[3]
+  wait(1s)
+  expect numbers(tab, ".amount")[3] == supplied
+  expect tab.texts(css(".flare > :last-child")) == ["0% poured"]
+}
+
+test "from 1280 by 760 up, the logbook moves nothing, and leaves the star and all else in view" {
+  set_time_limit(12m)
+  tab = open_world()
+  tab.click("Pause")
+  parts = css("#sky, #stage, aside, #chart")
+  for (width, height) in [(1280, 760), (1280, 1100), (1280, 2000), (1920, 1080), (5120, 760)] {
+    tab.resize(width, height)
+    before = tab.bounding_boxes(parts)
+    tab.press("l")
+    expect tab.bounding_boxes(parts) == before
+
+    panel = tab.bounding_box(css("#logbook"))
+    expect panel.x + panel.width < helpers.point_of(tab, vec2(-10, 0)).0
+    expect not tab.bounding_boxes(css("header > *, aside, #chart")).any(box => box.overlaps(panel))
+    tab.press("l")
+  }
+}
