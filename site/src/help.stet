@@ -66,6 +66,10 @@ pub view Help() {
       <li>"Pour close to the star, and send a front from the inside out."</li>
       <li>"Turn the feed off, leave a few streams running, and make a rhythm of your own."</li>
       <li>"Show the cells, and watch a front at the slow pace."</li>
+      <li>
+        "Open the logbook, pour nothing, and let five flares go by at a Feed of 100%, and then five at "
+        "80%. Single gaps vary, but which setting has the shorter mean?"
+      </li>
     </ul>
     <h3>"Keys"</h3>
     <shortcuts.Sheet commands={commands}/>

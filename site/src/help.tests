@@ -19,6 +19,7 @@ test "the keys choose a dye, pause, show the cells and open the explanation" {
   tab.press("?")
   expect tab.has_text(role(:dialog), "This is a dwarf nova")
   expect tab.has_text(role(:dialog), "Drop some gas")
+  expect tab.has_text(role(:dialog), "Open the logbook, pour nothing, and let five flares go by")
   tab.click("Close")
   expect tab.count(role(:dialog)) == 0
   tab.click("Explain")

@@ -216,3 +216,14 @@ test "gas is poured when it lands, so a tap that's in flight as a flare begins m
   run_until(edit world, 45)
   expect world.logbook.rows.map(row => row.is_poured) == marks
 }
+
+test "in the experiment that the help suggests, more Feed has the shorter mean gap" {
+  set_time_limit(5m)
+  var world = World()
+  while world.curve.flare_count < 5 { world.step() }
+  world.companion.feed = 80
+  while world.curve.flare_count < 10 { world.step() }
+  [less, more] = world.logbook.usual_gaps.lines() else panic("there should be two lines")
+  expect (less.feed, more.feed) == (80, 100)
+  expect more.mean < less.mean
+}

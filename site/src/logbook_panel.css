@@ -4,8 +4,8 @@ h2 { flex: 1; margin: 0; font-size: 1rem; }
 h3 { margin: 0.4rem 0 0; font: var(--heading); letter-spacing: 0.09em; text-transform: uppercase; color: var(--faint); }
 p { margin: 0; color: var(--faint); }
 
-/* The logbook scrolls as a whole, and the headings of the flares stay at its top. */
-#flares { overflow: visible; }
+/* The logbook scrolls as a whole, and a table's headings stay at its top. */
+#gaps, #flares { overflow: visible; }
 
 /* The tables are tight enough for a phone, so that gaps can be compared down a column there too. */
 #logbook :global(table) { font-size: inherit; }

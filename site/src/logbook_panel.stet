@@ -38,8 +38,53 @@ pub view LogbookPanel() {
         <Icon name={icons.x}/>
       </button>
     </div>
+    <Gaps gaps={session.usual_gaps}/>
     <Flares rows={session.logged_rows} dropped={session.rows_dropped}/>
   </section>
+}
+
+fn figures(field: Str, label: Str) -> Column {
+  column(field, label, sortable: false, numeric: true)
+}
+
+// Neither table is ever split into pages.
+const one_page = Query { page_size: rows_kept }
+
+data GapLine { feed: Text, count: Text, mean: Text, shortest: Text, longest: Text }
+
+GapLine is Fields
+
+fn GapLine.of(gap: UsualGap) -> GapLine {
+  GapLine {
+    feed: "{gap.feed}%",
+    count: "{gap.count}",
+    mean: in_days(gap.mean),
+    shortest: in_days(gap.shortest),
+    longest: in_days(gap.longest),
+  }
+}
+
+const gap_columns: List<Column> = [
+  column("feed", "Feed", sortable: false),
+  figures("count", "Gaps"),
+  figures("mean", "Mean"),
+  figures("shortest", "Shortest"),
+  figures("longest", "Longest"),
+]
+
+view Gaps(gaps: [UsualGap]) {
+  live lines = gaps.map(GapLine.of)
+  live by_feed = data_table.table(@lines, line => line.feed, gap_columns, one_page)
+
+  <h3>"The usual gap, in days"</h3>
+  if gaps.is_empty() {
+    <p id="no-gaps">
+      "No fair gap yet. To get one, leave Feed alone and pour nothing from the beginning of one "
+      "flare to the beginning of the next."
+    </p>
+    return
+  }
+  <data_table.Table table={@by_feed} label="The usual gap" cards={false} id="gaps"/>
 }
 
 // A row as it's written.
@@ -71,10 +116,6 @@ fn FlareLine.of(row: Row) -> FlareLine {
   }
 }
 
-fn figures(field: Str, label: Str) -> Column {
-  column(field, label, sortable: false, numeric: true)
-}
-
 const flare_columns: List<Column> = [
   column("flare", "Flare", sortable: false),
   figures("began", "Began"),
@@ -83,8 +124,6 @@ const flare_columns: List<Column> = [
   figures("peak", "Peak"),
   figures("feed", "Feed"),
 ]
-
-const one_page = Query { page_size: rows_kept }
 
 view Flares(rows: [Row], dropped: Size) {
   live lines = rows.reversed().map(FlareLine.of)
@@ -96,7 +135,11 @@ view Flares(rows: [Row], dropped: Size) {
     return
   }
   <p>"Times are in days. Press a flare's number to see its gas."</p>
-  if dropped > 0 { <p>"Only the latest {rows_kept} flares are kept."</p> }
+  if dropped > 0 {
+    <p>
+      "Only the latest {rows_kept} flares are kept. The usual gap still counts the earlier ones."
+    </p>
+  }
   <data_table.Table table={@flares} label="Flares" cards={false} id="flares">
     view row(index, row) { <FlareRow flares={@flares} index={index} row={row}/> }
   </data_table.Table>

@@ -14,6 +14,8 @@ fn lines_of(tab: BrowserTab, cells: Str, columns: Size) -> List<Text> {
 
 fn flare_lines(tab: BrowserTab) -> List<Text> { lines_of(tab, ".flare > *", 6) }
 
+fn gap_lines(tab: BrowserTab) -> List<Text> { lines_of(tab, "#gaps tbody tr > *", 5) }
+
 fn numbers(tab: BrowserTab, selector: Str) -> List<Int> {
   tab.texts(css(selector)).map(text => text.replace(",", "").to_int() else panic("not a number"))
 }
@@ -65,6 +67,49 @@ test "an open logbook keeps up with the first flare, and its gas agrees with the
 
   tab.click("Start over")
   expect is_shown(tab) and flare_lines(tab) == []
+}
+
+test "left alone, the logbook has five flares and their usual gap, until starting over" {
+  set_time_limit(12m)
+  tab = open_world(1280, 760)
+  tab.click("Fast")
+  wait_for_day(tab, 125)
+  tab.press("l")
+  flares: List<Text> = [
+    "5 | 105.6 | 27.7 | 6.7 | ×31 | 100%",
+    "4 | 77.9 | 20.9 | 7.1 | ×28 | 100%",
+    "3 | 57.0 | 22.9 | 6.5 | ×31 | 100%",
+    "2 | 34.1 | 28.1 | 6.6 | ×36 | 100%",
+    "1 | 6.0 | none | 6.3 | ×41 | 100%",
+  ]
+
+  expect tab.texts(css("#flares thead th")) == ["Flare", "Began", "Gap", "Lasted", "Peak", "Feed"]
+  expect flare_lines(tab) == flares
+  expect tab.texts(css("#gaps thead th")) == ["Feed", "Gaps", "Mean", "Shortest", "Longest"]
+  expect gap_lines(tab) == ["100% | 4 | 24.9 | 20.9 | 28.1"]
+
+  // A row that's open stays open as new ones come in above it.
+  tab.click("Gas of flare 1")
+  wait_for_day(tab, 140)
+  expect not tab.texts(css(".peak")).has("×41")
+  expect flare_lines(tab)[1..] == flares and numbers(tab, ".gas dd")[0] == 169_118_682
+
+  tab.click("Start over")
+  expect flare_lines(tab) == [] and gap_lines(tab) == []
+}
+
+test "a Feed that's moved and moved back is told as changed, and gives no fair gap" {
+  set_time_limit(12m)
+  tab = open_world(1280, 760)
+  tab.press("l")
+  tab.click("Fast")
+  wait_for_day(tab, 20)
+  tab.type("Feed", "90")
+  wait_for_day(tab, 21)
+  tab.type("Feed", "100")
+  wait_for_day(tab, 45)
+  expect tab.texts(css(".flare > :last-child")) == ["changed", "100%"]
+  expect gap_lines(tab) == [] and tab.has_text(css("#logbook"), "leave Feed alone and pour nothing")
 }
 
 test "a press in the logbook pours nothing, and one beside it is logged" {

@@ -40,6 +40,7 @@ pub live flare_count = @running.curve.flare_count
 pub live flares = @running.curve.flares
 pub live logged_rows = @running.logbook.rows
 pub live rows_dropped = @running.logbook.dropped
+pub live usual_gaps = @running.logbook.usual_gaps.lines()
 
 pub fn draw_on(canvas: HTMLCanvasElement) { @screen = canvas }
 
