@@ -1,7 +1,9 @@
 // The logbook as the page shows it. It lies over the sky, and the disk runs on behind it.
+import browser
 import fields { Fields }
 import icons { Icon }
 import extra/data_table { Column, Query, column }
+import ./flares_csv { flares_csv }
 import ./light_curve { in_days, peak_figure }
 import ./logbook { FlareGas, Row, rows_kept }
 import ./session
@@ -14,6 +16,10 @@ pub fn toggle() { @is_open = not @is_open }
 fn close() {
   @is_open = false
   Window.focus("logbook-button")
+}
+
+fn download() {
+  Files.download(Files.from_bytes("flares.csv", "text/csv", flares_csv(session.logged_rows)))
 }
 
 pub view LogbookButton() {
@@ -34,6 +40,7 @@ pub view LogbookPanel() {
   >
     <div class="top">
       <h2 id="logbook-title">"Logbook"</h2>
+      <button class="small" on.click={download()}><Icon name={icons.download}/>"Download"</button>
       <button class="ghost icon small" aria-label="Close the logbook" on.click={close()}>
         <Icon name={icons.x}/>
       </button>

@@ -20,6 +20,22 @@ fn numbers(tab: BrowserTab, selector: Str) -> List<Int> {
   tab.texts(css(selector)).map(text => text.replace(",", "").to_int() else panic("not a number"))
 }
 
+const heading =
+  "flare,began,gap,lasted,peak,feed,poured,over,gas_before,arrived,swallowed,flung_off,gas_after"
+
+// The lines under the heading, in the latest download.
+fn saved_lines(tab: BrowserTab) -> List<Text> {
+  file = tab.downloads().last() else panic("nothing was downloaded")
+  lines = file.text().lines()
+  expect file.name == "flares.csv" and lines[0] == heading
+  lines[1..].map(line => Text(line))
+}
+
+fn download_cells(tab: BrowserTab) -> List<List<Text>> {
+  tab.click("Download")
+  saved_lines(tab).map(line => line.split(',').list().map(cell => Text(cell)))
+}
+
 test "the button and the l key open and close the logbook, and Escape closes it" {
   tab = open_tab("/")
   expect not is_shown(tab)
@@ -65,8 +81,9 @@ test "an open logbook keeps up with the first flare, and its gas agrees with the
     "= In the disk when it ended | 100,125,521",
   ]
 
-  tab.click("Start over")
-  expect is_shown(tab) and flare_lines(tab) == []
+  tab.click("Download")
+  expect saved_lines(tab)
+    == ["1,6.0,,6.3,41,100,no,yes,169118682,22864535,75663026,16194670,100125521"]
 }
 
 test "left alone, the logbook has five flares and their usual gap, until starting over" {
@@ -110,6 +127,30 @@ test "a Feed that's moved and moved back is told as changed, and gives no fair g
   wait_for_day(tab, 45)
   expect tab.texts(css(".flare > :last-child")) == ["changed", "100%"]
   expect gap_lines(tab) == [] and tab.has_text(css("#logbook"), "leave Feed alone and pour nothing")
+  expect download_cells(tab) is [first, second]
+    and first[..3] == ["1", "6.0", ""]
+    and second[2].to_float() is some(gap)
+    and 27.0 < gap < 30.0
+    and second[5] == ""
+}
+
+test "a flood has one row that's under way and balances, and starting over leaves only a heading" {
+  set_time_limit(12m)
+  tab = open_world(1280, 760)
+  tab.press("l")
+  tab.type("Feed", "200")
+  tab.click("Start over")
+  tab.click("Fast")
+  wait_for_day(tab, 150)
+  tab.click("Pause")
+  expect flare_lines(tab) == ["1 | 2.7 | none | 147.3 under way | ×42 | 200%"]
+  tab.click("Gas of flare 1")
+  expect numbers(tab, ".gas dd") is [before, arrived, swallowed, flung_off, after]
+    and before + arrived - swallowed - flung_off == after == numbers(tab, ".amount")[0]
+  expect download_cells(tab) is [cells] and cells[5..8] == ["200", "no", "no"]
+
+  tab.click("Start over")
+  expect flare_lines(tab) == [] and download_cells(tab) == []
 }
 
 test "a press in the logbook pours nothing, and one beside it is logged" {
