@@ -63,6 +63,7 @@ aside h2, #chart figcaption { margin: 0; font: var(--heading); letter-spacing: 0
   box-sizing: border-box;
   width: min(26rem, 100%);
   max-height: min(100% - var(--logbook-top) - 1.5rem, 100dvh - 1rem);
+  scroll-margin: 0.5rem;
   overflow-y: auto;
   scrollbar-width: thin;
   border: 1px solid #ffffff14;

@@ -28,6 +28,13 @@ pub fn box_on_sky(tab: BrowserTab, selector: Str) -> BoundingBox {
   BoundingBox { ..box, x: box.x - sky.x, y: box.y - sky.y }
 }
 
+pub fn is_in_window(box: BoundingBox, width: Int, height: Int) -> Bool {
+  box.x >= 0.0
+    and box.x + box.width <= F64(width)
+    and box.y >= -0.5
+    and box.y + box.height <= F64(height) + 0.5
+}
+
 // Where a place in the world should be on the canvas. The stage is 104 ring widths across.
 pub fn point_of(tab: BrowserTab, at: Vec2) -> (F64, F64) {
   stage = box_on_sky(tab, "#stage")

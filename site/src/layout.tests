@@ -1,5 +1,5 @@
 import test_tabs { BoundingBox, BrowserTab, css, wait }
-import ./helpers { color_of, is_amber, is_jade, lightness, look, open_world }
+import ./helpers { color_of, is_amber, is_in_window, is_jade, lightness, look, open_world }
 
 test "the star is in the middle of the stage, and the whole disk fits" {
   stage = Camera2d { top_left: vec2(100, 20), size: vec2(600, 400) }
@@ -122,13 +122,6 @@ test "in windows of all shapes, the companion, words and buttons have room" with
 
 fn disk_width(tab: BrowserTab) -> F64 {
   helpers.point_of(tab, vec2(outer_edge, 0)).0 - helpers.point_of(tab, vec2(-outer_edge, 0)).0
-}
-
-fn is_in_window(box: BoundingBox, width: Int, height: Int) -> Bool {
-  box.x >= 0.0
-    and box.x + box.width <= F64(width)
-    and box.y >= -0.5
-    and box.y + box.height <= F64(height) + 0.5
 }
 
 test "in a small window, the disk takes gas where it's pressed, and Feed works" with test_tabs {

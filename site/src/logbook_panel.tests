@@ -1,6 +1,6 @@
 import shading { Vec2, vec2 }
 import test_tabs { BoundingBox, BrowserTab, css, open_tab, wait }
-import ./helpers { open_world, point_at, wait_for_day }
+import ./helpers { is_in_window, open_world, point_at, wait_for_day }
 
 with test_tabs
 
@@ -193,4 +193,113 @@ test "from 1280 by 760 up, the logbook moves nothing, and leaves the star and al
     expect not tab.bounding_boxes(css("header > *, aside, #chart")).any(box => box.overlaps(panel))
     tab.press("l")
   }
+}
+
+const figures_shown = "#logbook tbody :is(tr:not(.gas) > *, dd)"
+
+// Which figures can be read just now. They may be out of view, or under a table's headings.
+fn legible(tab: BrowserTab, width: Int, height: Int) -> List<Bool> {
+  panel = tab.bounding_box(css("#logbook"))
+  headings = tab.bounding_boxes(css("#logbook thead th"))
+  tab.bounding_boxes(css(figures_shown)).map(box => {
+    middle = BoundingBox { ..box, y: box.y + 2.0, height: box.height - 4.0 }
+    is_in_window(box, width, height)
+      and panel.x <= box.x
+      and box.x + box.width <= panel.x + panel.width
+      and panel.y <= box.y
+      and box.y + box.height <= panel.y + panel.height
+      and not headings.any(other => other.overlaps(middle))
+  })
+}
+
+// Whether every figure comes into view at some point, as `scroll` is done again and again.
+fn reads_all(tab: BrowserTab, width: Int, height: Int, scroll: fn()) -> Bool {
+  var seen = legible(tab, width, height)
+  for _ in 0..15 {
+    scroll()
+    for at, is_legible in legible(tab, width, height) { seen[at] = seen[at] or is_legible }
+  }
+
+  // The table has five figures, and each of the two flares has eleven.
+  seen == List.filled(27, true)
+}
+
+fn tab_to(tab: BrowserTab, target: Str, key: Str = "tab") {
+  for _ in 0..30 {
+    if not tab.is_focused(target) { tab.press(key) }
+  }
+
+  expect tab.is_focused(target)
+}
+
+test "in a small window, all of the logbook can be used by pointer or by keys, and pours nothing" {
+  set_time_limit(12m)
+  tab = open_world(1280, 760)
+  tab.click("Fast")
+  wait_for_day(tab, 45)
+  tab.click("Pause")
+  ledger = numbers(tab, ".amount")
+
+  for (width, height) in [(320, 256), (390, 800)] {
+    tab.resize(width, height)
+    tab.click("Logbook")
+    expect is_in_window(tab.bounding_box(css("#logbook")), width, height)
+    tab.click("Gas of flare 1")
+    tab.click("Gas of flare 2")
+    tab.scroll_by(css("#logbook"), 0.0, -1000.0)
+    expect reads_all(tab, width, height, () => tab.scroll_by(css("#logbook"), 0.0, 25.0))
+    expect download_cells(tab).size == 2
+    tab.click("Close the logbook")
+    expect not is_shown(tab)
+
+    tab.press("l")
+    expect is_in_window(tab.bounding_box(css("#logbook")), width, height)
+    for target in ["Download", "Gas of flare 2", "Gas of flare 1"] {
+      tab_to(tab, target)
+      tab.press("enter")
+    }
+
+    tab_to(tab, "Download", key: "shift+tab")
+    expect reads_all(tab, width, height, () => tab.press("down"))
+    tab.press("l")
+    expect not is_shown(tab)
+  }
+
+  wait(1s)
+  expect tab.downloads().size == 4 and saved_lines(tab).size == 2
+  expect tab.is_visible("Play") and numbers(tab, ".amount") == ledger
+}
+
+test "in any window from 320 by 256 up, the logbook fits, and keeps off the panel and the chart" {
+  set_time_limit(12m)
+  tab = open_world()
+  tab.press("d")
+  tab.click("Slow")
+  wait(1s)
+  tab.type("Feed", "90")
+  tab.click("Fast")
+  wait(2s)
+  tab.click("Pause")
+  tab.press("l")
+  tab.click("Gas of flare 1")
+
+  // These are the widest that the cells get.
+  expect flare_lines(tab) is [line] and line.contains("under way") and line.contains("changed")
+
+  var faults = List<Text>()
+  for width in [320, 390, 583, 584, 640, 800, 1024, 1280] {
+    for height in [256, 360, 490, 639, 640, 705, 900] {
+      tab.resize(width, height)
+      panel = helpers.box_on_sky(tab, "#logbook")
+      is_covering = ["aside", "#chart"].any(part => helpers.box_on_sky(tab, part).overlaps(panel))
+      if is_covering
+          or panel.height < 140.0
+          or not is_in_window(panel, width, height)
+          or tab.overflows_horizontally(css("html, #logbook")) {
+        faults.push("{width} by {height}")
+      }
+    }
+  }
+
+  expect faults == []
 }
