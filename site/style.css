@@ -102,13 +102,13 @@ aside h2, #chart figcaption { margin: 0; font: var(--heading); letter-spacing: 0
     grid-template:
       "caption" auto
       "stage" max(var(--least-stage), 45vh)
-      "chart" 3.5rem
+      "chart" 4.7rem
       "panel" auto
       / minmax(0, 1fr);
     padding-bottom: var(--gutter);
   }
 
-  #chart { pointer-events: auto; }
+  #chart { margin-top: 1.2rem; pointer-events: auto; }
   aside { max-height: none; margin-top: 1.75rem; }
 }
 

@@ -34,7 +34,11 @@ view Page() {
       <Ledger books={session.books}/>
     </aside>
     <LogbookPanel/>
-    <ChartLabels taken={session.readings_taken} flares={session.flares}/>
+    <ChartLabels
+      taken={session.readings_taken}
+      flares={session.flares}
+      gas_scale={session.gas_scale}
+    />
     <Help/>
     <tooltips.Tooltips/>
   </main>

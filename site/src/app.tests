@@ -1,7 +1,7 @@
 import shading { vec2 }
 import test_tabs { BrowserTab, css, open_tab, wait }
 import ./helpers {
-  color_of, colors_around, is_amber, is_jade, is_rose, is_violet, lightness, look, open_world,
+  color_of, colors_around, is_amber, is_green, is_jade, is_rose, is_violet, lightness, look, open_world,
 }
 
 with test_tabs
@@ -58,7 +58,8 @@ fn curve_height(tab: BrowserTab, day: F64) -> F64? {
   x = chart.x + chart.width * day / 120.0
   for down in 0..chart.height.to_int_clamped() {
     y = chart.y + F64(down)
-    if lightness(tab.color_at(css("#sky"), x, y)) > 110 { return 1.0 - F64(down) / chart.height }
+    color = tab.color_at(css("#sky"), x, y)
+    if lightness(color) > 110 and not is_green(color) { return 1.0 - F64(down) / chart.height }
   }
 
   none

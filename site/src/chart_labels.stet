@@ -4,12 +4,16 @@ import ./light_curve { Flare, height_of, peak_figure, readings_kept, readings_pe
 const days_between_marks = 20
 
 // `taken` is how many readings there have been.
-pub view ChartLabels(taken: Size, flares: [Flare]) {
+pub view ChartLabels(taken: Size, flares: [Flare], gas_scale: Int) {
   oldest = max(taken - readings_kept, 0)
   first_mark = oldest.ceil_div(readings_per_day * days_between_marks)
 
-  <figure id="chart" aria-label="The disk's brightness, day by day">
-    <figcaption>"Brightness"</figcaption>
+  <figure id="chart" aria-label="The disk's brightness and the gas in it, day by day">
+    <figcaption>
+      <b class="shine">"Brightness"</b>
+      <b class="held">"In the disk"</b>
+      <b class="scale">"{(gas_scale / 1_000_000).with_commas()} million"</b>
+    </figcaption>
     for level in [1, 10] {
       <span class="level" style.bottom="{height_of(F32(level)) * 100}%">"×{level}"</span>
     }

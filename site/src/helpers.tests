@@ -70,6 +70,9 @@ pub fn is_violet(c: TestColor) -> Bool { c.b > c.r + 25 and c.r > c.g + 5 }
 
 pub fn is_jade(c: TestColor) -> Bool { c.g > c.r + 40 and c.g > c.b + 5 }
 
+// On the chart, only the line for the gas in the disk is.
+pub fn is_green(c: TestColor) -> Bool { c.g > c.r + 45 and c.g > c.b + 45 }
+
 pub fn is_fiery(c: TestColor) -> Bool { c.r > c.b + 70 }
 
 pub fn point_at(tab: BrowserTab, at: Vec2) {

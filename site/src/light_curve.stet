@@ -144,6 +144,26 @@ pub fn LightCurve.flare_now(self) -> Flare? {
   if flare.is_over { none } else { flare }
 }
 
+// The top of the chart's scale for the gas in the disk.
+pub fn LightCurve.gas_scale(self) -> Int {
+  // It fits every reading, and is 200 million, doubled no more often than it takes.
+  claim every reading in @readings { reading.held <= result }
+  claim result == 200_000_000 or any reading in @readings { 2 * reading.held > result }
+  claim is_doubled_from(200_000_000, result)
+
+  var top = 200_000_000
+  for reading in @readings {
+    while reading.held > top { top *= 2 }
+  }
+
+  top
+}
+
+spec fn is_doubled_from(first: Int, number: Int) -> Bool {
+  number == first
+    or (number > max(first, 0) and number % 2 == 0 and is_doubled_from(first, number / 2))
+}
+
 // An earlier reading, or the oldest if there's none that far back.
 pub fn LightCurve.reading_before(self, count: Size) -> Reading {
   @readings.get(max(@readings.size - 1 - count, 0)) else Reading { brightness: 0, hot_share: 0 }

@@ -56,3 +56,17 @@ test "from ×0.5 to ×150, each hundredth more light is drawn the same amount hi
 
   expect height_of(149) < 1 and height_of(150.1) == 1
 }
+
+test "the scale for the gas doubles to fit the days shown, and comes down when they've gone" {
+  var curve = LightCurve()
+  expect curve.gas_scale() == 200_000_000
+  for (held, top) in [(200_000_000, 200), (200_000_001, 400), (1_700_000_000, 3200), (0, 3200)] {
+    curve.add(Reading { brightness: 1, hot_share: 0, held })
+    expect curve.gas_scale() == top * 1_000_000
+  }
+
+  for _ in 2..readings_kept { curve.add(Reading { brightness: 1, hot_share: 0 }) }
+  expect curve.gas_scale() == 3_200_000_000
+  curve.add(Reading { brightness: 1, hot_share: 0 })
+  expect curve.gas_scale() == 200_000_000
+}

@@ -38,6 +38,7 @@ pub live day = @running.day()
 pub live phase_now = @running.headline.phase
 pub live flare_count = @running.curve.flare_count
 pub live flares = @running.curve.flares
+pub live gas_scale = @running.curve.gas_scale()
 pub live logged_rows = @running.logbook.rows
 pub live rows_dropped = @running.logbook.dropped
 pub live usual_gaps = @running.logbook.usual_gaps.lines()

@@ -1,15 +1,23 @@
-// The light curve, which grows along the bottom of the window. Its units are CSS pixels.
+// The light curve and the gas in the disk, which grow along the bottom of the window. Their units
+// are CSS pixels.
 import gpu
 import graphics { RenderPass }
-import shading { Camera2d, Quad, Rgb, Vec2, black, exp, rgb, saturate, smoothstep, vec2, white }
+import shading {
+  Camera2d, Quad, Rgb, Vec2, black, exp, fract, rgb, saturate, smoothstep, vec2, white,
+}
 import ../light_curve { LightCurve, Reading, height_of, readings_kept }
 import ./palette
 
 // The stretch of the curve between two readings.
 data Segment { from: Vec2, to: Vec2, color: Rgb }
 
+// `height` runs from 0.0 at the foot of the chart to 1.0 at its top.
+fn point_at(box: Camera2d, position: Int, height: F32) -> Vec2 {
+  box.top_left + box.size * vec2(F32(position) / readings_kept, 1 - height)
+}
+
 fn point_of(box: Camera2d, position: Int, reading: Reading) -> Vec2 {
-  box.top_left + box.size * vec2(F32(position) / readings_kept, 1 - height_of(reading.brightness))
+  point_at(box, position, height_of(reading.brightness))
 }
 
 // The curve takes the disk's own colors: gold while a front spreads, and blue in the blaze.
@@ -29,13 +37,11 @@ pub fn draw(edit pass: RenderPass, box: Camera2d, curve: LightCurve) {
 
   dim_sky(edit pass, box)
   draw_shading(edit pass, segments, box)
+  draw_gas(edit pass, box, curve)
   pass.draw_quads(
     segments,
     :max,
-    segment => Quad.square(
-      (segment.from + segment.to) / 2,
-      (segment.to - segment.from).length() / 2 + 2,
-    ),
+    segment => segment.quad(),
     (pixel, segment) => (
       segment.color * smoothstep(1.6, 0.4, segment.distance_to(pixel.position_2d()))
     ).opaque(),
@@ -43,10 +49,45 @@ pub fn draw(edit pass: RenderPass, box: Camera2d, curve: LightCurve) {
   draw_pen(edit pass, point_of(box, max(readings.size - 1, 0), curve.latest()))
 }
 
+fn Segment.quad(self) -> Quad {
+  Quad.square((@from + @to) / 2, (@to - @from).length() / 2 + 2)
+}
+
 fn Segment.distance_to(self, at: Vec2) -> F32 {
   span = @to - @from
   along = saturate((at - @from).dot(span) / (span.length_squared() + 1e-6))
   (at - @from - span * along).length()
+}
+
+// `start` is how far along its line the segment begins.
+data DashedSegment { segment: Segment, start: F32 }
+
+const gas_color = rgb(0.13, 0.5, 0.13)
+const dash_period: F32 = 7
+
+// The gas in the disk is a dashed line, which is thinner and dimmer than the light's.
+fn draw_gas(edit pass: RenderPass, box: Camera2d, curve: LightCurve) {
+  top = F32(curve.gas_scale())
+  var segments = List<DashedSegment>(), start: F32 = 0
+  for k, reading in curve.readings {
+    to = point_at(box, k, F32(reading.held) / top)
+    from = segments.last()?.segment.to else to
+    segments.push(DashedSegment { segment: Segment { from, to, color: gas_color }, start })
+    start += (to - from).length()
+  }
+
+  pass.draw_quads(
+    gpu.Buffer.of(segments),
+    :max,
+    dashed => dashed.segment.quad(),
+    (pixel, dashed) => {
+      (at, segment) = (pixel.position_2d(), dashed.segment)
+      along =
+        dashed.start + (at - segment.from).dot((segment.to - segment.from).normalize_or_zero())
+      dash = smoothstep(0.36, 0.24, (fract(along / dash_period) - 0.5).abs())
+      (segment.color * dash * smoothstep(1.2, 0.3, segment.distance_to(at))).opaque()
+    },
+  )
 }
 
 // Stars and sparks behind the chart could be taken for readings.
