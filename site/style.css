@@ -48,6 +48,7 @@ aside {
 }
 
 aside section { display: grid; align-content: start; gap: 0.3rem; }
+aside .buttons { grid-template-columns: minmax(0, 1fr); }
 aside label { font-size: inherit; font-weight: 400; }
 aside h2, #chart figcaption { margin: 0; font: var(--heading); letter-spacing: 0.09em; text-transform: uppercase; color: var(--faint); }
 

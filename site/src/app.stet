@@ -27,7 +27,7 @@ view Page() {
     </div>
     <Caption/>
     <aside>
-      <section><controls.Timing/><LogbookButton/></section>
+      <section class="buttons"><controls.Timing/><LogbookButton/></section>
       <controls.Pouring/>
       <controls.Feeding/>
       <SwitchDiagram/>

@@ -1,7 +1,8 @@
 import shading { vec2 }
 import test_tabs { BrowserTab, css, open_tab, wait }
 import ./helpers {
-  color_of, colors_around, is_amber, is_green, is_jade, is_rose, is_violet, lightness, look, open_world,
+  color_of, colors_around, is_amber, is_green, is_jade, is_rose, is_violet, lightness, look,
+  open_world,
 }
 
 with test_tabs

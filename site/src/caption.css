@@ -22,6 +22,7 @@ p { margin: 0; font-size: 0.85rem; line-height: 1.35; }
   header { margin-top: 0; }
   .phase { min-height: 0; margin-top: 0.3rem; }
   .hint { position: absolute; bottom: 1rem; }
+  :global(main:has(#logbook)) .hint { visibility: hidden; }
 }
 
 /* Where the page scrolls, the words make room for the disk, and a finger on them scrolls. */

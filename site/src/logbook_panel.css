@@ -5,11 +5,12 @@ h3 { margin: 0.4rem 0 0; font: var(--heading); letter-spacing: 0.09em; text-tran
 p { margin: 0; color: var(--faint); }
 
 /* The logbook scrolls as a whole, and a table's headings stay at its top. */
-#gaps, #flares { overflow: visible; }
+#logbook :global(:is(#gaps, #flares)) { overflow: visible; }
 
 /* The tables are tight enough for a phone, so that gaps can be compared down a column there too. */
 #logbook :global(table) { font-size: inherit; }
 #logbook :global(:is(th, td)) { height: auto; padding: 0.15rem 0.2rem; font-size: inherit; vertical-align: baseline; }
+#logbook :global(tr) { --row-background: var(--background); }
 .flare button { height: 1.5rem; min-height: 0; gap: 0.1rem; padding: 0 0.3rem 0 0; font-size: inherit; }
 em { display: block; font-size: 0.7rem; font-style: normal; }
 .under-way { color: #ffcf87; }

@@ -248,6 +248,7 @@ test "in a small window, all of the logbook can be used by pointer or by keys, a
     tab.click("Gas of flare 2")
     tab.scroll_by(css("#logbook"), 0.0, -1000.0)
     expect reads_all(tab, width, height, () => tab.scroll_by(css("#logbook"), 0.0, 25.0))
+    expect tab.bounding_boxes(css("#flares thead th"))[0].y >= tab.bounding_box(css("#logbook")).y
     expect download_cells(tab).size == 2
     tab.click("Close the logbook")
     expect not is_shown(tab)
