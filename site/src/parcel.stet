@@ -41,6 +41,10 @@ pub spec fn in_flight(parcels: [Parcel], dye: Dye) -> Int {
   parcels.sum(parcel => parcel.load(dye))
 }
 
+spec fn poured_in_flight(parcels: [Parcel]) -> Int {
+  parcels.sum(parcel => if parcel.source == :companion { 0 } else { parcel.load(parcel.dye) })
+}
+
 // The viewer's own gas that it has yet to shed.
 fn Parcel.poured_load(self) -> Int {
   if @source == :spout { @portion * @portions_left } else { 0 }
@@ -119,6 +123,8 @@ pub fn move_parcels(edit parcels: List<Parcel>, edit disk: Disk, rotation: Rotat
     in_flight(parcels, dye) + disk.supplied.of(dye)
       == in_flight(old parcels, dye) + old disk.supplied.of(dye)
   }
+
+  claim result == poured_in_flight(old parcels) - poured_in_flight(parcels)
 
   var poured = 0
   for edit parcel in parcels {

@@ -8,7 +8,7 @@ import ./disk { Disk }
 import ./gas { Dye }
 import ./headline { Headline }
 import ./light_curve { LightCurve, Reading, readings_per_day }
-import ./logbook { Logbook }
+import ./logbook { Logbook, Row }
 import ./parcel { Parcel, in_flight, move_parcels }
 import ./phase { Phase, phase_of }
 import ./rings { Rotation, cell_count }
@@ -36,6 +36,17 @@ pub type World {
   // The headline is told what's right at every reading, and at no other time.
   claim @headline.was_right.size == @curve.taken
   claim if phase_of(@curve) returns right { @headline.was_right.last() == right }
+  // Every flare that's counted has a row, and one that's under way runs to the latest reading.
+  claim @logbook.count() == @curve.flare_count
+  claim @logbook.is_flaring() == (@curve.flare_now() is not none)
+  claim if @curve.flare_now() is some(flare) and @logbook.rows.last() is some(row) {
+    row.began == flare.began and row.began + row.lasted == @curve.taken - 1
+  }
+  claim if not @logbook.is_flaring() and @logbook.rows.last() is some(row) {
+    @curve.flare_ended is some(ended) and row.began + row.lasted == ended
+  }
+  claim every row in @logbook.rows { is_row_of(row, @history) }
+  claim every method except [step] { identical(@logbook, old @logbook) }
   claim every method except [step] { @history == old @history }
   claim every method except [step] { identical(@headline, old @headline) }
   // Only a step lets gas in, and nothing else can lose what's on its way.
@@ -52,6 +63,29 @@ spec fn is_curve_of(curve: LightCurve, history: [Disk]) -> Bool {
   curve.taken == (history.size + 5) / 6 and every at, reading in curve.readings {
     disk = history[6 * (dropped + at)]
     reading.is_true_of(disk) and if Reading.of(disk) returns again { identical(reading, again) }
+  }
+}
+
+// The row was read from the disk as it was when its flare began, and as many readings later as that
+// lasted.
+spec fn is_row_of(row: Row, history: [Disk]) -> Bool {
+  6 * (row.began + row.lasted) < history.size
+    and row.first.is_true_of(history[6 * row.began])
+    and row.last.is_true_of(history[6 * (row.began + row.lasted)])
+}
+
+// A row's five figures are the ledger's, at its flare's first and last readings, and they balance.
+pub proof fn rows_agree_with_ledger(world: World) {
+  claim every row in world.logbook.rows {
+    (first, last) = (world.history[6 * row.began], world.history[6 * (row.began + row.lasted)])
+    if row.gas() returns gas {
+      gas.before == first.total_held()
+        and gas.arrived == last.supplied.total() - first.supplied.total()
+        and gas.swallowed == last.swallowed.total() - first.swallowed.total()
+        and gas.flung_off == last.flung_off.total() - first.flung_off.total()
+        and gas.after == last.total_held()
+        and gas.before + gas.arrived - gas.swallowed - gas.flung_off == gas.after
+    }
   }
 }
 
