@@ -54,6 +54,11 @@ These are proved, for any pouring and any number of steps:
 - **The caption never says "Cooling" while the disk is getting brighter.** It says it only when the curve's latest point is the lowest of the last half day, and has fallen by a tenth.
 - **It never says "Storing gas" once the disk has only lost gas for five days,** or "Draining" once it has only gained. By then a cold disk that isn't running dry has the other title, or is still "Cooling".
 - **It never says "Stuck hot" once the disk has only lost gas for five days,** or when under two million units have landed in the last day. It says "Stuck hot", "Simmering" and "Running dry" just when their rules above call for them, so a disk that holds 20 million units is never "Running dry".
+- **Every flare that's counted has just one row, and a finished row never changes** while it's kept. The rows are the latest 100, numbered in order. Each runs from the reading that began its flare to the one that ended it, or the latest, and its gap runs from the previous flare's beginning.
+- **Every row balances to the unit,** and its five figures are the ledger's at those two readings.
+- **A row has a Feed, or is "poured", just when the steps that the logbook was told of call for it.** That it's told each step's Feed, and how much of the viewer's gas landed, is only tested.
+- **The usual gap counts every fair gap once, and no other,** even after its row is dropped. Its lines are in order of Feed, with the right count, mean, shortest and longest.
+- **The scale for "In the disk" fits every reading on the chart,** and is 200 million doubled no more often than that takes.
 
 The proofs don't rule out a panic. Overflows and indexes that the compiler can't prove safe are checked at run time.
 
@@ -64,6 +69,8 @@ These are only tested:
 - A front crosses a full disk and dies in a thin one. At the usual Flow, a tap sets off a new disk from a third to four fifths of the way out, and nearer the star or the rim it takes more. A tap fizzles just after a flare, and even the heaviest does in a disk that has drained for two months.
 - The line under the Feed slider comes true of a new disk at all 21 settings, in runs of 60 to 220 days, and at six of them when the slider is just moved. It doesn't tell what comes first: gas in flight can set off one more flare after the feed is cut, and a flood of 130% has a few ordinary flares first. The line for a hot disk is read back at every setting.
 - How bright a disk is, which reading is a flare's peak, and how high the chart draws each brightness.
+- A row's peak, how its figures are written on the page and in flares.csv, and that "Start over" empties the logbook. Rows and usual gaps are also compared with a slow model, on made-up light with hundreds of flares.
+- The logbook can be read, downloaded and closed by pointer or by keys at 320 by 256 and 390 by 800. In 56 windows it fits, and keeps off the panel and the chart. The dashed line is looked for in the picture, on two scales.
 - The caption tells flares in order, a flood as "Stuck hot", and a standing hot region as "Simmering". Away from heat fronts, "Storing gas" and "Draining" take turns at most once in four days.
 - Some key pours into every ring, and "d" sets off a new disk from each ring that it reaches. A held key repeats only if it drops gas. When the companion moves, only its own gas goes with it.
 - The page steps the world, passes it the viewer's presses, and shows the title and the figures that were worked out. No proof covers a handler or a view.
@@ -81,11 +88,12 @@ It's all in site/src.
 | | |
 |-|-|
 | The gas and its books | gas, cell and disk. Other modules can only pour into a Disk or step it |
-| How gas moves | rings, friction, parcel, companion and spouts. world.stet puts them together, and has the claims that tie the streams, the curve and the caption to the disk |
+| How gas moves | rings, friction, parcel, companion and spouts. world.stet puts them together, and has the claims that tie the streams, the curve, the caption and the logbook to the disk |
 | What's measured | light_curve, phase and ledger. headline keeps each title up for a day, and forecast has the lines under the Feed slider |
+| The logbook | logbook has its rows, usual_gap its table, and flares_csv its download. logbook_panel shows it |
 | The shaders | draw/, starting with scene.stet |
 | The page | app.stet has its views, and session.stet its state and its loop |
 
-The page uses Stet's look, icons, dialog, tooltips and shortcuts. It leaves out extra/data_table, since the ledger is a sum of four lines with nothing to sort. It also leaves out extra/zoomable and extra/gestures, since the whole disk is always in view and each finger pours a stream, where they'd take a drag or a pinch to move the picture.
+The page uses Stet's look, icons, dialog, tooltips and shortcuts, and extra/data_table for the logbook's two tables. The ledger and a flare's gas don't use that, since each is a short sum with nothing to sort. The logbook isn't a dialog or one of extra/panes, since a dialog would lock the controls, and a pane would move the disk. The page also leaves out extra/zoomable and extra/gestures, since the whole disk is always in view and each finger pours a stream, where they'd take a drag or a pinch to move the picture.
 
 To check a change, run `stet prove --thorough` and `stet test --thorough --scripts`. To take pictures, see `stet doc GRAPHICS.look`.

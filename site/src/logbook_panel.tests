@@ -115,6 +115,23 @@ test "left alone, the logbook has five flares and their usual gap, until startin
   expect flare_lines(tab) == [] and gap_lines(tab) == []
 }
 
+test "after Feed is turned down, the usual gap has a line for each setting, lowest first" {
+  set_time_limit(12m)
+  tab = open_world(1280, 760)
+  tab.press("l")
+  tab.click("Fast")
+  wait_for_day(tab, 64)
+  tab.click("Usual")
+  wait_for_day(tab, 65)
+  tab.type("Feed", "70")
+  tab.click("Fast")
+  wait_for_day(tab, 177)
+  expect tab.texts(css(".flare > :nth-child(2)"))[..3] == ["174.2", "137.6", "90.8"]
+  expect tab.texts(css(".flare > :last-child")) == ["70%", "70%", "changed", "100%", "100%", "100%"]
+  expect flare_lines(tab).map(line => line.contains("under way")) == [true] + List.filled(5, false)
+  expect gap_lines(tab) == ["70% | 2 | 41.7 | 36.6 | 46.8", "100% | 2 | 25.5 | 22.9 | 28.1"]
+}
+
 test "a Feed that's moved and moved back is told as changed, and gives no fair gap" {
   set_time_limit(12m)
   tab = open_world(1280, 760)
