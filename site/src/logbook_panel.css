@@ -12,7 +12,7 @@ p { margin: 0; color: var(--faint); }
 #logbook :global(:is(th, td)) { height: auto; padding: 0.15rem 0.2rem; font-size: inherit; vertical-align: baseline; }
 #logbook :global(tr) { --row-background: var(--background); }
 .flare button { height: 1.5rem; min-height: 0; gap: 0.1rem; padding: 0 0.3rem 0 0; font-size: inherit; }
-em { display: block; font-size: 0.7rem; font-style: normal; }
+em { display: block; font-size: 0.7rem; font-style: normal; white-space: normal; }
 .under-way { color: #ffcf87; }
 .poured { color: #7debce; }
 

@@ -301,7 +301,7 @@ test "in any window from 320 by 256 up, the logbook fits, and keeps off the pane
   tab.press("l")
   tab.click("Gas of flare 1")
 
-  // These are the widest that the cells get.
+  // These are the widest words that the cells get.
   expect flare_lines(tab) is [line] and line.contains("under way") and line.contains("changed")
 
   var faults = List<Text>()
