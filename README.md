@@ -14,16 +14,21 @@ A day has 60 steps. In each, the streams shed some gas into the cells, and then 
 
 Gas is counted in whole units. It counts as supplied when it lands in a cell, so a stream that's still in flight isn't in the books. The gas that the disk begins with is.
 
+**"Where the gas is" and a flare's gas are shown in millions, to a tenth, and add up as they're shown.** They read "0.8 million" or "1,150.1 million", and never change to billions. Each is less than 0.1 million from the amount that it stands for.
+- Each is the nearest tenth, with halves up, whenever those add up. At about one reading in three they don't. Then "Swallowed" is rounded the other way, or "Flung off" if that won't do, and "Arrived" as a last resort. A flare's sum may take two of them.
+- The gas in the disk and "Supplied" are always the nearest tenth, so the ledger and the logbook agree on what's in the disk. The price is that the other figures can step back by a tenth for a moment, though no gas has come back.
+- The figures line up at their points. In any window of 320 by 256 or more, each is on one line and clear of its label.
+
 **A flare begins when the light goes above ×12, and ends when it goes below ×5.** It's counted as it begins, and its peak is labeled once it has ended. So smaller bumps aren't counted, and outbursts that never fall below ×5 between them are one flare.
 
-The chart goes up to ×150, and anything brighter sits at the top. Its dashed line is **"In the disk"**, over the same days, on an even scale from 0 to 200 million units. That top doubles as often as it takes to fit the days shown, so it comes down again once they've scrolled off.
+The chart goes up to ×150, and anything brighter sits at the top. Its dashed line is **"In the disk"**, over the same days, on an even scale that its key gives as "0 to 200 million". That top doubles as often as it takes to fit the days shown, so it comes down again once they've scrolled off.
 
 **The logbook gets a row for each flare as it's counted,** newest first. It has the day when the flare began, the gap since the previous one began, how long it lasted, and its peak. It opens to show the gas in the disk at the flare's first reading, what arrived, was swallowed and was flung off, and the gas at its last reading. A flare that's "under way" runs to the latest reading, and a finished row never changes.
 - A row has a **Feed** if every step from the previous flare's beginning, or Day 0, to its own ran at that setting. Otherwise it says "changed". So moving the slider and moving it back is a change, unless the disk was paused all the while.
 - It's marked **"poured"** if any of the viewer's gas landed in those same steps, whenever that was poured. A tap that's still landing as a flare begins marks the next row too.
 - A gap is **fair** if its row has a Feed and isn't "poured". The table has a line for each Feed with a fair gap, lowest first: how many, their mean to a tenth with halves up, the shortest and the longest.
 - The latest 100 rows are kept, and the table still counts those that were dropped. "Start over" empties both, and so does reloading the page.
-- "Download" saves the kept rows as flares.csv, oldest first.
+- "Download" saves the kept rows as flares.csv, oldest first, with their gas in whole units.
 
 The logbook lies over the sky, and never over the controls or the curve. Nothing moves to make room for it, and a press in it pours nothing. From 1280 by 760 up, it leaves the white dwarf and the caption in view. The keys go on working while it's open.
 
