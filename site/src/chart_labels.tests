@@ -1,6 +1,6 @@
 import shading
 import test_tabs { BrowserTab, css, wait }
-import ./helpers { is_green, look, open_world, wait_for_day }
+import ./helpers { is_green, look, open_world, tenths_in, wait_for_day }
 
 with test_tabs
 
@@ -26,10 +26,6 @@ fn is_drawn_at(tab: BrowserTab, day: F64, held: F64, top: F64) -> Bool {
   found.size >= 3 and found.all(height => (height - held / top).abs() < 0.04)
 }
 
-fn held_now(tab: BrowserTab) -> Int {
-  tab.texts(css(".amount"))[0].replace(",", "").to_int() else panic("not a number")
-}
-
 test "a dashed line shows the gas being stored, and is redrawn when that passes 200 million" {
   set_time_limit(12m)
   tab = open_world(1280, 760)
@@ -52,7 +48,7 @@ test "a dashed line shows the gas being stored, and is redrawn when that passes 
   }
 
   tab.click("Usual")
-  while held_now(tab) <= 200_000_000 {
+  while tenths_in(tab, ".amount")[0] <= 2000 {
     expect tab.texts(css(".scale")) == ["200 million"]
     wait(100ms)
   }

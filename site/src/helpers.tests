@@ -84,6 +84,26 @@ pub fn wait_for_day(tab: BrowserTab, day: Int) {
   expect becomes_true(3m, () => tab.has_text(css(".tally"), "Day {day} "))
 }
 
+// Goes on to a day's first reading, which a frame at the fast pace could pass over.
+pub fn hurry_to_day(tab: BrowserTab, day: Int) {
+  tab.click("Fast")
+  wait_for_day(tab, day - 1)
+  tab.click("Usual")
+  wait_for_day(tab, day)
+}
+
+// The figures that a selector finds, each without the " million" that has to follow it.
+pub fn millions_in(tab: BrowserTab, selector: Str) -> List<Text> {
+  tab.texts(css(selector)).map(text => Text(text.strip_suffix(" million") else panic("no million")))
+}
+
+// The same figures, in tenths of a million.
+pub fn tenths_in(tab: BrowserTab, selector: Str) -> List<Int> {
+  millions_in(tab, selector).map(figure => {
+    figure.replace(",", "").replace(".", "").to_int() else panic("not a number")
+  })
+}
+
 pub fn leave_stream(edit world: World, flow: Flow, at: Vec2) {
   world.spouts.flow = flow
   world.spouts.press(1, at, :jade)

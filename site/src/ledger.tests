@@ -1,10 +1,8 @@
 import shading { vec2 }
 import test_tabs { BrowserTab, css, wait }
-import ./helpers { open_world, point_at }
+import ./helpers { hurry_to_day, millions_in, open_world, point_at, tenths_in, wait_for_day }
 
-fn figures(tab: BrowserTab) -> List<Int> {
-  tab.texts(css(".amount")).map(text => text.replace(",", "").to_int() else panic("not a number"))
-}
+fn figures(tab: BrowserTab) -> List<Int> { tenths_in(tab, ".amount") }
 
 test "the figures on the page add up, before a flare and all through it" with test_tabs {
   set_time_limit(12m)
@@ -21,4 +19,32 @@ test "the figures on the page add up, before a flare and all through it" with te
 
   after = figures(tab)
   expect after[0] < before[0] and after[1] > after[2] > before[2] and after[3] > before[3]
+}
+
+test "left alone, the ledger reads in millions on Day 0, Day 20 and Day 100" with test_tabs {
+  set_time_limit(12m)
+  tab = open_world(1280, 760)
+  tab.click("Pause")
+  tab.click("Start over")
+  expect millions_in(tab, ".amount") == ["166.8", "0.0", "0.0", "166.8"]
+
+  tab.click("Usual")
+  wait_for_day(tab, 20)
+  expect millions_in(tab, ".amount") == ["120.5", "90.7", "17.8", "229.0"]
+  hurry_to_day(tab, 100)
+  expect millions_in(tab, ".amount") == ["146.9", "359.4", "73.7", "580.0"]
+}
+
+test "with no feed, the ledger adds up at every reading, and Supplied stays still" with test_tabs {
+  set_time_limit(12m)
+  tab = open_world(1280, 760)
+  tab.type("Feed", "0")
+  tab.click("Start over")
+  for _ in 0..100 {
+    wait(100ms)
+    expect figures(tab) is [held, swallowed, flung_off, 1664]
+      and held + swallowed + flung_off == 1664
+  }
+
+  expect millions_in(tab, ".amount") == ["151.6", "14.0", "0.8", "166.4"]
 }

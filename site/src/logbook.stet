@@ -1,6 +1,7 @@
 // A row for each flare, which outlasts the curve. Times count readings, which are tenths of a day.
 import ./companion { Feed }
 import ./light_curve { LightCurve, Reading }
+import ./millions { Balance }
 import ./usual_gap { Gap, UsualGaps }
 
 pub const rows_kept = 100
@@ -21,11 +22,9 @@ pub data Row {
   last: Reading,
 }
 
-pub data FlareGas { before: Int, arrived: Int, swallowed: Int, flung_off: Int, after: Int }
-
 // Each figure is counted by itself, so the viewer can check the sum.
-pub fn Row.gas(self) -> FlareGas {
-  FlareGas {
+pub fn Row.gas(self) -> Balance {
+  Balance {
     before: @first.held,
     arrived: @last.supplied - @first.supplied,
     swallowed: @last.swallowed - @first.swallowed,

@@ -132,7 +132,7 @@ test "left alone, the disk's first five flares are logged, and outlast the curve
   expect rows.map(row => row.peak.round()) == [41, 36, 31, 28, 31]
   expect rows.all(row => row.is_over and is_balanced(row))
   expect rows.all(row => row.feed == 100 and not row.is_poured)
-  expect rows[0].gas() == FlareGas {
+  expect rows[0].gas() == Balance {
     before: 169_118_682,
     arrived: 22_864_535,
     swallowed: 75_663_026,

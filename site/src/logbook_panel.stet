@@ -5,7 +5,8 @@ import icons { Icon }
 import extra/data_table { Column, Query, column }
 import ./flares_csv { flares_csv }
 import ./light_curve { in_days, peak_figure }
-import ./logbook { FlareGas, Row, rows_kept }
+import ./logbook { Row, rows_kept }
+import ./millions { Balance, in_millions }
 import ./session
 import ./usual_gap { UsualGap }
 
@@ -104,7 +105,7 @@ data FlareLine {
   feed: Text,
   is_poured: Bool,
   is_over: Bool,
-  gas: FlareGas,
+  gas: Balance,
 }
 
 FlareLine is Fields
@@ -119,7 +120,7 @@ fn FlareLine.of(row: Row) -> FlareLine {
     feed: row.feed.map(feed => "{feed}%") else "changed",
     is_poured: row.is_poured,
     is_over: row.is_over,
-    gas: row.gas(),
+    gas: row.gas().rounded(),
   }
 }
 
@@ -183,16 +184,16 @@ view FlareRow(flares: data_table.table<FlareLine>, index: Size, row: data_table.
   }
 }
 
-view GasSum(gas: FlareGas, is_over: Bool) {
+view GasSum(gas: Balance, is_over: Bool) {
   <dl>
-    <Term label="In the disk when it began" units={gas.before}/>
-    <Term label="+ Arrived" units={gas.arrived}/>
-    <Term label="− Swallowed" units={gas.swallowed}/>
-    <Term label="− Flung off" units={gas.flung_off}/>
-    <Term label="= In the disk {if is_over { "when it ended" } else { "now" }}" units={gas.after}/>
+    <Term label="In the disk when it began" figure={gas.before}/>
+    <Term label="+ Arrived" figure={gas.arrived}/>
+    <Term label="− Swallowed" figure={gas.swallowed}/>
+    <Term label="− Flung off" figure={gas.flung_off}/>
+    <Term label="= In the disk {if is_over { "when it ended" } else { "now" }}" figure={gas.after}/>
   </dl>
 }
 
-view Term(label: Str, units: Int) {
-  <div><dt>{label}</dt><dd>{units.with_commas()}</dd></div>
+view Term(label: Str, figure: Size) {
+  <div><dt>{label}</dt><dd>{in_millions(figure)}</dd></div>
 }

@@ -1,6 +1,8 @@
 import shading { Vec2, vec2 }
 import test_tabs { BoundingBox, BrowserTab, css, open_tab, wait }
-import ./helpers { is_in_window, open_world, point_at, wait_for_day }
+import ./helpers {
+  hurry_to_day, is_in_window, millions_in, open_world, point_at, tenths_in, wait_for_day,
+}
 
 with test_tabs
 
@@ -15,10 +17,6 @@ fn lines_of(tab: BrowserTab, cells: Str, columns: Size) -> List<Text> {
 fn flare_lines(tab: BrowserTab) -> List<Text> { lines_of(tab, ".flare > *", 6) }
 
 fn gap_lines(tab: BrowserTab) -> List<Text> { lines_of(tab, "#gaps tbody tr > *", 5) }
-
-fn numbers(tab: BrowserTab, selector: Str) -> List<Int> {
-  tab.texts(css(selector)).map(text => text.replace(",", "").to_int() else panic("not a number"))
-}
 
 const heading =
   "flare,began,gap,lasted,peak,feed,poured,over,gas_before,arrived,swallowed,flung_off,gas_after"
@@ -61,29 +59,49 @@ test "an open logbook keeps up with the first flare, and its gas agrees with the
   wait_for_day(tab, 6)
   expect flare_lines(tab) == ["1 | 6.0 | none | 0.0 under way | ×12 | 100%"]
   tab.click("Gas of flare 1")
-  first = numbers(tab, ".amount")
 
-  wait(3s)
+  // The star has swallowed 8,044,536 units, but 8.0 would leave the sum a tenth short.
+  expect millions_in(tab, ".amount") == ["169.1", "8.1", "0.8", "178.0"]
+  expect millions_in(tab, ".gas dd") == ["169.1", "0.0", "0.0", "0.0", "169.1"]
+  for _ in 0..30 {
+    wait(100ms)
+    expect tenths_in(tab, ".gas dd") is [1691, arrived, swallowed, flung_off, after]
+      and 1691 + arrived - swallowed - flung_off == after == tenths_in(tab, ".amount")[0]
+  }
+
   expect flare_lines(tab) == ["1 | 6.0 | none | 3.0 under way | ×37 | 100%"]
-  now = numbers(tab, ".amount")
-  expect numbers(tab, ".gas dd")
-    == [first[0], now[3] - first[3], now[1] - first[1], now[2] - first[2], now[0]]
+  expect millions_in(tab, ".amount") == ["164.2", "16.3", "8.3", "188.8"]
+  expect millions_in(tab, ".gas dd") == ["169.1", "10.8", "8.2", "7.5", "164.2"]
+  expect download_cells(tab) is [cells]
+    and cells[8..] == ["169118682", "10774061", "8236380", "7465942", "164190421"]
   expect tab.texts(css(".gas dt")).last() == "= In the disk now"
 
   wait_for_day(tab, 20)
   expect flare_lines(tab) == ["1 | 6.0 | none | 6.3 | ×41 | 100%"]
   expect tab.texts(css(".peak")) == ["×41"]
   expect lines_of(tab, ".gas dt, .gas dd", 2) == [
-    "In the disk when it began | 169,118,682",
-    "+ Arrived | 22,864,535",
-    "− Swallowed | 75,663,026",
-    "− Flung off | 16,194,670",
-    "= In the disk when it ended | 100,125,521",
+    "In the disk when it began | 169.1 million",
+    "+ Arrived | 22.9 million",
+    "− Swallowed | 75.7 million",
+    "− Flung off | 16.2 million",
+    "= In the disk when it ended | 100.1 million",
   ]
 
   tab.click("Download")
   expect saved_lines(tab)
     == ["1,6.0,,6.3,41,100,no,yes,169118682,22864535,75663026,16194670,100125521"]
+}
+
+test "on Day 50, the gas of both flares reads in millions" {
+  set_time_limit(12m)
+  tab = open_world(1280, 760)
+  hurry_to_day(tab, 50)
+  tab.press("l")
+  tab.click("Gas of flare 1")
+  expect millions_in(tab, ".gas dd") == ["169.1", "22.9", "75.7", "16.2", "100.1"]
+  tab.click("Gas of flare 1")
+  tab.click("Gas of flare 2")
+  expect millions_in(tab, ".gas dd") == ["168.0", "26.5", "81.6", "18.1", "94.8"]
 }
 
 test "left alone, the logbook has five flares and their usual gap, until starting over" {
@@ -109,7 +127,7 @@ test "left alone, the logbook has five flares and their usual gap, until startin
   tab.click("Gas of flare 1")
   wait_for_day(tab, 140)
   expect not tab.texts(css(".peak")).has("×41")
-  expect flare_lines(tab)[1..] == flares and numbers(tab, ".gas dd")[0] == 169_118_682
+  expect flare_lines(tab)[1..] == flares and millions_in(tab, ".gas dd")[0] == "169.1"
 
   tab.click("Start over")
   expect flare_lines(tab) == [] and gap_lines(tab) == []
@@ -157,13 +175,17 @@ test "a flood has one row that's under way and balances, and starting over leave
   tab.press("l")
   tab.type("Feed", "200")
   tab.click("Start over")
+  hurry_to_day(tab, 120)
+  tab.click("Gas of flare 1")
+  expect millions_in(tab, ".amount") == ["158.1", "747.8", "244.2", "1,150.1"]
+  expect millions_in(tab, ".gas dd") == ["168.8", "976.9", "744.4", "243.2", "158.1"]
+
   tab.click("Fast")
   wait_for_day(tab, 150)
   tab.click("Pause")
   expect flare_lines(tab) == ["1 | 2.7 | none | 147.3 under way | ×42 | 200%"]
-  tab.click("Gas of flare 1")
-  expect numbers(tab, ".gas dd") is [before, arrived, swallowed, flung_off, after]
-    and before + arrived - swallowed - flung_off == after == numbers(tab, ".amount")[0]
+  expect tenths_in(tab, ".gas dd") is [before, arrived, swallowed, flung_off, after]
+    and before + arrived - swallowed - flung_off == after == tenths_in(tab, ".amount")[0]
   expect download_cells(tab) is [cells] and cells[5..8] == ["200", "no", "no"]
 
   tab.click("Start over")
@@ -188,9 +210,9 @@ test "a press in the logbook pours nothing, and one beside it is logged" {
   tab.point_at(css("#logbook"), 400.0, 60.0)
   tab.pointer_up()
   wait(6s)
-  supplied = numbers(tab, ".amount")[3]
+  supplied = tenths_in(tab, ".amount")[3]
   wait(1s)
-  expect numbers(tab, ".amount")[3] == supplied
+  expect tenths_in(tab, ".amount")[3] == supplied
   expect tab.texts(css(".flare > :last-child")) == ["0% poured"]
 }
 
@@ -255,7 +277,7 @@ test "in a small window, all of the logbook can be used by pointer or by keys, a
   tab.click("Fast")
   wait_for_day(tab, 45)
   tab.click("Pause")
-  ledger = numbers(tab, ".amount")
+  ledger = tenths_in(tab, ".amount")
 
   for (width, height) in [(320, 256), (390, 800)] {
     tab.resize(width, height)
@@ -285,7 +307,7 @@ test "in a small window, all of the logbook can be used by pointer or by keys, a
 
   wait(1s)
   expect tab.downloads().size == 4 and saved_lines(tab).size == 2
-  expect tab.is_visible("Play") and numbers(tab, ".amount") == ledger
+  expect tab.is_visible("Play") and tenths_in(tab, ".amount") == ledger
 }
 
 test "in any window from 320 by 256 up, the logbook fits, and keeps off the panel and the chart" {
