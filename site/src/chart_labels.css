@@ -1,5 +1,5 @@
 figure { position: relative; margin: 0 1.7rem 0 0; border-bottom: 1px solid var(--line); font-size: 0.7rem; color: var(--faint); }
-figcaption { position: absolute; bottom: 100%; left: 0; right: -1.7rem; display: flex; justify-content: end; align-items: baseline; gap: 0.4rem; padding-bottom: 0.35rem; border-bottom: 1px solid #6fd06f33; white-space: nowrap; }
+figcaption { position: absolute; bottom: 100%; left: 0; right: -1.7rem; display: flex; flex-wrap: wrap; justify-content: end; align-items: baseline; gap: 0 0.4rem; padding-bottom: 0.35rem; border-bottom: 1px solid #6fd06f33; white-space: nowrap; }
 b { font-weight: inherit; }
 .shine::before, .held::before { content: ""; display: inline-block; width: 1rem; margin-right: 0.25rem; vertical-align: middle; border-top: 2px solid #cf95e1; }
 .held { margin-left: 0.2rem; }

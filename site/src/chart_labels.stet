@@ -12,7 +12,7 @@ pub view ChartLabels(taken: Size, flares: [Flare], gas_scale: Int) {
     <figcaption>
       <b class="shine">"Brightness"</b>
       <b class="held">"In the disk"</b>
-      <b class="scale">"{(gas_scale / 1_000_000).with_commas()} million"</b>
+      <b class="scale">"0 to {(gas_scale / 1_000_000).with_commas()} million"</b>
     </figcaption>
     for level in [1, 10] {
       <span class="level" style.bottom="{height_of(F32(level)) * 100}%">"×{level}"</span>

@@ -26,18 +26,8 @@ fn is_drawn_at(tab: BrowserTab, day: F64, held: F64, top: F64) -> Bool {
   found.size >= 3 and found.all(height => (height - held / top).abs() < 0.04)
 }
 
-test "a dashed line shows the gas being stored, and is redrawn when that passes 200 million" {
-  set_time_limit(12m)
-  tab = open_world(1280, 760)
-  tab.click("Fast")
-  wait_for_day(tab, 45)
-  tab.click("Pause")
-  look(tab)
-  expect tab.texts(css("#chart figcaption > *")) == ["Brightness", "In the disk", "200 million"]
-  marks = [(13.0, 101.0), (35.0, 171.0), (41.0, 95.0)]
-  expect marks.all(((day, held)) => is_drawn_at(tab, day, held, 200.0))
-  expect 2 <= green_heights(tab, 20.0, 0.62).count(height => height is none) <= 8
-
+// Turns everything up, and leaves six streams running two thirds of the way out.
+fn flood(tab: BrowserTab) {
   tab.type("Feed", "200")
   tab.type("Flow", "200")
   tab.click("Leave streams running")
@@ -46,20 +36,43 @@ test "a dashed line shows the gas being stored, and is redrawn when that passes 
     tab.pointer_down()
     tab.pointer_up()
   }
+}
 
+test "a dashed line shows the gas being stored, and is redrawn when that passes 200 million" {
+  set_time_limit(12m)
+  tab = open_world(1280, 760)
+  tab.click("Fast")
+  wait_for_day(tab, 45)
+  tab.click("Pause")
+  look(tab)
+  expect tab.texts(css("#chart figcaption > *"))
+    == ["Brightness", "In the disk", "0 to 200 million"]
+  marks = [(13.0, 101.0), (35.0, 171.0), (41.0, 95.0)]
+  expect marks.all(((day, held)) => is_drawn_at(tab, day, held, 200.0))
+  expect 2 <= green_heights(tab, 20.0, 0.62).count(height => height is none) <= 8
+
+  flood(tab)
   tab.click("Usual")
   while tenths_in(tab, ".amount")[0] <= 2000 {
-    expect tab.texts(css(".scale")) == ["200 million"]
+    expect tab.texts(css(".scale")) == ["0 to 200 million"]
     wait(100ms)
   }
 
-  expect tab.texts(css(".scale")) == ["400 million"]
+  expect tab.texts(css(".scale")) == ["0 to 400 million"]
   look(tab)
   expect marks.all(((day, held)) => is_drawn_at(tab, day, held, 400.0))
   expect not is_drawn_at(tab, 20.0, 124.0, 200.0)
 
   tab.click("Start over")
-  expect tab.texts(css(".scale")) == ["200 million"]
+  expect tab.texts(css(".scale")) == ["0 to 200 million"]
+}
+
+test "on Day 50 of six full streams, the key's scale runs from 0 to 400 million" {
+  set_time_limit(12m)
+  tab = open_world(1280, 760)
+  flood(tab)
+  helpers.hurry_to_day(tab, 50)
+  expect tab.texts(css(".scale")) == ["0 to 400 million"]
 }
 
 test "in windows of all shapes, the chart's key keeps off its peaks' labels and the panels" {
