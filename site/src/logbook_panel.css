@@ -20,3 +20,8 @@ dl { display: block; margin: 0 0 0.2rem; }
 dl div { display: flex; justify-content: space-between; gap: 0.5rem; }
 dl div:last-child { font-weight: 600; }
 dt, dd { margin: 0; font: inherit; color: inherit; }
+dt { white-space: normal; }
+dd { white-space: nowrap; }
+
+/* As in the ledger, the total is thickened by an outline, so that its point stays in line. */
+dl div:last-child dd { font-weight: 400; -webkit-text-stroke: 0.04em; }
