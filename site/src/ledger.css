@@ -6,4 +6,4 @@ dt, dd { margin: 0; font: inherit; color: inherit; }
 .bar { grid-column: 1 / -1; display: flex; height: 3px; background: var(--line); }
 
 /* Bold letters are wider, and would put the total's point out of line. An outline takes no room. */
-.entry:last-child .amount { font-weight: 400; -webkit-text-stroke: 0.04em; }
+.entry:last-child .amount { font-weight: 400; -webkit-text-stroke: 0.025em; }

@@ -24,4 +24,4 @@ dt { white-space: normal; }
 dd { white-space: nowrap; }
 
 /* As in the ledger, the total is thickened by an outline, so that its point stays in line. */
-dl div:last-child dd { font-weight: 400; -webkit-text-stroke: 0.04em; }
+dl div:last-child dd { font-weight: 400; -webkit-text-stroke: 0.025em; }
