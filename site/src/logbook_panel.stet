@@ -120,7 +120,7 @@ fn FlareLine.of(row: Row) -> FlareLine {
     feed: row.feed.map(feed => "{feed}%") else "changed",
     is_poured: row.is_poured,
     is_over: row.is_over,
-    gas: row.gas().rounded(),
+    gas: row.gas(),
   }
 }
 
@@ -185,12 +185,17 @@ view FlareRow(flares: data_table.table<FlareLine>, index: Size, row: data_table.
 }
 
 view GasSum(gas: Balance, is_over: Bool) {
+  shown = gas.rounded()
+
   <dl>
-    <Term label="In the disk when it began" figure={gas.before}/>
-    <Term label="+ Arrived" figure={gas.arrived}/>
-    <Term label="− Swallowed" figure={gas.swallowed}/>
-    <Term label="− Flung off" figure={gas.flung_off}/>
-    <Term label="= In the disk {if is_over { "when it ended" } else { "now" }}" figure={gas.after}/>
+    <Term label="In the disk when it began" figure={shown.before}/>
+    <Term label="+ Arrived" figure={shown.arrived}/>
+    <Term label="− Swallowed" figure={shown.swallowed}/>
+    <Term label="− Flung off" figure={shown.flung_off}/>
+    <Term
+      label="= In the disk {if is_over { "when it ended" } else { "now" }}"
+      figure={shown.after}
+    />
   </dl>
 }
 
