@@ -47,7 +47,8 @@ The line under Feed says what a new disk does at that setting. But while the tit
 In any window of 320 by 256 or more, the disk is at least 150 pixels across, and nothing is cut off at the sides. Under 584 pixels wide and 640 high, the page is one column that scrolls up and down. A finger scrolls it by the words, the curve or the panel, since on the sky it pours.
 
 These are proved, for any pouring and any number of steps:
-- **Gas in the disk plus gas swallowed or flung off equals gas supplied,** for each dye by itself. Pouring adds just what was poured, to just that cell, and friction supplies nothing. No dye that's been swallowed or flung off ever comes back. The four figures that are worked out for the page are the disk's own, so they add up too.
+- **Gas in the disk plus gas swallowed or flung off equals gas supplied,** for each dye by itself. Pouring adds just what was poured, to just that cell, and friction supplies nothing. No dye that's been swallowed or flung off ever comes back. The four totals that are worked out for the page are the disk's own, so they add up too.
+- **Rounded to tenths of a million, the ledger and a flare's gas still add up exactly,** and each figure is less than 0.1 million from its amount. The gas in the disk and "Supplied" are the nearest tenth. The others leave theirs only when the sum would miss, and only by as much. Writing the figures out, each beside its label, is only tested.
 - **No gas is lost or made on its way to the disk.** In each dye, all that the companion and the viewer's streams have given off is still in flight, or has landed. At most six streams are left running.
 - **A cell turns hot when it holds over 40,000 units, cools when it holds under 10,000, and otherwise stays as it was.** So it can't flicker: it holds over four times as much whenever it turns hot as whenever it cools.
   - One that has just turned hot is still hot after friction next acts.
@@ -60,7 +61,7 @@ These are proved, for any pouring and any number of steps:
 - **It never says "Storing gas" once the disk has only lost gas for five days,** or "Draining" once it has only gained. By then a cold disk that isn't running dry has the other title, or is still "Cooling".
 - **It never says "Stuck hot" once the disk has only lost gas for five days,** or when under two million units have landed in the last day. It says "Stuck hot", "Simmering" and "Running dry" just when their rules above call for them, so a disk that holds 20 million units is never "Running dry".
 - **Every flare that's counted has just one row, and a finished row never changes** while it's kept. The rows are the latest 100, numbered in order. Each runs from the reading that began its flare to the one that ended it, or the latest, and its gap runs from the previous flare's beginning.
-- **Every row balances to the unit,** and its five figures are the ledger's at those two readings.
+- **Every row balances to the unit,** and its five amounts are the ledger's at those two readings.
 - **A row has a Feed, or is "poured", just when the steps that the logbook was told of call for it.** That it's told each step's Feed, and how much of the viewer's gas landed, is only tested.
 - **The usual gap counts every fair gap once, and no other,** even after its row is dropped. Its lines are in order of Feed, with the right count, mean, shortest and longest.
 - **The scale for "In the disk" fits every reading on the chart,** and is 200 million doubled no more often than that takes.
@@ -74,6 +75,7 @@ These are only tested:
 - A front crosses a full disk and dies in a thin one. At the usual Flow, a tap sets off a new disk from a third to four fifths of the way out, and nearer the star or the rim it takes more. A tap fizzles just after a flare, and even the heaviest does in a disk that has drained for two months.
 - The line under the Feed slider comes true of a new disk at all 21 settings, in runs of 60 to 220 days, and at six of them when the slider is just moved. It doesn't tell what comes first: gas in flight can set off one more flare after the feed is cut, and a flood of 130% has a few ordinary flares first. The line for a hot disk is read back at every setting.
 - How bright a disk is, which reading is a flare's peak, and how high the chart draws each brightness.
+- Which figure is rounded the other way, and how a figure in millions is written. In 24 windows from 320 by 256 up, with figures of up to 1,150.1 million, all nine line up, each on one line and clear of its label, and the chart's key is whole.
 - A row's peak, how its figures are written on the page and in flares.csv, and that "Start over" empties the logbook. Rows and usual gaps are also compared with a slow model, on made-up light with hundreds of flares. The page was run past 100 flares only by hand, so no test reads its notice of dropped rows.
 - The logbook can be read, downloaded and closed by pointer or by keys at 320 by 256 and 390 by 800. In 56 windows it fits, and keeps off the panel and the chart. The dashed line is looked for in the picture, on two scales.
 - The caption tells flares in order, a flood as "Stuck hot", and a standing hot region as "Simmering". Away from heat fronts, "Storing gas" and "Draining" take turns at most once in four days.
@@ -94,7 +96,7 @@ It's all in site/src.
 |-|-|
 | The gas and its books | gas, cell and disk. Other modules can only pour into a Disk or step it |
 | How gas moves | rings, friction, parcel, companion and spouts. world.stet puts them together, and has the claims that tie the streams, the curve, the caption and the logbook to the disk |
-| What's measured | light_curve, phase and ledger. headline keeps each title up for a day, and forecast has the lines under the Feed slider |
+| What's measured | light_curve, phase and ledger. millions rounds and writes the gas, headline keeps each title up for a day, and forecast has the lines under the Feed slider |
 | The logbook | logbook has its rows, usual_gap its table, and flares_csv its download. logbook_panel shows it |
 | The shaders | draw/, starting with scene.stet |
 | The page | app.stet has its views, and session.stet its state and its loop |
