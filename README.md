@@ -46,25 +46,36 @@ The line under Feed says what a new disk does at that setting. But while the tit
 
 In any window of 320 by 256 or more, the disk is at least 150 pixels across, and nothing is cut off at the sides. Under 584 pixels wide and 640 high, the page is one column that scrolls up and down. A finger scrolls it by the words, the curve or the panel, since on the sky it pours.
 
-These are proved, for any pouring and any number of steps:
-- **Gas in the disk plus gas swallowed or flung off equals gas supplied,** for each dye by itself. Pouring adds just what was poured, to just that cell, and friction supplies nothing. No dye that's been swallowed or flung off ever comes back. The four totals that are worked out for the page are the disk's own, so they add up too.
-- **Rounded to tenths of a million, the ledger and a flare's gas still add up exactly,** and each figure is less than 0.1 million from its amount. The gas in the disk and "Supplied" are the nearest tenth. The others leave theirs only when the sum would miss, and only by as much. Writing the figures out, each beside its label, is only tested.
+These are proved, for any pouring and any number of steps.
+
+*The gas and the cells*
+- **Gas in the disk plus gas swallowed or flung off equals gas supplied,** for each dye by itself. Pouring adds just what was poured, to just that cell, and friction supplies nothing. No gas that's been swallowed or flung off ever comes back. The four totals that are worked out for "Where the gas is" are the disk's own.
+- **Rounded to tenths of a million, "Where the gas is" and a flare's gas still add up exactly,** and each figure is less than 0.1 million from its amount. The gas in the disk and "Supplied" are the nearest tenth. The others are too, except as far as the sum needs, so they can be seen to step back. Writing the figures out, each beside its label, is only tested.
 - **No gas is lost or made on its way to the disk.** In each dye, all that the companion and the viewer's streams have given off is still in flight, or has landed. At most six streams are left running.
-- **A cell turns hot when it holds over 40,000 units, cools when it holds under 10,000, and otherwise stays as it was.** So it can't flicker: it holds over four times as much whenever it turns hot as whenever it cools.
-  - One that has just turned hot is still hot after friction next acts.
-  - One that has just cooled is still cold then, unless gas lands in it first, or the cells that touch it hold over 90,000 units between them. A cell never gains more by friction than a third of what they hold.
-- **The curve is read from the disk ten times a day, and keeps the last 120 days in order.** Each reading has one right title. The rules below about what the caption says are rules for that title, so they hold at the moment when it goes up.
-- **The title never changes twice within a day, and was right at some reading in the last day.** It's right when it goes up, and once it has stood for a day, it's the one that's right at the latest reading. That "Start over" resets it is only tested.
+- **A cell turns hot when it holds over 40,000 units, cools when it holds under 10,000, and otherwise stays as it was.** So its gas has to change more than fourfold before it can flip back. How long that takes is proved for just one step:
+  - A cell that has just turned hot stays hot through the next step of friction.
+  - A cell that has just cooled stays cold through it, unless gas lands in it first, or the cells that touch it hold over 90,000 units between them. Friction never gives a cell more than a third of what those hold.
+
+*The curve*
+- **The disk is read ten times a day, and the curve keeps the last 120 days of those readings, in order.**
 - **A flare begins at the first reading above ×12, and ends at the next below ×5.** The count goes up by one as each begins, and at no other time.
-- **"A hot patch", "Heat front", "Flare", "Stuck hot" and "Simmering" are said only when some cell is hot,** and "Storing gas", "Draining" and "Running dry" only when none is. "Cooling" may be either.
-- **The caption never says "Cooling" while the disk is getting brighter.** It says it only when the curve's latest point is the lowest of the last half day, and has fallen by a tenth.
-- **It never says "Storing gas" once the disk has only lost gas for five days,** or "Draining" once it has only gained. By then a cold disk that isn't running dry has the other title, or is still "Cooling".
-- **It never says "Stuck hot" once the disk has only lost gas for five days,** or when under two million units have landed in the last day. It says "Stuck hot", "Simmering" and "Running dry" just when their rules above call for them, so a disk that holds 20 million units is never "Running dry".
-- **Every flare that's counted has just one row, and a finished row never changes** while it's kept. The rows are the latest 100, numbered in order. Each runs from the reading that began its flare to the one that ended it, or the latest, and its gap runs from the previous flare's beginning.
-- **Every row balances to the unit,** and its five amounts are the ledger's at those two readings.
-- **A row has a Feed, or is "poured", just when the steps that the logbook was told of call for it.** That it's told each step's Feed, and how much of the viewer's gas landed, is only tested.
-- **The usual gap counts every fair gap once, and no other,** even after its row is dropped. Its lines are in order of Feed, with the right count, mean, shortest and longest.
 - **The scale for "In the disk" fits every reading on the chart,** and is 200 million doubled no more often than that takes.
+
+*The caption*
+
+Each reading calls for one title. **The caption's title is the one that's called for when it goes up. It then stays for a day, and after that follows the latest reading.** That "Start over" resets it is only tested.
+
+So for up to a day the caption can be out of date, and say "Cooling" while the light is rising again. The rules below are about the title that's called for.
+- **"A hot patch", "Heat front", "Flare", "Stuck hot" and "Simmering" need some cell to be hot,** and "Storing gas", "Draining" and "Running dry" need none to be. "Cooling" may be either. The choice between the first three is only tested.
+- **"Cooling" needs the light to be falling.** It has to be at its lowest of the last half day, and down by a tenth in that time.
+- **A disk that has only lost gas for five days isn't "Storing gas" or "Stuck hot",** and one that has only gained isn't "Draining". If it's cold and not running dry, the first is "Draining" or still "Cooling", and the second is "Storing gas". The four-day rule for those two titles is only tested.
+- **"Stuck hot", "Simmering" and "Running dry" follow their rules above exactly.** So "Stuck hot" needs two million units to have landed in the last day, and "Running dry" needs the disk to hold under 20 million.
+
+*The logbook*
+- **Every flare that's counted has just one row, and a finished row never changes** while it's kept. The rows are the latest 100, numbered in order. Each runs from the reading that began its flare to the one that ended it, or the latest, and its gap runs from the previous flare's beginning.
+- **Every row balances to the unit,** and its five amounts come from the disk's own totals at those two readings. It isn't proved that "Where the gas is" shows the same moment, and on the page the two can differ (see REVIEWS.md).
+- **A row's Feed and its "poured" mark follow their rules above,** from the logbook's note of each step. That the note has the step's real Feed, and the viewer's gas that really landed, is only tested.
+- **The usual gap counts every fair gap once, and no other,** even after its row is dropped. Its lines are in order of Feed, with the right count, mean, shortest and longest.
 
 The proofs don't rule out a panic. Overflows and indexes that the compiler can't prove safe are checked at run time.
 
