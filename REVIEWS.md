@@ -19,3 +19,26 @@ README.md allows each of these, but they could mislead a student. Those marked *
 - **Should "Cooling" stay up while the light climbs?** Every title stays for a day. Leave one stream running at the usual Flow, 15 ring widths out, which is just under a third of the way. From Day 20.7 to 21.6 the caption says "Cooling" and "the disk goes dark", while the light goes from ×1.3 to ×3.2*. A stream left on the star itself brings "Cooling" back every three or four days, between flares.
 - **Should an unfed disk begin as "Storing gas"?** With Feed at 0% and "Start over", it says that gas "piles up in the rings" for four days, while "In the disk" falls at every reading, from 166.4 to 160.9 million*.
 - **Should a gap that was spent "Stuck hot" count as fair?** Left alone, the disk sticks hot after Day 641, and the next gap is 138.8 days. That one gap takes the mean at 100% from 21.9 to 25.8*. At 120% one gap is 1,153 days, and the rest are 21 or less*.
+
+## 2027-01-09, second review, at 9761d54
+This one looked where the first didn't. Tried on the page, in Chromium's software GPU: the help's "rhythm of your own" on a phone, letting go over the panel and the logbook, a hidden tab and a lost GPU while pouring, starting over in a flare, light mode, the help in small windows, whether a new title moves the disk, and 1,080 days on a phone with a download. Tried on the world without its page: the line under Feed at 13 settings for 900 days each, the help's experiment begun at six different points, taps far outside the rim, and every cell's flips under 216 arrangements of running streams. Nothing panicked. A real GPU, a real phone, other browsers and a context menu that opens during a press weren't tried.
+
+### Bugs
+1. **On a phone, flares that peak at ×12 to ×15 are labeled "×1".**
+   - Input: at 390 by 800, pause, set Feed to 0% and Flow to 200%, turn on "Leave streams running" and press "Start over". Tap once, 12 ring widths to the right of the star, which is a quarter of the way out. Pause on Day 80. The help suggests just this: "Turn the feed off, leave a few streams running, and make a rhythm of your own."
+   - Right: a label that's shown gives its flare's peak. At 1280 wide, the same chart reads ×53, ×12, ×13, ×13 and so on. No flare can peak at ×1, which is the resting brightness.
+   - Seen: "×53", and then **"×1×1×1×1…×14"**. Each label's black backing hides the last digit of the one before, so 14 of the 16 read as a clean, wrong number. The labels overlap at 480 and 600 wide too, and not at 640. It also comes at the usual Flow: with three streams evenly spaced 18 ring widths out, the first to the right of the star, three flares of ×13 read "×1×1×13" on Day 80.
+2. **"Start over" keeps the old flare's sparks.** This one is minor.
+   - Input: at 1280 by 760, pause on Day 8 and press "Start over".
+   - Right: a cold, quiet disk, as it is after the same steps on Day 2. Nothing in the new disk has been hot.
+   - Seen: hundreds of gold and blue sparks hang over the disk and far beyond its rim, beside "Day 0 · 0 flares", "Storing gas" and "Flung off 0.0 million", while it's paused.
+3. **A cell can go from hot to cold and back in 12 steps, where README.md says 20.** This one is minor, and was measured without the page.
+   - Input: in a test, `var world = World()` and `leave_stream(edit world, 200, vec2(10, 0))`, which is one stream at full Flow and the usual Feed. Step it, and watch `world.disk.cells[360].is_hot`.
+   - Right: README.md says, among what's tested, "None goes right round its loop in under 20", and SPEC.md that a cell never flickers.
+   - Seen: the cell turns hot at step 3,759, cold at 3,763 and hot again at 3,771, all in a fifth of a second. It's rare: there was just one other loop of under 20 in the 216 runs, and that took 19. So it may be the README's figure that should change.
+
+### For the owner to decide
+The one marked * was measured without the page.
+- **Should "Start over" ask before it empties the logbook?** You asked that it empty it. But it's an unlabeled icon between "Fast" and "Explain", one press does it, and there's no way back. Its tip doesn't mention the logbook. The help's experiment takes over four minutes at the usual pace, and a student who starts over to try the second Feed on a new disk loses the first one's mean.
+- **Should a GPU that's gone for a moment say "This page needs a browser with WebGPU."?** It does so on Day 45 of a run that had been working, and then carries on by itself when the GPU is back. A student who believes it, and reloads or changes browser, loses the logbook.
+- **Is "Flares are few and far between" enough at a Feed of 50%?** A new disk flares on Days 53, 212, 339 and 451, and then not once up to Day 900*. That's seven minutes of waiting at the usual pace. The test of that line stops at Day 220.
