@@ -1,6 +1,6 @@
-import shading
-import test_tabs { BrowserTab, css, wait }
-import ./helpers { is_green, look, open_world, tenths_in, wait_for_day }
+import shading { vec2 }
+import test_tabs { BoundingBox, BrowserTab, css, wait }
+import ./helpers { hurry_to_day, is_green, look, open_world, tenths_in, wait_for_day }
 
 with test_tabs
 
@@ -26,16 +26,20 @@ fn is_drawn_at(tab: BrowserTab, day: F64, held: F64, top: F64) -> Bool {
   found.size >= 3 and found.all(height => (height - held / top).abs() < 0.04)
 }
 
-// Turns everything up, and leaves six streams running two thirds of the way out.
-fn flood(tab: BrowserTab) {
-  tab.type("Feed", "200")
+fn leave_six_full_streams(tab: BrowserTab, radius: F32) {
   tab.type("Flow", "200")
   tab.click("Leave streams running")
   for k in 0..6 {
-    helpers.point_at(tab, shading.direction(F32(k) * 1.047) * 32)
+    helpers.point_at(tab, shading.direction(F32(k) * 1.047) * radius)
     tab.pointer_down()
     tab.pointer_up()
   }
+}
+
+// Turns everything up, and leaves six streams running two thirds of the way out.
+fn flood(tab: BrowserTab) {
+  tab.type("Feed", "200")
+  leave_six_full_streams(tab, 32)
 }
 
 test "a dashed line shows the gas being stored, and is redrawn when that passes 200 million" {
@@ -71,7 +75,7 @@ test "on Day 50 of six full streams, the key's scale runs from 0 to 400 million"
   set_time_limit(12m)
   tab = open_world(1280, 760)
   flood(tab)
-  helpers.hurry_to_day(tab, 50)
+  hurry_to_day(tab, 50)
   expect tab.texts(css(".scale")) == ["0 to 400 million"]
 }
 
@@ -88,5 +92,88 @@ test "in windows of all shapes, the chart's key keeps off its peaks' labels and 
     for words in tab.bounding_boxes(css("#chart figcaption > *")) {
       expect words.x >= 0.0 and not others.any(other => other.overlaps(words))
     }
+  }
+}
+
+// One stream near the star, with no feed, sets off a small flare every few days.
+fn start_quick_flares(tab: BrowserTab) {
+  tab.click("Pause")
+  tab.type("Feed", "0")
+  tab.type("Flow", "200")
+  tab.click("Leave streams running")
+  tab.click("Start over")
+  helpers.point_at(tab, vec2(12, 0))
+  tab.pointer_down()
+  tab.pointer_up()
+}
+
+// Whether there are at least three pixels between two boxes.
+fn are_apart(a: BoundingBox, b: BoundingBox) -> Bool {
+  around = BoundingBox { x: a.x - 3.0, y: a.y - 3.0, width: a.width + 6.0, height: a.height + 6.0 }
+  not around.overlaps(b)
+}
+
+// The peaks' labels that are cut off at a side, or too close to other words on the chart.
+fn unreadable_labels(tab: BrowserTab) -> List<Text> {
+  (sky, chart) = (tab.bounding_box(css("#sky")), tab.bounding_box(css("#chart")))
+  (texts, labels) = (tab.texts(css(".peak")), tab.bounding_boxes(css(".peak")))
+
+  // A level's box has its line in it too, and its words are to the right of the chart.
+  right = chart.x + chart.width
+  levels = tab.bounding_boxes(css(".level")).map(box => BoundingBox { ..box, x: right + 3.0 })
+  words = tab.bounding_boxes(css("#chart figcaption > *, .day")) + levels
+
+  var unreadable = List<Text>()
+  for at, label in labels {
+    others = words + labels[..at] + labels[at + 1..]
+    is_whole = sky.x <= label.x and label.x + label.width <= sky.x + sky.width
+    if not (is_whole and others.all(other => are_apart(label, other))) {
+      unreadable.push(texts[at])
+    }
+  }
+
+  unreadable
+}
+
+// The logbook's "Peak" for each flare that has ended, oldest first.
+fn logged_peaks(tab: BrowserTab) -> List<Text> {
+  tab.texts(css(".flare:not(:has(.under-way)) > :nth-child(5)")).reversed()
+}
+
+test "on a phone, crowded peaks have labels that read whole, and in a wide window all 16 do" {
+  set_time_limit(12m)
+  tab = open_world(390, 800)
+  start_quick_flares(tab)
+  hurry_to_day(tab, 80)
+  tab.click("Pause")
+  tab.press("l")
+  peaks = logged_peaks(tab)
+  expect peaks.size == 16 and peaks[0] == "×53"
+  expect peaks[1..].all(peak => peak is "×12" | "×13" | "×14" | "×15")
+
+  expect unreadable_labels(tab) == []
+  expect tab.texts(css(".peak")) is ["×53", _, _, _, ..]
+
+  tab.resize(1280, 760)
+  expect unreadable_labels(tab) == [] and tab.texts(css(".peak")) == peaks
+}
+
+test "a peak of about ×130 has its label, and leaves all of the key to be read" {
+  set_time_limit(12m)
+  tab = open_world(1280, 760)
+  hurry_to_day(tab, 98)
+  leave_six_full_streams(tab, 38)
+  wait_for_day(tab, 105)
+  tab.click("Leave streams running")
+  hurry_to_day(tab, 119)
+  tab.click("Pause")
+  tab.press("l")
+  tallest = logged_peaks(tab).last() else panic("no flare")
+  expect 125 <= (tallest.replace("×", "").to_int() else 0) <= 135
+
+  for (width, height) in [(1280, 760), (390, 664), (844, 390)] {
+    tab.resize(width, height)
+    expect tab.texts(css(".scale")) == ["0 to 800 million"]
+    expect tab.texts(css(".peak")).last() == tallest and unreadable_labels(tab) == []
   }
 }
