@@ -177,3 +177,70 @@ test "a peak of about ×130 has its label, and leaves all of the key to be read"
     expect tab.texts(css(".peak")).last() == tallest and unreadable_labels(tab) == []
   }
 }
+
+fn number_in(text: Str) -> F64 { text.replace("×", "").to_float() else panic("not a number") }
+
+// A flare that has ended, as the logbook has it. Its times are in days.
+data Logged { peak: Text, began: F64, ended: F64 }
+
+fn logged_flares(tab: BrowserTab) -> List<Logged> {
+  cells = tab.texts(css(".flare:not(:has(.under-way)) > *"))
+  List.filled_by(cells.size / 6, row => {
+    began = number_in(cells[row * 6 + 1])
+    Logged { peak: cells[row * 6 + 4], began, ended: began + number_in(cells[row * 6 + 3]) }
+  })
+}
+
+// What's wrong with the peaks' labels, when the chart's left edge is at `first_day`.
+fn label_faults(tab: BrowserTab, flares: [Logged], first_day: F64) -> List<Text> {
+  var faults = unreadable_labels(tab).map(text => "{text} can't be read")
+  (chart, texts) = (tab.bounding_box(css("#chart")), tab.texts(css(".peak")))
+  for at, label in tab.bounding_boxes(css(".peak")) {
+    from = first_day + (label.x - chart.x) / chart.width * 120.0
+    to = from + label.width / chart.width * 120.0
+    below = flares.filter(flare => flare.began <= to and from <= flare.ended)
+    if not below.any(flare => flare.peak == texts[at]) { faults.push("{texts[at]} is astray") }
+  }
+
+  highest = texts.map(number_in).max() else 0.0
+  if flares.any(flare => flare.began >= first_day and number_in(flare.peak) > highest) {
+    faults.push("the highest has no label")
+  }
+
+  faults
+}
+
+test "in any window, as tall and crowded peaks come and go, each label is legible and on its flare" {
+  set_time_limit(12m)
+  tab = open_world(1280, 760)
+  tab.type("Feed", "0")
+  leave_six_full_streams(tab, 38)
+  wait_for_day(tab, 7)
+  tab.click("Leave streams running")
+  tab.click("Leave streams running")
+  helpers.point_at(tab, vec2(12, 0))
+  tab.pointer_down()
+  tab.pointer_up()
+  tab.press("l")
+
+  // From Day 120 on, small flares end at the chart's right edge, and the tall one leaves at its
+  // left.
+  var faults = List<Text>()
+  for day in [40, 120, 122, 123, 124, 125, 126, 128] {
+    tab.click(if day <= 120 { "Fast" } else { "Usual" })
+    wait_for_day(tab, day)
+    tab.click("Pause")
+    flares = logged_flares(tab)
+    expect flares.size >= 4 and flares.any(flare => number_in(flare.peak) >= 100.0)
+    for (width, height) in [
+      (320, 256), (390, 800), (584, 256), (844, 390), (2560, 1440), (1280, 760),
+    ] {
+      tab.resize(width, height)
+      for fault in label_faults(tab, flares, F64(max(day - 120, 0))) {
+        faults.push("{fault} on Day {day} at {width} by {height}")
+      }
+    }
+  }
+
+  expect faults == []
+}
