@@ -21,6 +21,11 @@ Gas is counted in whole units. It counts as supplied when it lands in a cell, so
 
 **A flare begins when the light goes above ×12, and ends when it goes below ×5.** It's counted as it begins, and its peak is labeled once it has ended. So smaller bumps aren't counted, and outbursts that never fall below ×5 between them are one flare.
 
+**A peak's label can be read whole, is plainly apart from the next, and covers no other words,** in any window of 320 by 256 or more.
+- It sits just above its peak. At the chart's sides and top it moves as far as it takes to stay on the chart, so it can hide the tip of a tall peak.
+- Two labels have at least a digit's width between them, or a quarter of a line if one is above the other.
+- Where there's no room for that, the higher peak keeps its label, or the earlier of two that are equal. So the highest peak that has ended always has one, and the logbook has them all.
+
 The chart goes up to ×150, and anything brighter sits at the top. Its dashed line is **"In the disk"**, over the same days, on an even scale that its key gives as "0 to 200 million". That top doubles as often as it takes to fit the days shown, so it comes down again once they've scrolled off.
 
 **The logbook gets a row for each flare as it's counted,** newest first. It has the day when the flare began, the gap since the previous one began, how long it lasted, and its peak. It opens to show the gas in the disk at the flare's first reading, what arrived, was swallowed and was flung off, and the gas at its last reading. A flare that's "under way" runs to the latest reading, and a finished row never changes.
@@ -60,6 +65,7 @@ These are proved, for any pouring and any number of steps.
 - **The disk is read ten times a day, and the curve keeps the last 120 days of those readings, in order.**
 - **A flare begins at the first reading above ×12, and ends at the next below ×5.** The count goes up by one as each begins, and at no other time.
 - **The scale for "In the disk" fits every reading on the chart,** and is 200 million doubled no more often than that takes.
+- **The peaks' labels keep apart, and stay on the chart.** Each has the peak of a flare that has ended, and one is left out only to make room for a peak that's as high. That's proved of the room that's set aside for each. Measuring the lettering, and that the words fit that room, are only tested.
 
 *The caption*
 
@@ -86,6 +92,7 @@ These are only tested:
 - A front crosses a full disk and dies in a thin one. At the usual Flow, a tap sets off a new disk from a third to four fifths of the way out, and nearer the star or the rim it takes more. A tap fizzles just after a flare, and even the heaviest does in a disk that has drained for two months.
 - The line under the Feed slider comes true of a new disk at all 21 settings, in runs of 60 to 220 days, and at six of them when the slider is just moved. It doesn't tell what comes first: gas in flight can set off one more flare after the feed is cut, and a flood of 130% has a few ordinary flares first. The line for a hot disk is read back at every setting.
 - How bright a disk is, which reading is a flare's peak, and how high the chart draws each brightness.
+- In six windows from 320 by 256 to 2560 by 1440, as tall and crowded peaks cross the chart, each label is whole, over its own flare, and three pixels from all other words.
 - Which figure is rounded the other way, and how a figure in millions is written. In 24 windows from 320 by 256 up, with figures of up to 1,150.1 million, all nine line up, each on one line and clear of its label, and the chart's key is whole.
 - A row's peak, how its figures are written on the page and in flares.csv, and that "Start over" empties the logbook. Rows and usual gaps are also compared with a slow model, on made-up light with hundreds of flares. The page was run past 100 flares only by hand, so no test reads its notice of dropped rows.
 - The logbook can be read, downloaded and closed by pointer or by keys at 320 by 256 and 390 by 800. In 56 windows it fits, and keeps off the panel and the chart. The dashed line is looked for in the picture, on two scales.
@@ -107,7 +114,7 @@ It's all in site/src.
 |-|-|
 | The gas and its books | gas, cell and disk. Other modules can only pour into a Disk or step it |
 | How gas moves | rings, friction, parcel, companion and spouts. world.stet puts them together, and has the claims that tie the streams, the curve, the caption and the logbook to the disk |
-| What's measured | light_curve, phase and ledger. millions rounds and writes the gas, headline keeps each title up for a day, and forecast has the lines under the Feed slider |
+| What's measured | light_curve, phase and ledger. millions rounds and writes the gas, peak_labels finds room on the chart, headline keeps each title up for a day, and forecast has the lines under the Feed slider |
 | The logbook | logbook has its rows, usual_gap its table, and flares_csv its download. logbook_panel shows it |
 | The shaders | draw/, starting with scene.stet |
 | The page | app.stet has its views, and session.stet its state and its loop |

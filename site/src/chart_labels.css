@@ -14,6 +14,9 @@ span { position: absolute; white-space: nowrap; }
 /* The gas in the disk falls just as a flare peaks, so its line has to pass behind the label. */
 .peak { translate: -50% -0.2rem; padding: 0 0.1rem; line-height: 1.15; border-radius: 0.2rem; background: #010104; color: #bcd6ff; }
 
+/* This is measured, to find how much room a peak's label needs. */
+#digit { width: 1ch; height: 1.15em; }
+
 /* A day's box reaches to the side of the window, and its name waits until there's room for it. */
 @container (width < 3.4rem) {
   .day span { display: none; }

@@ -1,5 +1,8 @@
 // The words and lines that lie over the light curve, which draw/chart.stet draws.
+import browser
+import page
 import ./light_curve { Flare, height_of, peak_figure, readings_kept, readings_per_day }
+import ./peak_labels { Digit, chart_size, peak_labels }
 
 const days_between_marks = 20
 
@@ -19,21 +22,43 @@ pub view ChartLabels(taken: Size, flares: [Flare], gas_scale: Int) {
     }
     for mark in first_mark..first_mark + light_curve.days_kept / days_between_marks {
       day = mark * days_between_marks
-      <span class="day" style.left="{percent_across(day * readings_per_day - oldest)}%">
+      <span class="day" style.left="{percent_of_chart(day * readings_per_day - oldest)}%">
         <span>"Day {day}"</span>
       </span>
     }
-    for flare in flares {
-      if not flare.is_over { continue }
-      <span
-        class="peak"
-        style.left="max({percent_across(flare.peaked - oldest)}%, 0.3rem)"
-        style.bottom="{height_of(flare.peak) * 100}%"
-      >
-        "×{peak_figure(flare.peak)}"
-      </span>
-    }
+    <PeakLabels flares={flares} oldest={oldest}/>
   </figure>
 }
 
-fn percent_across(readings: Int) -> F64 { F64(readings) * 100.0 / readings_kept }
+view PeakLabels(flares: [Flare], oldest: Size) {
+  var digit: Digit? = none
+
+  // The window and the viewer's size of text both decide how much room there is.
+  fn watch(ruler: HTMLElement) {
+    observer = ResizeObserver(_ => @digit = measure_digit())
+    observer.observe(ruler)
+    if ruler.parent_element is some(chart) { observer.observe(chart) }
+  }
+
+  <span id="digit" on.mount={watch(element)}></span>
+  if @digit is some(digit) {
+    for label in peak_labels(flares, oldest, digit) {
+      <span
+        class="peak"
+        style.left="{percent_of_chart(label.middle)}%"
+        style.bottom="{percent_of_chart(label.bottom)}%"
+      >
+        "×{peak_figure(label.peak)}"
+      </span>
+    }
+  }
+}
+
+fn measure_digit() -> Digit? {
+  (digit, chart) = (try page.rect("#digit"), try page.rect("#chart"))
+  width = try (digit.width / chart.width * chart_size).ceil().to_int()
+  height = try (digit.height / chart.height * chart_size).ceil().to_int()
+  if width > 0 and height > 0 { Digit { width, height } } else { none }
+}
+
+fn percent_of_chart(place: Int) -> F64 { F64(place) * 100.0 / chart_size }
