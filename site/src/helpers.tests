@@ -5,11 +5,11 @@ import ./spouts { Flow }
 import ./world { World }
 
 // The GPU is drawn in software, so it only draws when a test calls `look`.
-pub fn open_world(width: Int = 900, height: Int = 600) -> BrowserTab {
+pub fn open_world(width: Int = 900, height: Int = 600, frame_rate: Int = 10) -> BrowserTab {
   tab = open_blank_tab()
   tab.add_gpu()
   tab.resize(width, height)
-  tab.set_frame_rate(10)
+  tab.set_frame_rate(frame_rate)
   tab.visit("/")
   wait(100ms)
   tab.set_gpu_drawing(false)

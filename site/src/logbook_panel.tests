@@ -92,6 +92,21 @@ test "an open logbook keeps up with the first flare, and its gas agrees with the
     == ["1,6.0,,6.3,41,100,no,yes,169118682,22864535,75663026,16194670,100125521"]
 }
 
+test "at the fast pace, the ledger and the first flare's row agree at every frame" {
+  set_time_limit(12m)
+  tab = open_world(1280, 760, frame_rate: 60)
+  tab.press("l")
+  tab.click("Fast")
+  wait_for_day(tab, 6)
+  tab.click("Gas of flare 1")
+  while tab.count(css(".under-way")) == 1 {
+    expect millions_in(tab, ".amount")[0] == millions_in(tab, ".gas dd")[4]
+    wait(16ms)
+  }
+
+  expect flare_lines(tab) == ["1 | 6.0 | none | 6.3 | ×41 | 100%"]
+}
+
 test "on Day 50, the gas of both flares reads in millions" {
   set_time_limit(12m)
   tab = open_world(1280, 760)
