@@ -1,6 +1,8 @@
 import shading { vec2 }
 import test_tabs { BrowserTab, css, wait }
+import ./companion { Companion }
 import ./helpers { hurry_to_day, millions_in, open_world, point_at, tenths_in, wait_for_day }
+import ./world { World }
 
 fn figures(tab: BrowserTab) -> List<Int> { tenths_in(tab, ".amount") }
 
@@ -47,4 +49,42 @@ test "with no feed, the ledger adds up at every reading, and Supplied stays stil
   }
 
   expect millions_in(tab, ".amount") == ["151.6", "14.0", "0.8", "166.4"]
+}
+
+// Whether the ledger and the open row both show the reading that the row has lasted until. `twin`
+// is a world like the page's, which is stepped to just that reading.
+fn shows_latest_reading(tab: BrowserTab, edit twin: World) -> Bool {
+  days = tab.texts(css(".flare > *"))[3].replace(" under way", "")
+  lasted = days.replace(".", "").to_int() else panic("not a number")
+  while not twin.logbook.rows.any(row => row.lasted >= lasted) { twin.step() }
+
+  shown = Books.of(twin.disk).figures()
+  ledger = [shown.after, shown.swallowed, shown.flung_off, shown.arrived].map(n => n / 100_000)
+  figures(tab) == ledger and tenths_in(tab, ".gas dd")[4] == ledger[0]
+}
+
+test "at any pace and frame rate, paused or running, both sums show the latest reading"
+    with test_tabs {
+  set_time_limit(12m)
+  tab = open_world(1280, 760)
+  tab.type("Feed", "200")
+  tab.click("Start over")
+  tab.press("l")
+  wait_for_day(tab, 3)
+  tab.click("Gas of flare 1")
+
+  var twin = World(Companion { feed: 200 }), faults = List<Text>()
+  for frame_rate in [7, 24, 30, 50, 60, 144] {
+    tab.set_frame_rate(frame_rate)
+    for pace in ["Slow", "Usual", "Fast"] {
+      tab.click(pace)
+      for frame in 0..12 {
+        if frame == 10 { tab.click("Pause") }
+        wait(1s / frame_rate)
+        if not shows_latest_reading(tab, edit twin) { faults.push("{pace} at {frame_rate}") }
+      }
+    }
+  }
+
+  expect faults == []
 }
