@@ -14,6 +14,8 @@ A day has 60 steps. In each, the streams shed some gas into the cells, and then 
 
 Gas is counted in whole units. It counts as supplied when it lands in a cell, so a stream that's still in flight isn't in the books. The gas that the disk begins with is.
 
+**"Where the gas is" and a flare that's under way both show the latest reading,** at every pace and frame rate, paused or running. There are ten readings a day.
+
 **"Where the gas is" and a flare's gas are shown in millions, to a tenth, and add up as they're shown.** They read "0.8 million" or "1,150.1 million", and never change to billions. Each is less than 0.1 million from the amount that it stands for.
 - Each is the nearest tenth, with halves up, whenever those add up. At about one reading in three they don't. Then "Swallowed" is rounded the other way, or "Flung off" if that won't do, and "Arrived" as a last resort. A flare's sum may take two of them.
 - The gas in the disk and "Supplied" are always the nearest tenth, so the ledger and the logbook agree on what's in the disk. The price is that the other figures can step back by a tenth for a moment, though no gas has come back.
@@ -54,7 +56,7 @@ In any window of 320 by 256 or more, the disk is at least 150 pixels across, and
 These are proved, for any pouring and any number of steps.
 
 *The gas and the cells*
-- **Gas in the disk plus gas swallowed or flung off equals gas supplied,** for each dye by itself. Pouring adds just what was poured, to just that cell, and friction supplies nothing. No gas that's been swallowed or flung off ever comes back. The four totals that are worked out for "Where the gas is" are the disk's own.
+- **Gas in the disk plus gas swallowed or flung off equals gas supplied,** for each dye by itself. Pouring adds just what was poured, to just that cell, and friction supplies nothing. No gas that's been swallowed or flung off ever comes back. The four totals that are worked out for "Where the gas is" are the disk's own, at the latest reading.
 - **Rounded to tenths of a million, "Where the gas is" and a flare's gas still add up exactly,** and each figure is less than 0.1 million from its amount. The gas in the disk and "Supplied" are the nearest tenth. The others are too, except as far as the sum needs, so they can be seen to step back. Writing the figures out, each beside its label, is only tested.
 - **No gas is lost or made on its way to the disk.** In each dye, all that the companion and the viewer's streams have given off is still in flight, or has landed. At most six streams are left running.
 - **A cell turns hot when it holds over 40,000 units, cools when it holds under 10,000, and otherwise stays as it was.** So its gas has to change more than fourfold before it can flip back. How long that takes is proved for just one step:
@@ -79,7 +81,7 @@ So for up to a day the caption can be out of date, and say "Cooling" while the l
 
 *The logbook*
 - **Every flare that's counted has just one row, and a finished row never changes** while it's kept. The rows are the latest 100, numbered in order. Each runs from the reading that began its flare to the one that ended it, or the latest, and its gap runs from the previous flare's beginning.
-- **Every row balances to the unit,** and its five amounts come from the disk's own totals at those two readings. It isn't proved that "Where the gas is" shows the same moment, and on the page the two can differ (see REVIEWS.md).
+- **Every row balances to the unit,** and its five amounts come from the disk's own totals at those two readings.
 - **A row's Feed and its "poured" mark follow their rules above,** from the logbook's note of each step. That the note has the step's real Feed, and the viewer's gas that really landed, is only tested.
 - **The usual gap counts every fair gap once, and no other,** even after its row is dropped. Its lines are in order of Feed, with the right count, mean, shortest and longest.
 
@@ -93,6 +95,7 @@ These are only tested:
 - The line under the Feed slider comes true of a new disk at all 21 settings, in runs of 60 to 220 days, and at six of them when the slider is just moved. It doesn't tell what comes first: gas in flight can set off one more flare after the feed is cut, and a flood of 130% has a few ordinary flares first. The line for a hot disk is read back at every setting.
 - How bright a disk is, which reading is a flare's peak, and how high the chart draws each brightness.
 - In six windows from 320 by 256 to 2560 by 1440, as tall and crowded peaks cross the chart, each label is whole, over its own flare, and three pixels from all other words.
+- At each pace, at six frame rates from 7 to 144, paused and running, the page's ledger and an open row show the latest reading.
 - Which figure is rounded the other way, and how a figure in millions is written. In 24 windows from 320 by 256 up, with figures of up to 1,150.1 million, all nine line up, each on one line and clear of its label, and the chart's key is whole.
 - A row's peak, how its figures are written on the page and in flares.csv, and that "Start over" empties the logbook. Rows and usual gaps are also compared with a slow model, on made-up light with hundreds of flares. The page was run past 100 flares only by hand, so no test reads its notice of dropped rows.
 - The logbook can be read, downloaded and closed by pointer or by keys at 320 by 256 and 390 by 800. In 56 windows it fits, and keeps off the panel and the chart. The dashed line is looked for in the picture, on two scales.
@@ -114,7 +117,7 @@ It's all in site/src.
 |-|-|
 | The gas and its books | gas, cell and disk. Other modules can only pour into a Disk or step it |
 | How gas moves | rings, friction, parcel, companion and spouts. world.stet puts them together, and has the claims that tie the streams, the curve, the caption and the logbook to the disk |
-| What's measured | light_curve, phase and ledger. millions rounds and writes the gas, peak_labels finds room on the chart, headline keeps each title up for a day, and forecast has the lines under the Feed slider |
+| What's measured | light_curve, phase and books, which ledger shows. millions rounds and writes the gas, peak_labels finds room on the chart, headline keeps each title up for a day, and forecast has the lines under the Feed slider |
 | The logbook | logbook has its rows, usual_gap its table, and flares_csv its download. logbook_panel shows it |
 | The shaders | draw/, starting with scene.stet |
 | The page | app.stet has its views, and session.stet its state and its loop |

@@ -8,7 +8,6 @@ import ./companion { Feed }
 import ./draw/scene { Scene }
 import ./gas { Dye }
 import ./layout { Layout, box_of }
-import ./ledger { Books }
 import ./spouts { Flow }
 import ./world { World, steps_per_day }
 
@@ -23,9 +22,6 @@ var diagram: HTMLCanvasElement? = none
 pub var has_gpu: Bool? = none
 var running = World()
 
-// These are counted only as often as the light curve is read, so that the figures can be followed.
-pub var books = Books.of(@running.disk)
-
 pub var dye = Dye.jade
 pub var leaves_running = false
 pub var has_poured = false
@@ -34,6 +30,7 @@ pub var is_paused = false
 pub var shows_cells = false
 
 pub live readings_taken = @running.curve.taken
+pub live books = @running.books
 pub live day = @running.day()
 pub live phase_now = @running.headline.phase
 pub live flare_count = @running.curve.flare_count
@@ -118,7 +115,6 @@ pub fn set_shows_cells(is_on: Bool) { @shows_cells = is_on }
 pub fn start_over() {
   var fresh = World(@running.companion)
   fresh.spouts.flow = @flow
-  @books = Books.of(fresh.disk)
   @running = fresh
 }
 
@@ -133,12 +129,6 @@ task find_gpu {
 
     await sleep(2s)
   }
-}
-
-fn advance(steps: Int) {
-  readings_before = @running.curve.taken
-  for _ in 0..steps { @running.step() }
-  if @running.curve.taken != readings_before { @books = Books.of(@running.disk) }
 }
 
 // A hidden tab gets no frames, so the gap between two is limited.
@@ -157,7 +147,7 @@ task play {
     layout = measure() else continue
     @running.move_companion(layout.companion_bearing())
     steps = unspent.floor()
-    advance(steps.to_int_clamped())
+    for _ in 0..steps.to_int_clamped() { @running.step() }
     unspent -= steps
 
     graphics.resize_to_display(canvas)

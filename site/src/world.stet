@@ -2,6 +2,7 @@
 import math { tau }
 import random { Rng }
 import shading { Vec2, cos, ln, smoothstep }
+import ./books { Books }
 import ./cell { heats_above }
 import ./companion { Companion }
 import ./disk { Disk }
@@ -17,12 +18,14 @@ import ./spouts { Spouts }
 // A day passes in a second.
 pub const steps_per_day = 60
 
+// `books` are counted only as the light curve is read, so that the figures can be followed.
 // `history` is the disk as it was at the start and after each step. It's only there for the proofs,
 // and is never stored.
 pub type World {
   pub readonly disk: Disk,
   pub readonly parcels: List<Parcel> = [],
   pub readonly curve: LightCurve,
+  pub readonly books: Books,
   pub readonly headline: Headline,
   pub readonly logbook: Logbook,
   pub readonly steps: Size = 0,
@@ -33,6 +36,8 @@ pub type World {
 }
   claim @history.size == @steps + 1 and @history[@steps] == @disk
   claim is_curve_of(@curve, @history)
+  // The books are those of the latest reading.
+  claim @books.are_true_of(@history[6 * (@curve.taken - 1)])
   // The headline is told what's right at every reading, and at no other time.
   claim @headline.was_right.size == @curve.taken
   claim if phase_of(@curve) returns right { @headline.was_right.last() == right }
@@ -106,7 +111,18 @@ pub fn World.new(companion: Companion = Companion {}) -> World {
   headline = Headline(phase_of(curve))
   var logbook = Logbook()
   logbook.follow(curve)
-  World { disk, parcels, curve, headline, logbook, companion, rng, history: proof_only([disk]) }
+  books = Books.of(disk)
+  World {
+    disk,
+    parcels,
+    curve,
+    books,
+    headline,
+    logbook,
+    companion,
+    rng,
+    history: proof_only([disk]),
+  }
 }
 
 // The disk begins nearly full, so that the first flare isn't long in coming.
@@ -219,6 +235,7 @@ pub fn World.step(edit self) {
   @history = proof_only(@history + [@disk])
   if @steps % (steps_per_day / readings_per_day) == 0 {
     @curve.add(Reading.of(@disk))
+    @books = Books.of(@disk)
     @headline.follow(phase_of(@curve))
     @logbook.follow(@curve)
   }
