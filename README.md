@@ -16,9 +16,11 @@ Gas is counted in whole units. It counts as supplied when it lands in a cell, so
 
 **"Where the gas is" and a flare that's under way both show the latest reading,** at every pace and frame rate, paused or running. There are ten readings a day.
 
-**"Where the gas is" and a flare's gas are shown in millions, to a tenth, and add up as they're shown.** They read "0.8 million" or "1,150.1 million", and never change to billions. Each is less than 0.1 million from the amount that it stands for.
-- Each is the nearest tenth, with halves up, whenever those add up. At about one reading in three they don't. Then "Swallowed" is rounded the other way, or "Flung off" if that won't do, and "Arrived" as a last resort. A flare's sum may take two of them.
-- The gas in the disk and "Supplied" are always the nearest tenth, so the ledger and the logbook agree on what's in the disk. The price is that the other figures can step back by a tenth for a moment, though no gas has come back.
+**"Where the gas is" and a flare's gas are shown in millions, to a tenth, and add up as they're shown.** They read "0.8 million" or "1,150.1 million", and never change to billions. **Until "Start over", no figure for gas that was supplied, arrived, was swallowed or was flung off ever goes down.**
+- "Swallowed", "Flung off" and "Supplied" are always the nearest tenth, with halves up.
+- "In the disk" is what those three leave, so it's less than 0.15 million from its amount. That holds for an all but empty disk too, which could read "−0.1 million".
+- A flare's first and last figures are "In the disk" at its first and last readings. The three between are how far "Supplied", "Swallowed" and "Flung off" went up from one to the other, so each is less than 0.1 million from its amount.
+- The chart, the titles and the download use the exact amounts.
 - The figures line up at their points. In any window of 320 by 256 or more, each is on one line and clear of its label.
 
 **A flare begins when the light goes above ×12, and ends when it goes below ×5.** It's counted as it begins, and its peak is labeled once it has ended. So smaller bumps aren't counted, and outbursts that never fall below ×5 between them are one flare.
