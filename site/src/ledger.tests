@@ -88,3 +88,32 @@ test "at any pace and frame rate, paused or running, both sums show the latest r
 
   expect faults == []
 }
+
+// The ledger at each reading from the start of a day until some days later, at the usual pace.
+fn ledgers_from(tab: BrowserTab, day: Int, days: Int) -> List<List<Int>> {
+  hurry_to_day(tab, day)
+  var ledgers: List<List<Int>> = [figures(tab)]
+  for _ in 0..days * 10 {
+    wait(100ms)
+    ledgers.push(figures(tab))
+  }
+
+  ledgers
+}
+
+test "left alone, no gas comes back on Day 16.0 or Day 29.6" with test_tabs {
+  set_time_limit(12m)
+  tab = open_world(1280, 760)
+  expect ledgers_from(tab, 15, 1)[9..] == [[1087, 879, 174, 2140], [1089, 880, 174, 2143]]
+  expect ledgers_from(tab, 29, 1)[5..=6] == [[1523, 974, 184, 2681], [1525, 975, 185, 2685]]
+}
+
+test "with no feed, Flung off stays at 1.8 from Day 40.5 to Day 43.0" with test_tabs {
+  set_time_limit(12m)
+  tab = open_world(1280, 760)
+  tab.type("Feed", "0")
+  tab.click("Start over")
+  ledgers = ledgers_from(tab, 40, 3)
+  expect ledgers[5..].map(ledger => ledger[2]) == List.filled(26, 18)
+  expect ledgers[11] == [1009, 637, 18, 1664]
+}
