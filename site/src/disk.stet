@@ -16,10 +16,14 @@ pub type Disk {
     @cells.sum(cell => cell.gas.of(dye)) + @swallowed.of(dye) + @flung_off.of(dye)
       == @supplied.of(dye)
   }
-  // No dye ever comes back from the star or from space.
-  claim every method {
-    @swallowed.is_at_least(old @swallowed) and @flung_off.is_at_least(old @flung_off)
-  }
+  claim every method { @has_not_gone_back(old self) }
+
+// No dye has come back from the star or from space, and none that was supplied has been taken back.
+pub spec fn Disk.has_not_gone_back(self, earlier: Disk) -> Bool {
+  @swallowed.is_at_least(earlier.swallowed)
+    and @flung_off.is_at_least(earlier.flung_off)
+    and @supplied.is_at_least(earlier.supplied)
+}
 
 pub fn Disk.new() -> Disk { Disk { cells: List.filled(cell_count, Cell.empty()) } }
 

@@ -33,6 +33,9 @@ pub fn Row.gas(self) -> Balance {
   }
 }
 
+// The row's gas as it's shown.
+pub fn Row.figures(self) -> Balance { @gas().rounded() }
+
 // A gap is fair if its row has a Feed setting and isn't "poured".
 spec fn Row.fair_gaps(self) -> [Gap] {
   if @gap is some(length) and @feed is some(feed) and not @is_poured {

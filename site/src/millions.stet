@@ -8,6 +8,13 @@ pub data Balance { before: Int, arrived: Int, swallowed: Int, flung_off: Int, af
 // How much gas the figures leave unaccounted for.
 fn Balance.surplus(self) -> Int { @before + @arrived - @swallowed - @flung_off - @after }
 
+// The gas that came and went is no less than it was.
+pub spec fn Balance.has_not_gone_back(self, earlier: Balance) -> Bool {
+  @arrived >= earlier.arrived
+    and @swallowed >= earlier.swallowed
+    and @flung_off >= earlier.flung_off
+}
+
 // The figure is a whole number of tenths of a million, and less than one from the amount.
 pub spec fn stands_for(figure: Int, amount: Int) -> Bool {
   figure % 100_000 == 0 and -100_000 < figure - amount < 100_000

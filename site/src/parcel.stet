@@ -125,6 +125,7 @@ pub fn move_parcels(edit parcels: List<Parcel>, edit disk: Disk, rotation: Rotat
   }
 
   claim result == poured_in_flight(old parcels) - poured_in_flight(parcels)
+  claim disk.has_not_gone_back(old disk)
 
   var poured = 0
   for edit parcel in parcels {

@@ -38,6 +38,24 @@ pub type World {
   claim is_curve_of(@curve, @history)
   // The books are those of the latest reading.
   claim @books.are_true_of(@history[6 * (@curve.taken - 1)])
+  claim @disk.has_not_gone_back(@history[6 * (@curve.taken - 1)])
+  // No gas is ever seen to come back, in the ledger or in a flare's row.
+  claim every method {
+    if @books.figures() returns now and (old @books).figures() returns before {
+      now.has_not_gone_back(before)
+    }
+  }
+  claim every method {
+    every row in @logbook.rows {
+      every same in old @logbook.rows {
+        if same.number == row.number
+            and row.figures() returns now
+            and same.figures() returns before {
+          now.has_not_gone_back(before)
+        }
+      }
+    }
+  }
   // The headline is told what's right at every reading, and at no other time.
   claim @headline.was_right.size == @curve.taken
   claim if phase_of(@curve) returns right { @headline.was_right.last() == right }
