@@ -59,7 +59,8 @@ These are proved, for any pouring and any number of steps.
 
 *The gas and the cells*
 - **Gas in the disk plus gas swallowed or flung off equals gas supplied,** for each dye by itself. Pouring adds just what was poured, to just that cell, and friction supplies nothing. No gas that's been swallowed or flung off ever comes back. The four totals that are worked out for "Where the gas is" are the disk's own, at the latest reading.
-- **Rounded to tenths of a million, "Where the gas is" and a flare's gas still add up exactly,** and each figure is less than 0.1 million from its amount. The gas in the disk and "Supplied" are the nearest tenth. The others are too, except as far as the sum needs, so they can be seen to step back. Writing the figures out, each beside its label, is only tested.
+- **Rounded to tenths of a million, "Where the gas is" and a flare's gas follow their rules above, and still add up exactly.** A flare that's under way ends on the ledger's figure for the gas in the disk. Writing the figures out, each beside its label, is only tested.
+- **No figure for gas that was supplied, arrived, was swallowed or was flung off ever goes down,** in the ledger or in a flare's row.
 - **No gas is lost or made on its way to the disk.** In each dye, all that the companion and the viewer's streams have given off is still in flight, or has landed. At most six streams are left running.
 - **A cell turns hot when it holds over 40,000 units, cools when it holds under 10,000, and otherwise stays as it was.** So its gas has to change more than fourfold before it can flip back. How long that takes is proved for just one step:
   - A cell that has just turned hot stays hot through the next step of friction.
@@ -98,7 +99,7 @@ These are only tested:
 - How bright a disk is, which reading is a flare's peak, and how high the chart draws each brightness.
 - In six windows from 320 by 256 to 2560 by 1440, as tall and crowded peaks cross the chart, each label is whole, over its own flare, and three pixels from all other words.
 - At each pace, at six frame rates from 7 to 144, paused and running, the page's ledger and an open row show the latest reading.
-- Which figure is rounded the other way, and how a figure in millions is written. In 24 windows from 320 by 256 up, with figures of up to 1,150.1 million, all nine line up, each on one line and clear of its label, and the chart's key is whole.
+- How a figure in millions is written. In 24 windows from 320 by 256 up, with figures of up to 1,150.1 million, all nine line up, each on one line and clear of its label, and the chart's key is whole.
 - A row's peak, how its figures are written on the page and in flares.csv, and that "Start over" empties the logbook. Rows and usual gaps are also compared with a slow model, on made-up light with hundreds of flares. The page was run past 100 flares only by hand, so no test reads its notice of dropped rows.
 - The logbook can be read, downloaded and closed by pointer or by keys at 320 by 256 and 390 by 800. In 56 windows it fits, and keeps off the panel and the chart. The dashed line is looked for in the picture, on two scales.
 - The caption tells flares in order, a flood as "Stuck hot", and a standing hot region as "Simmering". Away from heat fronts, "Storing gas" and "Draining" take turns at most once in four days.

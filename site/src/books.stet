@@ -1,7 +1,7 @@
-// Where all the gas has gone. Each amount is counted by itself, so the viewer can check the sum.
+// Where all the gas has gone. Each amount is counted by itself.
 import ./disk { Disk }
 import ./gas { Dye, Gas }
-import ./millions { Balance, nearest_tenth, stands_for }
+import ./millions { Balance, Totals, figures_between, nearest_tenth, stands_for }
 
 pub data Books { held: Gas, swallowed: Gas, flung_off: Gas, supplied: Gas }
 
@@ -41,16 +41,16 @@ pub fn Books.figures(self) -> Balance {
   require @held.total() + @swallowed.total() + @flung_off.total() == @supplied.total()
 
   claim result.after + result.swallowed + result.flung_off == result.arrived
-  claim result.after == nearest_tenth(@held.total())
-    and stands_for(result.swallowed, @swallowed.total())
-    and stands_for(result.flung_off, @flung_off.total())
+  claim stands_for(result.after, @held.total(), 150_000)
+    and result.swallowed == nearest_tenth(@swallowed.total())
+    and result.flung_off == nearest_tenth(@flung_off.total())
     and result.arrived == nearest_tenth(@supplied.total())
 
-  Balance {
-    before: 0,
-    arrived: @supplied.total(),
+  now = Totals {
+    supplied: @supplied.total(),
     swallowed: @swallowed.total(),
     flung_off: @flung_off.total(),
-    after: @held.total(),
-  }.rounded()
+  }
+
+  figures_between(Totals {}, now)
 }

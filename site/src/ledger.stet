@@ -28,7 +28,7 @@ pub view Ledger(books: Books) {
 }
 
 // The bar shows each dye's part of all that was supplied.
-view Entry(label: Str, figure: Size, gas: Gas, supplied: Gas) {
+view Entry(label: Str, figure: Int, gas: Gas, supplied: Gas) {
   <div class="entry">
     <dt>{label}</dt>
     <dd class="amount">{in_millions(figure)}</dd>

@@ -1,7 +1,7 @@
 // A row for each flare, which outlasts the curve. Times count readings, which are tenths of a day.
 import ./companion { Feed }
 import ./light_curve { LightCurve, Reading }
-import ./millions { Balance }
+import ./millions { Balance, Totals, figures_between }
 import ./usual_gap { Gap, UsualGaps }
 
 pub const rows_kept = 100
@@ -34,7 +34,11 @@ pub fn Row.gas(self) -> Balance {
 }
 
 // The row's gas as it's shown.
-pub fn Row.figures(self) -> Balance { @gas().rounded() }
+pub fn Row.figures(self) -> Balance { figures_between(totals_at(@first), totals_at(@last)) }
+
+fn totals_at(reading: Reading) -> Totals {
+  Totals { supplied: reading.supplied, swallowed: reading.swallowed, flung_off: reading.flung_off }
+}
 
 // A gap is fair if its row has a Feed setting and isn't "poured".
 spec fn Row.fair_gaps(self) -> [Gap] {

@@ -6,7 +6,7 @@ import extra/data_table { Column, Query, column }
 import ./flares_csv { flares_csv }
 import ./light_curve { in_days, peak_figure }
 import ./logbook { Row, rows_kept }
-import ./millions { Balance, in_millions }
+import ./millions { in_millions }
 import ./session
 import ./usual_gap { UsualGap }
 
@@ -105,7 +105,7 @@ data FlareLine {
   feed: Text,
   is_poured: Bool,
   is_over: Bool,
-  gas: Balance,
+  row: Row,
 }
 
 FlareLine is Fields
@@ -120,7 +120,7 @@ fn FlareLine.of(row: Row) -> FlareLine {
     feed: row.feed.map(feed => "{feed}%") else "changed",
     is_poured: row.is_poured,
     is_over: row.is_over,
-    gas: row.gas(),
+    row,
   }
 }
 
@@ -178,14 +178,14 @@ view FlareRow(flares: data_table.table<FlareLine>, index: Size, row: data_table.
   if @shows_gas {
     <tr class="gas">
       <td colspan={flare_columns.size}>
-        <GasSum gas={row.record.gas} is_over={row.record.is_over}/>
+        <GasSum row={row.record.row}/>
       </td>
     </tr>
   }
 }
 
-view GasSum(gas: Balance, is_over: Bool) {
-  shown = gas.rounded()
+view GasSum(row: Row) {
+  shown = row.figures()
 
   <dl>
     <Term label="In the disk when it began" figure={shown.before}/>
@@ -193,12 +193,12 @@ view GasSum(gas: Balance, is_over: Bool) {
     <Term label="− Swallowed" figure={shown.swallowed}/>
     <Term label="− Flung off" figure={shown.flung_off}/>
     <Term
-      label="= In the disk {if is_over { "when it ended" } else { "now" }}"
+      label="= In the disk {if row.is_over { "when it ended" } else { "now" }}"
       figure={shown.after}
     />
   </dl>
 }
 
-view Term(label: Str, figure: Size) {
+view Term(label: Str, figure: Int) {
   <div><dt>{label}</dt><dd>{in_millions(figure)}</dd></div>
 }

@@ -60,18 +60,18 @@ test "an open logbook keeps up with the first flare, and its gas agrees with the
   expect flare_lines(tab) == ["1 | 6.0 | none | 0.0 under way | ×12 | 100%"]
   tab.click("Gas of flare 1")
 
-  // The star has swallowed 8,044,536 units, but 8.0 would leave the sum a tenth short.
-  expect millions_in(tab, ".amount") == ["169.1", "8.1", "0.8", "178.0"]
-  expect millions_in(tab, ".gas dd") == ["169.1", "0.0", "0.0", "0.0", "169.1"]
+  // The disk holds 169,118,682 units, but 169.1 would leave the sum a tenth short.
+  expect millions_in(tab, ".amount") == ["169.2", "8.0", "0.8", "178.0"]
+  expect millions_in(tab, ".gas dd") == ["169.2", "0.0", "0.0", "0.0", "169.2"]
   for _ in 0..30 {
     wait(100ms)
-    expect tenths_in(tab, ".gas dd") is [1691, arrived, swallowed, flung_off, after]
-      and 1691 + arrived - swallowed - flung_off == after == tenths_in(tab, ".amount")[0]
+    expect tenths_in(tab, ".gas dd") is [1692, arrived, swallowed, flung_off, after]
+      and 1692 + arrived - swallowed - flung_off == after == tenths_in(tab, ".amount")[0]
   }
 
   expect flare_lines(tab) == ["1 | 6.0 | none | 3.0 under way | ×37 | 100%"]
   expect millions_in(tab, ".amount") == ["164.2", "16.3", "8.3", "188.8"]
-  expect millions_in(tab, ".gas dd") == ["169.1", "10.8", "8.2", "7.5", "164.2"]
+  expect millions_in(tab, ".gas dd") == ["169.2", "10.8", "8.3", "7.5", "164.2"]
   expect download_cells(tab) is [cells]
     and cells[8..] == ["169118682", "10774061", "8236380", "7465942", "164190421"]
   expect tab.texts(css(".gas dt")).last() == "= In the disk now"
@@ -80,11 +80,11 @@ test "an open logbook keeps up with the first flare, and its gas agrees with the
   expect flare_lines(tab) == ["1 | 6.0 | none | 6.3 | ×41 | 100%"]
   expect tab.texts(css(".peak")) == ["×41"]
   expect lines_of(tab, ".gas dt, .gas dd", 2) == [
-    "In the disk when it began | 169.1 million",
+    "In the disk when it began | 169.2 million",
     "+ Arrived | 22.9 million",
     "− Swallowed | 75.7 million",
     "− Flung off | 16.2 million",
-    "= In the disk when it ended | 100.1 million",
+    "= In the disk when it ended | 100.2 million",
   ]
 
   tab.click("Download")
@@ -99,11 +99,16 @@ test "at the fast pace, the ledger and the first flare's row agree at every fram
   tab.click("Fast")
   wait_for_day(tab, 6)
   tab.click("Gas of flare 1")
+  var seen = Map<Text, Text>()
   while tab.count(css(".under-way")) == 1 {
-    expect millions_in(tab, ".amount")[0] == millions_in(tab, ".gas dd")[4]
+    (ledger, row) = (millions_in(tab, ".amount"), millions_in(tab, ".gas dd"))
+    expect ledger[0] == row[4]
+    seen[tab.texts(css(".flare > *"))[3]] = "{ledger.join(" ")} | {row.join(" ")}"
     wait(16ms)
   }
 
+  expect seen.get("4.1 under way") == "143.6 36.2 13.0 192.8 | 169.2 14.8 28.2 12.2 143.6"
+  expect seen.get("5.0 under way") == "119.3 61.1 15.7 196.1 | 169.2 18.1 53.1 14.9 119.3"
   expect flare_lines(tab) == ["1 | 6.0 | none | 6.3 | ×41 | 100%"]
 }
 
@@ -113,7 +118,7 @@ test "on Day 50, the gas of both flares reads in millions" {
   hurry_to_day(tab, 50)
   tab.press("l")
   tab.click("Gas of flare 1")
-  expect millions_in(tab, ".gas dd") == ["169.1", "22.9", "75.7", "16.2", "100.1"]
+  expect millions_in(tab, ".gas dd") == ["169.2", "22.9", "75.7", "16.2", "100.2"]
   tab.click("Gas of flare 1")
   tab.click("Gas of flare 2")
   expect millions_in(tab, ".gas dd") == ["168.0", "26.5", "81.6", "18.1", "94.8"]
@@ -142,7 +147,7 @@ test "left alone, the logbook has five flares and their usual gap, until startin
   tab.click("Gas of flare 1")
   wait_for_day(tab, 140)
   expect not tab.texts(css(".peak")).has("×41")
-  expect flare_lines(tab)[1..] == flares and millions_in(tab, ".gas dd")[0] == "169.1"
+  expect flare_lines(tab)[1..] == flares and millions_in(tab, ".gas dd")[0] == "169.2"
 
   tab.click("Start over")
   expect flare_lines(tab) == [] and gap_lines(tab) == []
@@ -193,7 +198,7 @@ test "a flood has one row that's under way and balances, and starting over leave
   hurry_to_day(tab, 120)
   tab.click("Gas of flare 1")
   expect millions_in(tab, ".amount") == ["158.1", "747.8", "244.2", "1,150.1"]
-  expect millions_in(tab, ".gas dd") == ["168.8", "976.9", "744.4", "243.2", "158.1"]
+  expect millions_in(tab, ".gas dd") == ["168.9", "976.8", "744.4", "243.2", "158.1"]
 
   tab.click("Fast")
   wait_for_day(tab, 150)

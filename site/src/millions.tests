@@ -10,33 +10,41 @@ test "a figure has one digit after its point, at least one before it, commas, an
   ]
 }
 
-// The five figures that are written for these amounts and what they leave in the disk.
-fn written(before: Int, arrived: Int, swallowed: Int, flung_off: Int) -> Text {
-  after = before + arrived - swallowed - flung_off
-  shown = Balance { before, arrived, swallowed, flung_off, after }.rounded()
+// The five figures that are written for the time between two moments.
+fn written(first: Totals, last: Totals) -> Text {
+  shown = figures_between(first, last)
   [shown.before, shown.arrived, shown.swallowed, shown.flung_off, shown.after]
     .map(figure => in_millions(figure).replace(" million", ""))
     .join(" ")
 }
 
-test "each figure is the nearest tenth when those add up, and a half goes up" {
-  expect written(169_118_682, 22_864_535, 75_663_026, 16_194_670) == "169.1 22.9 75.7 16.2 100.1"
-  expect written(0, 0, 0, 0) == "0.0 0.0 0.0 0.0 0.0"
-  expect written(0, 49_999, 0, 0) == "0.0 0.0 0.0 0.0 0.0"
-  expect written(0, 50_000, 0, 0) == "0.0 0.1 0.0 0.0 0.1"
-  expect written(0, 999_950_000, 0, 0) == "0.0 1,000.0 0.0 0.0 1,000.0"
+fn from_nothing(supplied: Int, swallowed: Int, flung_off: Int) -> Text {
+  written(Totals {}, Totals { supplied, swallowed, flung_off })
 }
 
-test "a sum that would miss is mended by what's swallowed, then flung off, and then arrived" {
-  expect written(0, 9_000_000, 1_030_000, 2_040_000) == "0.0 9.0 1.1 2.0 5.9"
-  expect written(0, 9_000_000, 1_070_000, 2_060_000) == "0.0 9.0 1.0 2.1 5.9"
+test "each total is the nearest tenth, and a half goes up" {
+  expect from_nothing(0, 0, 0) == "0.0 0.0 0.0 0.0 0.0"
+  expect from_nothing(49_999, 0, 0) == "0.0 0.0 0.0 0.0 0.0"
+  expect from_nothing(50_000, 0, 0) == "0.0 0.1 0.0 0.0 0.1"
+  expect from_nothing(999_950_000, 0, 0) == "0.0 1,000.0 0.0 0.0 1,000.0"
+  expect from_nothing(9_000_000, 1_050_000, 2_049_999) == "0.0 9.0 1.1 2.0 5.9"
+}
 
-  // An amount that's a whole number of tenths has no other way to be rounded.
-  expect written(0, 9_060_000, 1_000_000, 2_020_000) == "0.0 9.1 1.0 2.1 6.0"
-  expect written(5_040_000, 1_040_000, 0, 0) == "5.0 1.1 0.0 0.0 6.1"
+test "the gas in the disk is what the totals' figures leave, even if that's less than nothing" {
+  expect from_nothing(9_000_000, 1_030_000, 2_040_000) == "0.0 9.0 1.0 2.0 6.0"
+  expect from_nothing(9_000_000, 1_070_000, 2_060_000) == "0.0 9.0 1.1 2.1 5.8"
 
-  // The nearest tenths of these miss by two.
-  expect written(5_050_000, 1_050_000, 1_040_000, 2_040_000) == "5.1 1.1 1.1 2.1 3.0"
+  // These are as far off as it gets. The disk holds 5,949,999 units, 5,850,002 and then none.
+  expect from_nothing(9_049_999, 1_050_000, 2_050_000) == "0.0 9.0 1.1 2.1 5.8"
+  expect from_nothing(8_950_000, 1_049_999, 2_049_999) == "0.0 9.0 1.0 2.0 6.0"
+  expect from_nothing(3_100_000, 1_050_000, 2_050_000) == "0.0 3.1 1.1 2.1 −0.1"
+}
+
+test "between two moments, a figure is how far its total's figure went up" {
+  first = Totals { supplied: 9_049_999, swallowed: 1_050_000, flung_off: 2_000_000 }
+  last = Totals { supplied: 9_050_000, swallowed: 1_149_999, flung_off: 2_300_000 }
+  expect written(first, first) == "5.9 0.0 0.0 0.0 5.9"
+  expect written(first, last) == "5.9 0.1 0.0 0.3 5.7"
 }
 
 test "any figure reads back as the tenths that it was written from" (tenths: u32) {

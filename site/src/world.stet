@@ -112,6 +112,32 @@ pub proof fn rows_agree_with_ledger(world: World) {
   }
 }
 
+// As it's shown, a row follows the ledger as that was shown at its flare's first and last readings.
+pub proof fn rows_follow_shown_ledger(world: World, row: Row, first: Books, last: Books) {
+  require any kept in world.logbook.rows { identical(kept, row) }
+  require first.are_true_of(world.history[6 * row.began])
+  require last.are_true_of(world.history[6 * (row.began + row.lasted)])
+
+  claim if row.figures() returns shown
+      and first.figures() returns from
+      and last.figures() returns to {
+    shown.before == from.after
+      and shown.arrived == to.arrived - from.arrived
+      and shown.swallowed == to.swallowed - from.swallowed
+      and shown.flung_off == to.flung_off - from.flung_off
+      and shown.after == to.after
+  }
+}
+
+// While a flare is under way, its row and the ledger show the same gas in the disk.
+pub proof fn one_figure_for_the_disk(world: World) {
+  claim if world.logbook.rows.last() is some(row) and not row.is_over {
+    if row.figures() returns logged and world.books.figures() returns ledger {
+      logged.after == ledger.after
+    }
+  }
+}
+
 // All the gas of this dye that the streams have brought, whether or not it has landed yet.
 spec fn released(parcels: [Parcel], disk: Disk, dye: Dye) -> Int {
   in_flight(parcels, dye) + disk.supplied.of(dye)
