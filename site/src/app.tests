@@ -2,7 +2,7 @@ import shading { vec2 }
 import test_tabs { BrowserTab, css, open_tab, wait }
 import ./helpers {
   color_of, colors_around, is_amber, is_green, is_jade, is_rose, is_violet, lightness, look,
-  open_world,
+  open_world, wait_for_day,
 }
 
 with test_tabs
@@ -116,6 +116,22 @@ test "a flare flings sparks beyond the rim" {
   wait(7s)
   look(tab)
   expect stars + 3 <= glints_beyond_rim(tab) < 100
+}
+
+test "starting over in a flare leaves no more beyond the rim than it does before one" {
+  set_time_limit(12m)
+  tab = open_world(1280, 760)
+  var glints = List<Int>()
+  for day in [2, 8] {
+    tab.click("Usual")
+    wait_for_day(tab, day)
+    tab.click("Pause")
+    tab.click("Start over")
+    look(tab)
+    glints.push(glints_beyond_rim(tab))
+  }
+
+  expect glints[1] == glints[0]
 }
 
 test "the world carries on from where it was when a lost GPU comes back" {
