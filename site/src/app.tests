@@ -1,5 +1,5 @@
 import shading { vec2 }
-import test_tabs { BrowserTab, css, open_tab, wait }
+import test_tabs { BrowserTab, TestColor, css, open_tab, wait }
 import ./helpers {
   color_of, colors_around, is_amber, is_green, is_jade, is_rose, is_violet, lightness, look,
   open_world, wait_for_day,
@@ -132,6 +132,40 @@ test "starting over in a flare leaves no more beyond the rim than it does before
   }
 
   expect glints[1] == glints[0]
+}
+
+// The colors at 200 places on a spiral, from the star to well beyond the rim.
+fn picture(tab: BrowserTab) -> List<TestColor> {
+  List.filled_by(200, k => color_of(tab, shading.direction(F32(k) * 2.4) * (F32(k) * 0.28)))
+}
+
+// Half a day into a new disk, or at its very start if the page is paused.
+fn picture_after_starting_over(tab: BrowserTab) -> List<TestColor> {
+  tab.click("Start over")
+  wait(400ms)
+  look(tab)
+  picture(tab)
+}
+
+test "paused or running, the picture after starting over is the same whatever the old disk did" {
+  set_time_limit(12m)
+  is_paused = each(true, false)
+  tab = open_world()
+  if is_paused { tab.click("Pause") }
+  fresh = picture_after_starting_over(tab)
+
+  // These stop at a hot patch, a front and the end of a flare, and between two steps.
+  for time in [300ms, 2s, 8s] {
+    helpers.point_at(tab, vec2(0, 25))
+    tab.pointer_down()
+    wait(time)
+    tab.pointer_up()
+    tab.click("Slow")
+    wait(100ms)
+    tab.click("Usual")
+    if is_paused { tab.click("Pause") }
+    expect picture_after_starting_over(tab) == fresh
+  }
 }
 
 test "the world carries on from where it was when a lost GPU comes back" {
