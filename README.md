@@ -53,6 +53,8 @@ A disk is **"Simmering"** when some cell has been hot at every reading for two w
 
 The line under Feed says what a new disk does at that setting. But while the title is "Stuck hot" or "Simmering" and Feed is from 10% to 120%, it reads "A hot disk needs less gas to stay hot."
 
+**"Start over" leaves nothing of the old disk in the picture,** paused or running. If the GPU is away, the picture is blank until it's back.
+
 In any window of 320 by 256 or more, the disk is at least 150 pixels across, and nothing is cut off at the sides. Under 584 pixels wide and 640 high, the page is one column that scrolls up and down. A finger scrolls it by the words, the curve or the panel, since on the sky it pours.
 
 These are proved, for any pouring and any number of steps.
@@ -106,6 +108,7 @@ These are only tested:
 - Some key pours into every ring, and "d" sets off a new disk from each ring that it reaches. A held key repeats only if it drops gas. When the companion moves, only its own gas goes with it.
 - The page steps the world, passes it the viewer's presses, and shows the title and the figures that were worked out. No proof covers a handler or a view.
 - What's shown. Tests open the page with a GPU, look in the picture for the disk, both stars, the streams, a front, sparks, the cells, the diagram and the curve, and read back the words and figures. A cell of any density has its dot on the diagram.
+- After "Start over", 200 pixels of the picture are the same whatever the old disk did, paused or running.
 - In 156 windows from 320 by 256 up, the disk has its 150 pixels, nothing is cut off at the sides, and the end of the panel can be scrolled to. At 320 by 256 and 480 by 320, a press pours where it should, Feed works, and a finger scrolls to the curve.
 - In windows from 320 by 360 to 5120 by 2160, the companion is in view, the caption and the hint keep off it, and the buttons for time share a row. The diagram's labels are clear of its dots.
 

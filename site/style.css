@@ -26,6 +26,7 @@ main {
 }
 
 #sky { position: absolute; inset: 0; width: 100%; height: 100%; touch-action: none; cursor: crosshair; }
+.no-picture canvas { opacity: 0; }
 #stage { grid-area: stage; position: relative; display: grid; place-items: center; pointer-events: none; }
 #chart { grid-area: chart; pointer-events: none; }
 

@@ -11,7 +11,7 @@ import ./session
 import ./switch_diagram { SwitchDiagram }
 
 view Page() {
-  <main class="dark" on.keydown={help.hear_key(event)}>
+  <main class="dark" class.no-picture={session.hides_picture} on.keydown={help.hear_key(event)}>
     <canvas
       id="sky"
       role="img"

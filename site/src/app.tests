@@ -168,6 +168,18 @@ test "paused or running, the picture after starting over is the same whatever th
   }
 }
 
+test "starting over while the GPU is away hides the old disk's picture, until there's a new one" {
+  set_time_limit(12m)
+  tab = open_world()
+  tab.lose_gpu(missing_for: 3s)
+  wait(1s)
+  expect tab.count(css(".no-picture")) == 0
+  tab.click("Start over")
+  expect tab.count(css(".no-picture")) == 1
+  wait(4s)
+  expect tab.count(css(".no-picture")) == 0
+}
+
 test "the world carries on from where it was when a lost GPU comes back" {
   set_time_limit(12m)
   tab = open_world()

@@ -22,6 +22,12 @@ var diagram: HTMLCanvasElement? = none
 pub var has_gpu: Bool? = none
 var running = World()
 
+// Whether the picture is still of a world that "Start over" has replaced.
+var is_picture_stale = false
+
+// A canvas keeps its last picture while there's no GPU to draw another.
+pub live hides_picture = @is_picture_stale and @has_gpu != true
+
 pub var dye = Dye.jade
 pub var leaves_running = false
 pub var has_poured = false
@@ -116,6 +122,7 @@ pub fn start_over() {
   var fresh = World(@running.companion)
   fresh.spouts.flow = @flow
   @running = fresh
+  @is_picture_stale = true
 }
 
 // A browser may take its GPU away, as after a long sleep, and then have none for a while.
@@ -134,13 +141,21 @@ task find_gpu {
 // A hidden tab gets no frames, so the gap between two is limited.
 const longest_frame_ms = 100.0
 
+// A world begins this far into its first step, so that a frame never falls just short of one.
+const head_start = 0.25
+
 task play {
   run while @has_gpu == true and @screen is some(canvas) and @diagram is some(small_canvas)
 
   var scene = Scene()
-  var last_frame = await Window.next_frame(), unspent = 0.25
+  var last_frame = await Window.next_frame(), unspent = head_start
   loop {
     now = await Window.next_frame()
+    if @is_picture_stale {
+      (scene, unspent) = (scene.start_over(), head_start)
+      @is_picture_stale = false
+    }
+
     seconds = min(now - last_frame, longest_frame_ms) / 1000.0
     if not @is_paused { unspent += seconds * @pace.rate * steps_per_day }
     last_frame = now

@@ -27,8 +27,13 @@ pub type Scene {
   drawn_at: F64 = 0.0,
 }
 
-pub fn Scene.new() -> Scene {
-  Scene { grain: grain.new(), motes: motes.new(), surface: Surface(Disk(), Rotation.at(0.0)) }
+pub fn Scene.new() -> Scene { Scene.on(grain.new()) }
+
+// Forgets the world that it was drawing. Only the grain is kept, which is the same for any.
+pub fn Scene.start_over(take self) -> Scene { Scene.on(take @grain) }
+
+fn Scene.on(take noise: Texture) -> Scene {
+  Scene { grain: noise, motes: motes.new(), surface: Surface(Disk(), Rotation.at(0.0)) }
 }
 
 // `ahead` is the part of a step that has passed since the world's last one.
