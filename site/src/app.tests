@@ -195,6 +195,27 @@ test "the world carries on from where it was when a lost GPU comes back" {
   expect colors_around(tab, 30).count(color => lightness(color) > 50) > 12
 }
 
+const waiting = "Waiting for the graphics to come back. Reloading would empty the logbook."
+
+test "while a GPU is away for five seconds, the page asks the viewer to wait, and keeps its logbook" {
+  set_time_limit(12m)
+  tab = open_world(1280, 760)
+  wait_for_day(tab, 10)
+  tab.lose_gpu(missing_for: 5s)
+  wait(4s)
+  expect tab.texts(css("[role=alert]")) == [waiting]
+  tab.press("l")
+  tab.click("Download")
+  expect tab.downloads() is [file]
+    and file.text().lines() is [_, line]
+    and line.starts_with("1,6.0,")
+
+  wait(2500ms)
+  expect not tab.is_visible(waiting) and tab.texts(css(".tally")) == ["Day 10 · 1 flare"]
+  wait(1s)
+  expect tab.texts(css(".tally")) == ["Day 11 · 1 flare"]
+}
+
 test "once the chart is full it scrolls, and its labels go with it" {
   set_time_limit(12m)
   tab = open_world()
