@@ -216,6 +216,37 @@ test "while a GPU is away for five seconds, the page asks the viewer to wait, an
   expect tab.texts(css(".tally")) == ["Day 11 · 1 flare"]
 }
 
+// What the page says, a tenth of a second at a time, leaving out repeats.
+fn alerts_during(tab: BrowserTab, time: Duration) -> List<Text> {
+  var said = List<Text>()
+  for _ in 0..time.ms() / 100 {
+    wait(100ms)
+    words = tab.texts(css("[role=alert]")).join(" ")
+    if said.last() != words { said.push(words) }
+  }
+
+  said
+}
+
+test "a page that has never had a GPU goes on saying that it needs one" {
+  tab = open_tab("/")
+  expect alerts_during(tab, 10s) == ["This page needs a browser with WebGPU."]
+}
+
+test "a page that has had a GPU says only to wait, through losses of any length, until it's back" {
+  set_time_limit(12m)
+  tab = open_world()
+  tab.click("Pause")
+  expect alerts_during(tab, 1s) == [""]
+
+  // The page tries for a GPU every two seconds.
+  for away in [100ms, 1500ms, 2100ms, 5s, 21s] {
+    tab.lose_gpu(missing_for: away)
+    expect alerts_during(tab, away) == [waiting]
+    expect alerts_during(tab, 2500ms) == [waiting, ""]
+  }
+}
+
 test "once the chart is full it scrolls, and its labels go with it" {
   set_time_limit(12m)
   tab = open_world()
