@@ -55,6 +55,8 @@ The line under Feed says what a new disk does at that setting. But while the tit
 
 **"Start over" leaves nothing of the old disk in the picture,** paused or running. If the GPU is away, the picture is blank until it's back.
 
+**If the GPU is lost, the disk waits for it,** and the page says "Waiting for the graphics to come back. Reloading would empty the logbook." It tries again every two seconds, and the words go when it's back. They lie over the logbook, which can still be downloaded. Only a page that has never had a GPU says "This page needs a browser with WebGPU."
+
 In any window of 320 by 256 or more, the disk is at least 150 pixels across, and nothing is cut off at the sides. Under 584 pixels wide and 640 high, the page is one column that scrolls up and down. A finger scrolls it by the words, the curve or the panel, since on the sky it pours.
 
 These are proved, for any pouring and any number of steps.
@@ -109,6 +111,7 @@ These are only tested:
 - The page steps the world, passes it the viewer's presses, and shows the title and the figures that were worked out. No proof covers a handler or a view.
 - What's shown. Tests open the page with a GPU, look in the picture for the disk, both stars, the streams, a front, sparks, the cells, the diagram and the curve, and read back the words and figures. A cell of any density has its dot on the diagram.
 - After "Start over", 200 pixels of the picture are the same whatever the old disk did, paused or running.
+- What the page says with no GPU, and through losses of a tenth of a second to 21 seconds.
 - In 156 windows from 320 by 256 up, the disk has its 150 pixels, nothing is cut off at the sides, and the end of the panel can be scrolled to. At 320 by 256 and 480 by 320, a press pours where it should, Feed works, and a finger scrolls to the curve.
 - In windows from 320 by 360 to 5120 by 2160, the companion is in view, the caption and the hint keep off it, and the buttons for time share a row. The diagram's labels are clear of its dots.
 

@@ -30,6 +30,9 @@ main {
 #stage { grid-area: stage; position: relative; display: grid; place-items: center; pointer-events: none; }
 #chart { grid-area: chart; pointer-events: none; }
 
+/* This has to be read over a flare's last picture, and over the logbook. */
+#waiting { z-index: 1; max-width: 17rem; margin: 0; padding: 0.5rem 0.75rem; border: 1px solid var(--line); border-radius: 0.7rem; background: #090a17; font-size: 0.8rem; text-align: center; }
+
 aside {
   grid-area: panel;
   align-self: start;

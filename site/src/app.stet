@@ -23,7 +23,13 @@ view Page() {
       on.pointercancel={session.let_go(event)}
     ></canvas>
     <div id="stage">
-      if session.has_gpu == false { <p role="alert">"This page needs a browser with WebGPU."</p> }
+      match session.gpu_state {
+        :never_had => <p role="alert">"This page needs a browser with WebGPU."</p>
+        :lost => <p role="alert" id="waiting">
+          "Waiting for the graphics to come back. Reloading would empty the logbook."
+        </p>
+        :unknown | :ready => {}
+      }
     </div>
     <Caption/>
     <aside>

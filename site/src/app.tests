@@ -180,13 +180,15 @@ test "starting over while the GPU is away hides the old disk's picture, until th
   expect tab.count(css(".no-picture")) == 0
 }
 
+const waiting = "Waiting for the graphics to come back. Reloading would empty the logbook."
+
 test "the world carries on from where it was when a lost GPU comes back" {
   set_time_limit(12m)
   tab = open_world()
   wait(2s)
   tab.lose_gpu(missing_for: 3s)
   wait(2500ms)
-  expect tab.is_visible("This page needs a browser with WebGPU.")
+  expect tab.is_visible(waiting)
 
   // The scene draws its texture of noise as soon as it has a GPU again.
   tab.set_gpu_drawing(true)
@@ -194,8 +196,6 @@ test "the world carries on from where it was when a lost GPU comes back" {
   expect tab.texts(css(".tally")) == ["Day 2 · 0 flares"]
   expect colors_around(tab, 30).count(color => lightness(color) > 50) > 12
 }
-
-const waiting = "Waiting for the graphics to come back. Reloading would empty the logbook."
 
 test "while a GPU is away for five seconds, the page asks the viewer to wait, and keeps its logbook" {
   set_time_limit(12m)
@@ -214,6 +214,22 @@ test "while a GPU is away for five seconds, the page asks the viewer to wait, an
   expect not tab.is_visible(waiting) and tab.texts(css(".tally")) == ["Day 10 · 1 flare"]
   wait(1s)
   expect tab.texts(css(".tally")) == ["Day 11 · 1 flare"]
+}
+
+test "in windows of all shapes, the words for a lost GPU are in view, and clear of Download and the key" {
+  set_time_limit(12m)
+  tab = open_world()
+  tab.lose_gpu()
+  wait(100ms)
+  tab.press("l")
+  for (width, height) in [(320, 256), (390, 800), (584, 256), (844, 390), (1280, 760)] {
+    tab.resize(width, height)
+    words = helpers.box_on_sky(tab, "#waiting")
+    expect helpers.is_in_window(words, width, height)
+    expect not ["#logbook .top", "figcaption"].any(
+      part => helpers.box_on_sky(tab, part).overlaps(words)
+    )
+  }
 }
 
 // What the page says, a tenth of a second at a time, leaving out repeats.

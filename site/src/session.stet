@@ -17,16 +17,18 @@ pub table Pace | label: Str | rate: F64 {
   fast         | "Fast"     | 3.0
 }
 
+pub type GpuState = unknown | never_had | ready | lost
+
 var screen: HTMLCanvasElement? = none
 var diagram: HTMLCanvasElement? = none
-pub var has_gpu: Bool? = none
+pub var gpu_state = GpuState.unknown
 var running = World()
 
 // Whether the picture is still of a world that "Start over" has replaced.
 var is_picture_stale = false
 
 // A canvas keeps its last picture while there's no GPU to draw another.
-pub live hides_picture = @is_picture_stale and @has_gpu != true
+pub live hides_picture = @is_picture_stale and @gpu_state == :lost
 
 pub var dye = Dye.jade
 pub var leaves_running = false
@@ -128,10 +130,12 @@ pub fn start_over() {
 // A browser may take its GPU away, as after a long sleep, and then have none for a while.
 task find_gpu {
   loop {
-    @has_gpu = await gpu.start()
-    if @has_gpu == true {
+    if await gpu.start() {
+      @gpu_state = :ready
       await gpu.lost()
-      @has_gpu = none
+      @gpu_state = :lost
+    } else if @gpu_state == :unknown {
+      @gpu_state = :never_had
     }
 
     await sleep(2s)
@@ -145,7 +149,7 @@ const longest_frame_ms = 100.0
 const head_start = 0.25
 
 task play {
-  run while @has_gpu == true and @screen is some(canvas) and @diagram is some(small_canvas)
+  run while @gpu_state == :ready and @screen is some(canvas) and @diagram is some(small_canvas)
 
   var scene = Scene()
   var last_frame = await Window.next_frame(), unspent = head_start
