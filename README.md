@@ -28,7 +28,7 @@ Gas is counted in whole units. It counts as supplied when it lands in a cell, so
 **A peak's label can be read whole, is plainly apart from the next, and covers no other words,** in any window of 320 by 256 or more.
 - It sits just above its peak. At the chart's sides and top it moves as far as it takes to stay on the chart, so it can hide the tip of a tall peak.
 - Two labels have at least a digit's width between them, or a quarter of a line if one is above the other.
-- Where there's no room for that, the higher peak keeps its label, or the earlier of two that are equal. So the highest peak that has ended always has one, and the logbook has them all.
+- Where there's no room for that, the higher peak keeps its label, going by their brightness before it's rounded. So of the chart's flares that have ended, the highest always has one. The logbook gives the rest.
 
 The chart goes up to ×150, and anything brighter sits at the top. Its dashed line is **"In the disk"**, over the same days, on an even scale that its key gives as "0 to 200 million". That top doubles as often as it takes to fit the days shown, so it comes down again once they've scrolled off.
 
@@ -74,7 +74,7 @@ These are proved, for any pouring and any number of steps.
 - **The disk is read ten times a day, and the curve keeps the last 120 days of those readings, in order.**
 - **A flare begins at the first reading above ×12, and ends at the next below ×5.** The count goes up by one as each begins, and at no other time.
 - **The scale for "In the disk" fits every reading on the chart,** and is 200 million doubled no more often than that takes.
-- **The peaks' labels keep apart, and stay on the chart.** Each has the peak of a flare that has ended, and one is left out only to make room for a peak that's as high. That's proved of the room that's set aside for each. Measuring the lettering, and that the words fit that room, are only tested.
+- **The peaks' labels keep apart, and stay on the chart.** Each has the peak of a flare that has ended, and one is left out only to make room for a peak that's as high. That's proved of the room that's set aside for each, on a chart that's wide enough for one. Measuring the lettering, and that the words fit that room, are only tested.
 
 *The caption*
 
@@ -97,7 +97,7 @@ The proofs don't rule out a panic. Overflows and indexes that the compiler can't
 These are only tested:
 - Gas does move, and the cells that touch really lie side by side. Hot gas spreads ten times as fast as cold, and sinks over four times as fast once it has warmed through.
 - Every parcel of gas lands in the end, in the cells below it. How much the companion gives off is only tested too.
-- How long a cell keeps its state. Left alone at three feeds, none stays hot or cold for under 6 steps, and under ten fingers at full Flow, for under 3. None goes right round its loop in under 20.
+- How long a cell keeps its state. Left alone at three feeds, none stays hot or cold for under 6 steps, and under ten fingers at full Flow, for under 3. In those runs, none goes right round its loop in under 20.
 - A front crosses a full disk and dies in a thin one. At the usual Flow, a tap sets off a new disk from a third to four fifths of the way out, and nearer the star or the rim it takes more. A tap fizzles just after a flare, and even the heaviest does in a disk that has drained for two months.
 - The line under the Feed slider comes true of a new disk at all 21 settings, in runs of 60 to 220 days, and at six of them when the slider is just moved. It doesn't tell what comes first: gas in flight can set off one more flare after the feed is cut, and a flood of 130% has a few ordinary flares first. The line for a hot disk is read back at every setting.
 - How bright a disk is, which reading is a flare's peak, and how high the chart draws each brightness.
@@ -110,7 +110,7 @@ These are only tested:
 - Some key pours into every ring, and "d" sets off a new disk from each ring that it reaches. A held key repeats only if it drops gas. When the companion moves, only its own gas goes with it.
 - The page steps the world, passes it the viewer's presses, and shows the title and the figures that were worked out. No proof covers a handler or a view.
 - What's shown. Tests open the page with a GPU, look in the picture for the disk, both stars, the streams, a front, sparks, the cells, the diagram and the curve, and read back the words and figures. A cell of any density has its dot on the diagram.
-- After "Start over", 200 pixels of the picture are the same whatever the old disk did, paused or running.
+- After "Start over", 200 pixels of the picture are the same whatever the old disk did, paused or running. That the picture is blank while the GPU is away was only looked at by hand.
 - What the page says with no GPU, and through losses of a tenth of a second to 21 seconds.
 - In 156 windows from 320 by 256 up, the disk has its 150 pixels, nothing is cut off at the sides, and the end of the panel can be scrolled to. At 320 by 256 and 480 by 320, a press pours where it should, Feed works, and a finger scrolls to the curve.
 - In windows from 320 by 360 to 5120 by 2160, the companion is in view, the caption and the hint keep off it, and the buttons for time share a row. The diagram's labels are clear of its dots.
