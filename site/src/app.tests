@@ -1,8 +1,8 @@
 import shading { vec2 }
 import test_tabs { BrowserTab, TestColor, css, open_tab, wait }
 import ./helpers {
-  color_of, colors_around, is_amber, is_green, is_jade, is_rose, is_violet, lightness, look,
-  open_world, wait_for_day,
+  color_of, colors_around, is_amber, is_green, is_jade, is_rose, is_violet, leave_six_full_streams,
+  lightness, look, open_world, press_at, wait_for_day,
 }
 
 with test_tabs
@@ -86,14 +86,7 @@ test "under six full streams, the light above ×80 rises and falls below the top
   set_time_limit(12m)
   tab = open_world(1280, 1000)
   tab.type("Feed", "200")
-  tab.type("Flow", "200")
-  tab.click("Leave streams running")
-  for k in 0..6 {
-    helpers.point_at(tab, shading.direction(F32(k) * 1.047) * 34)
-    tab.pointer_down()
-    tab.pointer_up()
-  }
-
+  leave_six_full_streams(tab, 34)
   wait(13s)
   look(tab)
 
@@ -156,8 +149,7 @@ test "paused or running, the picture after starting over is the same whatever th
 
   // These stop at a hot patch, a front and the end of a flare, and between two steps.
   for time in [300ms, 2s, 8s] {
-    helpers.point_at(tab, vec2(0, 25))
-    tab.pointer_down()
+    press_at(tab, vec2(0, 25))
     wait(time)
     tab.pointer_up()
     tab.click("Slow")

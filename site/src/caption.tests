@@ -1,6 +1,6 @@
 import shading { vec2 }
 import test_tabs { css, wait }
-import ./helpers { open_world, point_at }
+import ./helpers { open_world, press_at, start_over_at_feed, tap_at }
 
 with test_tabs
 
@@ -19,16 +19,14 @@ test "the hint goes once the viewer has poured" {
   set_time_limit(12m)
   tab = open_world()
   expect tab.is_visible("Press and hold anywhere to pour gas.")
-  point_at(tab, vec2(0, 20))
-  tab.pointer_down()
+  press_at(tab, vec2(0, 20))
   expect not tab.is_visible("Press and hold anywhere to pour gas.")
 }
 
 test "the caption says that an unfed disk is draining, and forgets that on starting over" {
   set_time_limit(12m)
   tab = open_world(1280, 760)
-  tab.type("Feed", "0")
-  tab.click("Start over")
+  start_over_at_feed(tab, 0)
 
   // That's under a day after the title goes up.
   wait(4500ms)
@@ -41,15 +39,12 @@ test "the caption says that an unfed disk is draining, and forgets that on start
 test "under a stream in a thin disk, each title stays on the page for a day" {
   set_time_limit(12m)
   tab = open_world()
-  tab.type("Feed", "0")
-  tab.click("Start over")
+  start_over_at_feed(tab, 0)
   tab.click("Fast")
   wait(30s)
   tab.click("Usual")
   tab.click("Leave streams running")
-  point_at(tab, vec2(0, 39))
-  tab.pointer_down()
-  tab.pointer_up()
+  tap_at(tab, vec2(0, 39))
 
   // Each frame is a tenth of a day.
   var shown = tab.texts(css(".phase > *")), changes = List<Int>()

@@ -1,6 +1,8 @@
 import shading { vec2 }
 import test_tabs { BoundingBox, BrowserTab, css, wait }
-import ./helpers { hurry_to_day, is_green, look, open_world, tenths_in, wait_for_day }
+import ./helpers {
+  hurry_to_day, is_green, leave_six_full_streams, look, open_world, tap_at, tenths_in, wait_for_day,
+}
 
 with test_tabs
 
@@ -24,16 +26,6 @@ fn green_heights(tab: BrowserTab, day: F64, near: F64) -> List<F64?> {
 fn is_drawn_at(tab: BrowserTab, day: F64, held: F64, top: F64) -> Bool {
   found = green_heights(tab, day, held / top).filter_map(height => height)
   found.size >= 3 and found.all(height => (height - held / top).abs() < 0.04)
-}
-
-fn leave_six_full_streams(tab: BrowserTab, radius: F32) {
-  tab.type("Flow", "200")
-  tab.click("Leave streams running")
-  for k in 0..6 {
-    helpers.point_at(tab, shading.direction(F32(k) * 1.047) * radius)
-    tab.pointer_down()
-    tab.pointer_up()
-  }
 }
 
 // Turns everything up, and leaves six streams running two thirds of the way out.
@@ -102,9 +94,7 @@ fn start_quick_flares(tab: BrowserTab) {
   tab.type("Flow", "200")
   tab.click("Leave streams running")
   tab.click("Start over")
-  helpers.point_at(tab, vec2(12, 0))
-  tab.pointer_down()
-  tab.pointer_up()
+  tap_at(tab, vec2(12, 0))
 }
 
 // Whether there are at least three pixels between two boxes.
@@ -218,9 +208,7 @@ test "in any window, as tall and crowded peaks come and go, each label is legibl
   wait_for_day(tab, 7)
   tab.click("Leave streams running")
   tab.click("Leave streams running")
-  helpers.point_at(tab, vec2(12, 0))
-  tab.pointer_down()
-  tab.pointer_up()
+  tap_at(tab, vec2(12, 0))
   tab.press("l")
 
   // From Day 120 on, small flares end at the chart's right edge, and the tall one leaves at its

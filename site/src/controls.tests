@@ -1,6 +1,8 @@
 import shading { vec2 }
 import test_tabs { BrowserTab, css, open_tab, wait }
-import ./helpers { color_of, is_jade, is_violet, lightness, look, open_world, point_at }
+import ./helpers {
+  color_of, is_jade, is_violet, lightness, look, open_world, point_at, press_at, tap_at,
+}
 
 with test_tabs
 
@@ -9,8 +11,7 @@ test "a press pours the chosen dye where the pointer is, until it's let go" {
   tab = open_world()
   tab.click("Violet")
   expect tab.attribute("Violet", "aria-pressed") == "true"
-  point_at(tab, vec2(-50, 45))
-  tab.pointer_down()
+  press_at(tab, vec2(-50, 45))
   point_at(tab, vec2(-45, 42))
   wait(500ms)
   look(tab)
@@ -27,9 +28,7 @@ test "a stream that's left running goes on until the switch is turned off" {
   set_time_limit(12m)
   tab = open_world()
   tab.click("Leave streams running")
-  point_at(tab, vec2(-45, 42))
-  tab.pointer_down()
-  tab.pointer_up()
+  tap_at(tab, vec2(-45, 42))
   wait(1s)
   look(tab)
   expect is_jade(color_of(tab, vec2(-45, 44.8)))

@@ -80,6 +80,28 @@ pub fn point_at(tab: BrowserTab, at: Vec2) {
   tab.point_at(css("#sky"), x, y)
 }
 
+// Presses on a place in the world, and holds.
+pub fn press_at(tab: BrowserTab, at: Vec2) {
+  point_at(tab, at)
+  tab.pointer_down()
+}
+
+pub fn tap_at(tab: BrowserTab, at: Vec2) {
+  press_at(tab, at)
+  tab.pointer_up()
+}
+
+pub fn leave_six_full_streams(tab: BrowserTab, radius: F32) {
+  tab.type("Flow", "200")
+  tab.click("Leave streams running")
+  for k in 0..6 { tap_at(tab, shading.direction(F32(k) * 1.047) * radius) }
+}
+
+pub fn start_over_at_feed(tab: BrowserTab, feed: Int) {
+  tab.type("Feed", "{feed}")
+  tab.click("Start over")
+}
+
 pub fn wait_for_day(tab: BrowserTab, day: Int) {
   expect becomes_true(3m, () => tab.has_text(css(".tally"), "Day {day} "))
 }

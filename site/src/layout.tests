@@ -1,5 +1,8 @@
 import test_tabs { BoundingBox, BrowserTab, css, wait }
-import ./helpers { color_of, is_amber, is_in_window, is_jade, lightness, look, open_world }
+import ./helpers {
+  color_of, is_amber, is_in_window, is_jade, lightness, look, open_world, press_at,
+  start_over_at_feed,
+}
 
 test "the star is in the middle of the stage, and the whole disk fits" {
   stage = Camera2d { top_left: vec2(100, 20), size: vec2(600, 400) }
@@ -132,8 +135,7 @@ test "in a small window, the disk takes gas where it's pressed, and Feed works" 
 
   tab.scroll_by(css("header"), 0.0, 60.0)
   expect is_in_window(tab.bounding_box(css("#stage")), width, height)
-  helpers.point_at(tab, vec2(-42, 42))
-  tab.pointer_down()
+  press_at(tab, vec2(-42, 42))
   wait(300ms)
   look(tab)
   tab.pointer_up()
@@ -226,8 +228,7 @@ test "in any window from 320 by 256 up, a flood's nine figures line up, and its 
     with test_tabs {
   set_time_limit(12m)
   tab = open_world(1280, 760)
-  tab.type("Feed", "200")
-  tab.click("Start over")
+  start_over_at_feed(tab, 200)
 
   // Until the total has a comma, it's as long as the gas in the disk, and can be compared with it.
   expect has_tidy_figures(tab, "aside", 4, 1280, 760)

@@ -1,7 +1,9 @@
 import shading { vec2 }
 import test_tabs { BrowserTab, css, wait }
 import ./companion { Companion }
-import ./helpers { hurry_to_day, millions_in, open_world, point_at, tenths_in, wait_for_day }
+import ./helpers {
+  hurry_to_day, millions_in, open_world, press_at, start_over_at_feed, tenths_in, wait_for_day,
+}
 import ./world { World }
 
 fn figures(tab: BrowserTab) -> List<Int> { tenths_in(tab, ".amount") }
@@ -11,8 +13,7 @@ test "the figures on the page add up, before a flare and all through it" with te
   tab = open_world()
   expect tab.texts(css("dt")) == ["In the disk", "+ Swallowed", "+ Flung off", "= Supplied"]
   before = figures(tab)
-  point_at(tab, vec2(0, 25))
-  tab.pointer_down()
+  press_at(tab, vec2(0, 25))
   for _ in 0..10 {
     wait(1s)
     expect figures(tab) is [held, swallowed, flung_off, supplied]
@@ -40,8 +41,7 @@ test "left alone, the ledger reads in millions on Day 0, Day 20 and Day 100" wit
 test "with no feed, the ledger adds up at every reading, and Supplied stays still" with test_tabs {
   set_time_limit(12m)
   tab = open_world(1280, 760)
-  tab.type("Feed", "0")
-  tab.click("Start over")
+  start_over_at_feed(tab, 0)
   for _ in 0..100 {
     wait(100ms)
     expect figures(tab) is [held, swallowed, flung_off, 1664]
@@ -67,8 +67,7 @@ test "at any pace and frame rate, paused or running, both sums show the latest r
     with test_tabs {
   set_time_limit(12m)
   tab = open_world(1280, 760)
-  tab.type("Feed", "200")
-  tab.click("Start over")
+  start_over_at_feed(tab, 200)
   tab.press("l")
   wait_for_day(tab, 3)
   tab.click("Gas of flare 1")
@@ -111,8 +110,7 @@ test "left alone, no gas comes back on Day 16.0 or Day 29.6" with test_tabs {
 test "with no feed, Flung off stays at 1.8 from Day 40.5 to Day 43.0" with test_tabs {
   set_time_limit(12m)
   tab = open_world(1280, 760)
-  tab.type("Feed", "0")
-  tab.click("Start over")
+  start_over_at_feed(tab, 0)
   ledgers = ledgers_from(tab, 40, 3)
   expect ledgers[5..].map(ledger => ledger[2]) == List.filled(26, 18)
   expect ledgers[11] == [1009, 637, 18, 1664]

@@ -1,7 +1,8 @@
 import shading { Vec2, vec2 }
 import test_tabs { BoundingBox, BrowserTab, css, open_tab, wait }
 import ./helpers {
-  hurry_to_day, is_in_window, millions_in, open_world, point_at, tenths_in, wait_for_day,
+  hurry_to_day, is_in_window, millions_in, open_world, press_at, start_over_at_feed, tenths_in,
+  wait_for_day,
 }
 
 with test_tabs
@@ -193,8 +194,7 @@ test "a flood has one row that's under way and balances, and starting over leave
   set_time_limit(12m)
   tab = open_world(1280, 760)
   tab.press("l")
-  tab.type("Feed", "200")
-  tab.click("Start over")
+  start_over_at_feed(tab, 200)
   hurry_to_day(tab, 120)
   tab.click("Gas of flare 1")
   expect millions_in(tab, ".amount") == ["158.1", "747.8", "244.2", "1,150.1"]
@@ -223,10 +223,8 @@ test "a press in the logbook pours nothing, and one beside it is logged" {
   expect tab.is_visible("Play") and tab.is_visible("Press and hold anywhere to pour gas.")
 
   // A stream that's let go over the logbook stops, as it would anywhere else.
-  tab.type("Feed", "0")
-  tab.click("Start over")
-  point_at(tab, vec2(-24, 0))
-  tab.pointer_down()
+  start_over_at_feed(tab, 0)
+  press_at(tab, vec2(-24, 0))
   tab.point_at(css("#logbook"), 400.0, 60.0)
   tab.pointer_up()
   wait(6s)
