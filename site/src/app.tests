@@ -2,7 +2,7 @@ import shading { vec2 }
 import test_tabs { BrowserTab, TestColor, css, open_tab, wait }
 import ./helpers {
   color_of, colors_around, is_amber, is_green, is_jade, is_rose, is_violet, leave_six_full_streams,
-  lightness, look, open_world, press_at, wait_for_day,
+  lightness, look, midway, open_world, press_at, wait_for_day,
 }
 
 with test_tabs
@@ -149,7 +149,7 @@ test "paused or running, the picture after starting over is the same whatever th
 
   // These stop at a hot patch, a front and the end of a flare, and between two steps.
   for time in [300ms, 2s, 8s] {
-    press_at(tab, vec2(0, 25))
+    press_at(tab, midway)
     wait(time)
     tab.pointer_up()
     tab.click("Slow")

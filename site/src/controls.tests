@@ -1,7 +1,8 @@
 import shading { vec2 }
 import test_tabs { BrowserTab, css, open_tab, wait }
 import ./helpers {
-  color_of, is_jade, is_violet, lightness, look, open_world, point_at, press_at, tap_at,
+  color_of, is_jade, is_violet, lightness, look, midway, millions_in, open_unfed_world, open_world,
+  point_at, press_at, tap_at, wait_for_day,
 }
 
 with test_tabs
@@ -38,6 +39,50 @@ test "a stream that's left running goes on until the switch is turned off" {
   expect not is_jade(color_of(tab, vec2(-45, 44.8)))
 }
 
+fn supplied_on(tab: BrowserTab, day: Int) -> Text {
+  wait_for_day(tab, day)
+  millions_in(tab, ".amount")[3]
+}
+
+test "a stream that's already running follows Flow" {
+  set_time_limit(12m)
+  tab = open_unfed_world()
+  tab.click("Leave streams running")
+  tap_at(tab, midway)
+  expect supplied_on(tab, 5) == "174.5" and supplied_on(tab, 15) == "191.8"
+  tab.type("Flow", "100")
+  expect supplied_on(tab, 20) == "212.5" and supplied_on(tab, 30) == "255.7"
+}
+
+test "a touch that's interrupted stops its stream" {
+  set_time_limit(12m)
+  tab = open_unfed_world()
+  (x, y) = helpers.point_of(tab, midway)
+  tab.finger_down(css("#sky"), x, y)
+  wait_for_day(tab, 2)
+  tab.cancel_touch()
+  expect supplied_on(tab, 3) == "169.9" and supplied_on(tab, 10) == "169.9"
+}
+
+test "starting over stops the streams, and keeps all that the viewer has chosen" {
+  set_time_limit(12m)
+  tab = open_unfed_world()
+  switches = ["Leave streams running", "Show the cells in the disk"]
+  tab.click("Rose")
+  for switch in switches { tab.click(switch) }
+  tab.click("Logbook")
+  tap_at(tab, midway)
+  tab.click("Fast")
+  wait_for_day(tab, 5)
+  tab.click("Start over")
+
+  expect supplied_on(tab, 10) == "166.4" and tab.texts(css(".tally")) == ["Day 10 · 0 flares"]
+  expect ["Rose", "Fast"].all(button => tab.attribute(button, "aria-pressed") == "true")
+  expect switches.all(switch => tab.is_checked(switch))
+  expect tab.is_visible(css("#logbook"))
+  expect not tab.is_visible("Press and hold anywhere to pour gas.")
+}
+
 test "time can be paused, slowed, hurried and started over" {
   set_time_limit(12m)
   tab = open_world()
@@ -58,6 +103,19 @@ test "time can be paused, slowed, hurried and started over" {
   tab.click("Start over")
   expect tab.texts(css(".tally")) == ["Day 0 · 0 flares"]
   expect tab.texts(css("output")) == ["150%", "60%"]
+}
+
+test "the disk waits while its tab is hidden, and doesn't catch up afterward" {
+  set_time_limit(12m)
+  tab = open_world(1280, 760)
+  wait_for_day(tab, 3)
+  tab.hide()
+  wait(1m)
+  tab.show()
+  wait(200ms)
+  expect tab.texts(css(".tally")) == ["Day 3 · 0 flares"]
+  wait(1s)
+  expect tab.texts(css(".tally")) == ["Day 4 · 0 flares"]
 }
 
 test "turning the feed off ends the companion's stream" {

@@ -1,8 +1,14 @@
 // Steps that the tests share.
 import shading { Vec2 }
 import test_tabs { BoundingBox, BrowserTab, TestColor, becomes_true, css, open_blank_tab, wait }
+import ./companion { Feed }
+import ./light_curve { LightCurve, Reading }
+import ./logbook { Logbook }
 import ./spouts { Flow }
 import ./world { World }
+
+// About halfway from the star to the rim.
+pub const midway: Vec2 = shading.vec2(0, 25)
 
 // The GPU is drawn in software, so it only draws when a test calls `look`.
 pub fn open_world(width: Int = 900, height: Int = 600, frame_rate: Int = 10) -> BrowserTab {
@@ -102,6 +108,14 @@ pub fn start_over_at_feed(tab: BrowserTab, feed: Int) {
   tab.click("Start over")
 }
 
+// A new disk with no feed, which is paused until something is poured.
+pub fn open_unfed_world() -> BrowserTab {
+  tab = open_world(1280, 760)
+  tab.click("Pause")
+  start_over_at_feed(tab, 0)
+  tab
+}
+
 pub fn wait_for_day(tab: BrowserTab, day: Int) {
   expect becomes_true(3m, () => tab.has_text(css(".tally"), "Day {day} "))
 }
@@ -139,4 +153,15 @@ pub fn tap(edit world: World, at: Vec2) {
 
 pub fn run_until(edit world: World, day: Int) {
   while world.day() < day { world.step() }
+}
+
+// A curve and its logbook, with made-up light in place of a disk.
+pub data Watch { curve: LightCurve = LightCurve(), logbook: Logbook = Logbook() }
+
+pub fn Watch.see(edit self, brightnesses: [F32], feed: Feed = 100, poured: Int = 0) {
+  for brightness in brightnesses {
+    @logbook.note_step(feed, poured)
+    @curve.add(Reading { brightness, hot_share: 0 })
+    @logbook.follow(@curve)
+  }
 }

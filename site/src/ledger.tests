@@ -1,8 +1,8 @@
-import shading { vec2 }
 import test_tabs { BrowserTab, css, wait }
 import ./companion { Companion }
 import ./helpers {
-  hurry_to_day, millions_in, open_world, press_at, start_over_at_feed, tenths_in, wait_for_day,
+  hurry_to_day, midway, millions_in, open_unfed_world, open_world, press_at, start_over_at_feed,
+  tap_at, tenths_in, wait_for_day,
 }
 import ./world { World }
 
@@ -13,7 +13,7 @@ test "the figures on the page add up, before a flare and all through it" with te
   tab = open_world()
   expect tab.texts(css("dt")) == ["In the disk", "+ Swallowed", "+ Flung off", "= Supplied"]
   before = figures(tab)
-  press_at(tab, vec2(0, 25))
+  press_at(tab, midway)
   for _ in 0..10 {
     wait(1s)
     expect figures(tab) is [held, swallowed, flung_off, supplied]
@@ -49,6 +49,38 @@ test "with no feed, the ledger adds up at every reading, and Supplied stays stil
   }
 
   expect millions_in(tab, ".amount") == ["151.6", "14.0", "0.8", "166.4"]
+}
+
+// How wide each part of each bar is, from amber to jade.
+fn bars(tab: BrowserTab) -> List<Text> {
+  List.filled_by(4, bar => {
+    List
+      .filled_by(4, part => {
+        span = css("aside dl > :nth-child({bar + 1}) .bar > :nth-child({part + 1})")
+        style = tab.attribute(span, "style") else panic("no style")
+        width = style.cut_text("width:").1 else panic("no width")
+        Text(width.cut(';').0.trim())
+      })
+      .join(" ")
+  })
+}
+
+test "each figure's bar shows its dyes, as parts of all that was supplied" with test_tabs {
+  set_time_limit(12m)
+  tab = open_unfed_world()
+  expect bars(tab) == ["25% 25% 25% 25%", "0% 0% 0% 0%", "0% 0% 0% 0%", "25% 25% 25% 25%"]
+
+  tab.click("Rose")
+  tab.type("Flow", "100")
+  tab.click("Leave streams running")
+  tap_at(tab, midway)
+  wait_for_day(tab, 20)
+  expect bars(tab) == [
+    "6.3% 25.5% 6.1% 7.2%",
+    "8.8% 20.3% 8.8% 7.9%",
+    "1.5% 4.5% 1.7% 1.5%",
+    "16.5% 50.4% 16.5% 16.5%",
+  ]
 }
 
 // Whether the ledger and the open row both show the reading that the row has lasted until. `twin`

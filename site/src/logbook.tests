@@ -1,21 +1,10 @@
 import random
 import shading { vec2 }
 import ./companion { Companion }
-import ./helpers { run_until, tap }
+import ./helpers { Watch, run_until, tap }
 import ./light_curve { readings_kept }
 import ./usual_gap { UsualGap }
 import ./world { World }
-
-// A curve and its logbook, with made-up light in place of a disk.
-type Watch { curve: LightCurve = LightCurve(), logbook: Logbook = Logbook() }
-
-fn Watch.see(edit self, brightnesses: [F32], feed: Feed = 100, poured: Int = 0) {
-  for brightness in brightnesses {
-    @logbook.note_step(feed, poured)
-    @curve.add(Reading { brightness, hot_share: 0 })
-    @logbook.follow(@curve)
-  }
-}
 
 fn timing(row: Row) -> (Int, Int, Int?, Int, F32, Bool) {
   (row.number, row.began, row.gap.map(gap => Int(gap)), row.lasted, row.peak, row.is_over)

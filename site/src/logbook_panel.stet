@@ -133,8 +133,15 @@ const flare_columns: List<Column> = [
   figures("feed", "Feed"),
 ]
 
+fn newest_first(rows: [Row]) -> List<FlareLine> { rows.reversed().map(FlareLine.of) }
+
+fn notice_of(dropped: Size) -> Text? {
+  if dropped == 0 { return none }
+  "Only the latest {rows_kept} flares are kept. The usual gap still counts the earlier ones."
+}
+
 view Flares(rows: [Row], dropped: Size) {
-  live lines = rows.reversed().map(FlareLine.of)
+  live lines = newest_first(rows)
   live flares = data_table.table(@lines, line => line.flare, flare_columns, one_page)
 
   <h3>"Flares"</h3>
@@ -143,11 +150,7 @@ view Flares(rows: [Row], dropped: Size) {
     return
   }
   <p>"Times are in days. Press a flare's number to see its gas."</p>
-  if dropped > 0 {
-    <p>
-      "Only the latest {rows_kept} flares are kept. The usual gap still counts the earlier ones."
-    </p>
-  }
+  if notice_of(dropped) is some(notice) { <p>{notice}</p> }
   <data_table.Table table={@flares} label="Flares" cards={false} id="flares">
     view row(index, row) { <FlareRow flares={@flares} index={index} row={row}/> }
   </data_table.Table>

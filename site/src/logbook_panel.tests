@@ -1,8 +1,8 @@
 import shading { Vec2, vec2 }
 import test_tabs { BoundingBox, BrowserTab, css, open_tab, wait }
 import ./helpers {
-  hurry_to_day, is_in_window, millions_in, open_world, press_at, start_over_at_feed, tenths_in,
-  wait_for_day,
+  Watch, hurry_to_day, is_in_window, millions_in, open_world, press_at, start_over_at_feed,
+  tenths_in, wait_for_day,
 }
 
 with test_tabs
@@ -210,6 +210,23 @@ test "a flood has one row that's under way and balances, and starting over leave
 
   tab.click("Start over")
   expect flare_lines(tab) == [] and download_cells(tab) == []
+}
+
+// A test can't give the page made-up light, and a real disk would take it 703 days to get this far.
+test "the 101st flare drops the first from the table and the download, and brings a notice" {
+  var watch = Watch {}
+  for _ in 0..100 { watch.see([13, 1]) }
+  expect newest_first(watch.logbook.rows).map(line => line.flare)
+    == List.filled_by(100, k => "{100 - k}")
+  expect notice_of(watch.logbook.dropped) is none
+
+  watch.see([13, 1])
+  expect newest_first(watch.logbook.rows).map(line => line.flare)
+    == List.filled_by(100, k => "{101 - k}")
+  expect notice_of(watch.logbook.dropped)
+    == "Only the latest 100 flares are kept. The usual gap still counts the earlier ones."
+  expect flares_csv(watch.logbook.rows).lines()[1..].map(line => line.cut(',').0.to_int())
+    == List.filled_by(100, k => some(k + 2))
 }
 
 test "a press in the logbook pours nothing, and one beside it is logged" {

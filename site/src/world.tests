@@ -269,3 +269,16 @@ test "under the heaviest pouring a cell can flip twice as soon, but is no quicke
     and cold >= 3
     and both >= 20
 }
+
+test "under one full stream near the star, a cell has been seen to do both in 12 steps" {
+  set_time_limit(5m)
+  var world = World(), flips = List<(Int, Bool)>()
+  leave_stream(edit world, 200, shading.vec2(10, 0))
+  while world.steps < 3771 {
+    was_hot = world.disk.cells[360].is_hot
+    world.step()
+    if world.disk.cells[360].is_hot != was_hot { flips.push((world.steps, not was_hot)) }
+  }
+
+  expect flips[flips.size - 3..] == [(3759, true), (3763, false), (3771, true)]
+}
