@@ -36,7 +36,8 @@ pub fn Disk.held(self) -> Gas {
   held
 }
 
-// The ledger's figure for "In the disk".
+// The exact gas in the disk, for proofs. The claim on Disk makes this the same as counting its
+// cells.
 pub spec fn Disk.total_held(self) -> Int {
   @supplied.total() - @swallowed.total() - @flung_off.total()
 }

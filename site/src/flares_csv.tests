@@ -1,13 +1,16 @@
+import ./books { Books }
 import ./light_curve { Reading }
 
 test "a missing gap and a changed Feed are empty, a Feed of 0 isn't, and long numbers stay plain" {
-  first = Reading { brightness: 13, hot_share: 1, held: 9000, swallowed: 1000, supplied: 10_000 }
+  first = Reading {
+    brightness: 13,
+    hot_share: 1,
+    books: Books { held: 9000, swallowed: 1000, flung_off: 0, supplied: 10_000 },
+  }
+
   last = Reading {
     ..first,
-    held: 5,
-    swallowed: 123_456_789_012,
-    flung_off: 7,
-    supplied: 123_456_789_024,
+    books: Books { held: 5, swallowed: 123_456_789_012, flung_off: 7, supplied: 123_456_789_024 },
   }
 
   row = Row {

@@ -7,7 +7,7 @@ data Record { flares: List<Int> = [], hot_steps: Int = 0, cold_steps: Int = 0, l
 
 fn watch_until(edit world: World, day: Int) -> Record {
   var record = Record {}
-  before = world.curve.latest()
+  before = world.curve.latest().books
   while world.day() < day {
     count = world.curve.flare_count
     world.step()
@@ -19,7 +19,7 @@ fn watch_until(edit world: World, day: Int) -> Record {
     }
   }
 
-  after = world.curve.latest()
+  after = world.curve.latest().books
   Record { ..record, landed: after.supplied - before.supplied }
 }
 

@@ -1,6 +1,7 @@
 // Steps that the tests share.
 import shading { Vec2 }
 import test_tabs { BoundingBox, BrowserTab, TestColor, becomes_true, css, open_blank_tab, wait }
+import ./books { Books }
 import ./companion { Feed }
 import ./light_curve { LightCurve, Reading }
 import ./logbook { Logbook }
@@ -164,4 +165,10 @@ pub fn Watch.see(edit self, brightnesses: [F32], feed: Feed = 100, poured: Int =
     @curve.add(Reading { brightness, hot_share: 0 })
     @logbook.follow(@curve)
   }
+}
+
+// Made-up books, in which the star has swallowed all that the disk no longer holds.
+pub fn holding(held: Int, supplied: Int? = none) -> Books<Int> {
+  all = supplied else held
+  Books { held, swallowed: all - held, flung_off: 0, supplied: all }
 }

@@ -1,15 +1,15 @@
 // The books as the page shows them, under "Where the gas is".
-import ./books { Books }
+import ./books { Books, over_all_dyes, rounded }
 import ./gas { Dye, Gas }
-import ./millions { in_millions }
+import ./millions { Millions, in_millions }
 
-pub view Ledger(books: Books) {
-  (shown, supplied) = (books.figures(), books.supplied)
+pub view Ledger(books: Books<Gas>) {
+  (shown, supplied) = (rounded(over_all_dyes(books)), books.supplied)
 
   <section>
     <h2>"Where the gas is"</h2>
     <dl>
-      <Entry label="In the disk" figure={shown.after} gas={books.held} supplied={supplied}/>
+      <Entry label="In the disk" figure={shown.held} gas={books.held} supplied={supplied}/>
       <Entry
         label="+ Swallowed"
         figure={shown.swallowed}
@@ -22,13 +22,13 @@ pub view Ledger(books: Books) {
         gas={books.flung_off}
         supplied={supplied}
       />
-      <Entry label="= Supplied" figure={shown.arrived} gas={supplied} supplied={supplied}/>
+      <Entry label="= Supplied" figure={shown.supplied} gas={supplied} supplied={supplied}/>
     </dl>
   </section>
 }
 
 // The bar shows each dye's part of all that was supplied.
-view Entry(label: Str, figure: Int, gas: Gas, supplied: Gas) {
+view Entry(label: Str, figure: Millions, gas: Gas, supplied: Gas) {
   <div class="entry">
     <dt>{label}</dt>
     <dd class="amount">{in_millions(figure)}</dd>

@@ -1,4 +1,5 @@
 import test_tabs { BrowserTab, css, wait }
+import ./books { books_of }
 import ./companion { Companion }
 import ./helpers {
   hurry_to_day, midway, millions_in, open_unfed_world, open_world, press_at, start_over_at_feed,
@@ -90,8 +91,9 @@ fn shows_latest_reading(tab: BrowserTab, edit twin: World) -> Bool {
   lasted = days.replace(".", "").to_int() else panic("not a number")
   while not twin.logbook.rows.any(row => row.lasted >= lasted) { twin.step() }
 
-  shown = Books.of(twin.disk).figures()
-  ledger = [shown.after, shown.swallowed, shown.flung_off, shown.arrived].map(n => n / 100_000)
+  shown = rounded(over_all_dyes(books_of(twin.disk)))
+  ledger =
+    [shown.held, shown.swallowed, shown.flung_off, shown.supplied].map(figure => figure.units)
   figures(tab) == ledger and tenths_in(tab, ".gas dd")[4] == ledger[0]
 }
 

@@ -1,5 +1,6 @@
 // How bright the disk has been, as an astronomer would have measured it from far away.
 import shading { ln, saturate }
+import ./books { Books, books_of, over_all_dyes }
 import ./disk { Disk }
 import ./friction
 import ./gas { whole }
@@ -15,14 +16,11 @@ pub fn in_days(readings: Size) -> Text {
 }
 
 // A resting disk's `brightness` is about 1.0. `hot_share` is the fraction of its cells that are
-// hot. The rest are the ledger's totals at the time.
+// hot.
 pub data Reading {
   brightness: F32,
   hot_share: F32,
-  held: Int = 0,
-  swallowed: Int = 0,
-  flung_off: Int = 0,
-  supplied: Int = 0,
+  books: Books<Int> = Books { held: 0, swallowed: 0, flung_off: 0, supplied: 0 },
 }
 
 const resting_light: F32 = 36_000
@@ -30,12 +28,12 @@ const resting_light: F32 = 36_000
 // How much brighter the disk would be, just for its heat, if every cell were hot.
 const heat_light: F32 = 36
 
-// The reading has the ledger's totals for this disk, and shows whether any of its cells is hot.
+// The reading has this disk's exact totals, and shows whether any of its cells is hot.
 pub spec fn Reading.is_true_of(self, disk: Disk) -> Bool {
-  @supplied == disk.supplied.total()
-    and @held == disk.total_held()
-    and @swallowed == disk.swallowed.total()
-    and @flung_off == disk.flung_off.total()
+  @books.supplied == disk.supplied.total()
+    and @books.held == disk.total_held()
+    and @books.swallowed == disk.swallowed.total()
+    and @books.flung_off == disk.flung_off.total()
     and (@hot_share != 0) == disk.has_hot_cell()
 }
 
@@ -54,10 +52,7 @@ pub fn Reading.of(disk: Disk) -> Reading {
   Reading {
     brightness: sinking_light / resting_light + hot_share * heat_light,
     hot_share,
-    held: disk.held().total(),
-    swallowed: disk.swallowed.total(),
-    flung_off: disk.flung_off.total(),
-    supplied: disk.supplied.total(),
+    books: over_all_dyes(books_of(disk)),
   }
 }
 
@@ -147,13 +142,13 @@ pub fn LightCurve.flare_now(self) -> Flare? {
 // The top of the chart's scale for the gas in the disk.
 pub fn LightCurve.gas_scale(self) -> Int {
   // It fits every reading, and is 200 million, doubled no more often than it takes.
-  claim every reading in @readings { reading.held <= result }
-  claim result == 200_000_000 or any reading in @readings { 2 * reading.held > result }
+  claim every reading in @readings { reading.books.held <= result }
+  claim result == 200_000_000 or any reading in @readings { 2 * reading.books.held > result }
   claim is_doubled_from(200_000_000, result)
 
   var top = 200_000_000
   for reading in @readings {
-    while reading.held > top { top *= 2 }
+    while reading.books.held > top { top *= 2 }
   }
 
   top

@@ -1,3 +1,5 @@
+import ./helpers { holding }
+
 fn curve_of(brightnesses: [F32]) -> LightCurve {
   var curve = LightCurve()
   for brightness in brightnesses { curve.add(Reading { brightness, hot_share: 0 }) }
@@ -61,7 +63,7 @@ test "the scale for the gas doubles to fit the days shown, and comes down when t
   var curve = LightCurve()
   expect curve.gas_scale() == 200_000_000
   for (held, top) in [(200_000_000, 200), (200_000_001, 400), (1_700_000_000, 3200), (0, 3200)] {
-    curve.add(Reading { brightness: 1, hot_share: 0, held })
+    curve.add(Reading { brightness: 1, hot_share: 0, books: holding(held) })
     expect curve.gas_scale() == top * 1_000_000
   }
 

@@ -1,7 +1,8 @@
 // A row for each flare, which outlasts the curve. Times count readings, which are tenths of a day.
+import ./books { Balance, balance_between, figures_between }
 import ./companion { Feed }
 import ./light_curve { LightCurve, Reading }
-import ./millions { Balance, Totals, figures_between }
+import ./millions { Millions }
 import ./usual_gap { Gap, UsualGaps }
 
 pub const rows_kept = 100
@@ -22,23 +23,10 @@ pub data Row {
   last: Reading,
 }
 
-// Each figure is counted by itself, so the viewer can check the sum.
-pub fn Row.gas(self) -> Balance {
-  Balance {
-    before: @first.held,
-    arrived: @last.supplied - @first.supplied,
-    swallowed: @last.swallowed - @first.swallowed,
-    flung_off: @last.flung_off - @first.flung_off,
-    after: @last.held,
-  }
-}
+pub fn Row.gas(self) -> Balance<Int> { balance_between(@first.books, @last.books) }
 
 // The row's gas as it's shown.
-pub fn Row.figures(self) -> Balance { figures_between(totals_at(@first), totals_at(@last)) }
-
-fn totals_at(reading: Reading) -> Totals {
-  Totals { supplied: reading.supplied, swallowed: reading.swallowed, flung_off: reading.flung_off }
-}
+pub fn Row.figures(self) -> Balance<Millions> { figures_between(@first.books, @last.books) }
 
 // A gap is fair if its row has a Feed setting and isn't "poured".
 spec fn Row.fair_gaps(self) -> [Gap] {

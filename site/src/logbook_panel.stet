@@ -6,7 +6,7 @@ import extra/data_table { Column, Query, column }
 import ./flares_csv { flares_csv }
 import ./light_curve { in_days, peak_figure }
 import ./logbook { Row, rows_kept }
-import ./millions { in_millions }
+import ./millions { Millions, in_millions }
 import ./session
 import ./usual_gap { UsualGap }
 
@@ -202,6 +202,6 @@ view GasSum(row: Row) {
   </dl>
 }
 
-view Term(label: Str, figure: Int) {
+view Term(label: Str, figure: Millions) {
   <div><dt>{label}</dt><dd>{in_millions(figure)}</dd></div>
 }

@@ -61,21 +61,21 @@ spec fn is_getting_dimmer(readings: [Reading]) -> Bool {
 spec fn has_only_lost(readings: [Reading]) -> Bool {
   first = readings.size - 1 - 5 * readings_per_day
   first >= 0 and every later in first..readings.size {
-    every earlier in first..later { readings[later].held < readings[earlier].held }
+    every earlier in first..later { readings[later].books.held < readings[earlier].books.held }
   }
 }
 
 spec fn has_only_gained(readings: [Reading]) -> Bool {
   first = readings.size - 1 - 5 * readings_per_day
   first >= 0 and every later in first..readings.size {
-    every earlier in first..later { readings[later].held > readings[earlier].held }
+    every earlier in first..later { readings[later].books.held > readings[earlier].books.held }
   }
 }
 
 spec fn supplied_in_past_day(readings: [Reading]) -> Int {
   last = readings.size - 1
   if last < readings_per_day { return 0 }
-  readings[last].supplied - readings[last - readings_per_day].supplied
+  readings[last].books.supplied - readings[last - readings_per_day].books.supplied
 }
 
 spec fn has_fallen_by_a_tenth(readings: [Reading]) -> Bool {
@@ -87,7 +87,7 @@ spec fn has_fallen_by_a_tenth(readings: [Reading]) -> Bool {
 spec fn is_four_day_fall(readings: [Reading]) -> Bool {
   (first, last) = (readings.size - 41, readings.size - 1)
   first >= 0 and every at in first + 1..last {
-    readings[first].held > readings[at].held > readings[last].held
+    readings[first].books.held > readings[at].books.held > readings[last].books.held
   }
 }
 
@@ -117,7 +117,7 @@ pub fn phase_of(curve: LightCurve) -> Phase {
   claim if result == :cooling { has_fallen_by_a_tenth(curve.readings) }
 
   spec is_cold = curve.latest().hot_share == 0
-  spec is_dry = curve.latest().brightness < 0.3 and curve.latest().held < 20_000_000
+  spec is_dry = curve.latest().brightness < 0.3 and curve.latest().books.held < 20_000_000
   spec is_cold_with_gas = is_cold and not is_dry
   claim if is_cold_with_gas and has_only_lost(curve.readings) { result is :draining | :cooling }
   claim if is_cold_with_gas and has_only_gained(curve.readings) { result == :resting }
@@ -140,7 +140,7 @@ pub fn phase_of(curve: LightCurve) -> Phase {
 
   now = curve.latest()
   if now.hot_share == 0 {
-    if now.brightness < 0.3 and now.held < nearly_empty { return :starved }
+    if now.brightness < 0.3 and now.books.held < nearly_empty { return :starved }
     if not is_draining(curve.readings) { return :resting }
 
     // The last of a flare's gas is still sliding in for a moment after its cells switch off.
@@ -162,7 +162,7 @@ pub fn phase_of(curve: LightCurve) -> Phase {
 
 // A flooded disk's gas rises and falls every few days, so a brief loss doesn't count against it.
 fn is_kept_fed(curve: LightCurve) -> Bool {
-  arrived = curve.latest().supplied - curve.reading_before(readings_per_day).supplied
+  arrived = curve.latest().books.supplied - curve.reading_before(readings_per_day).books.supplied
   arrived >= trickle_per_day and trend_of(curve.readings) != :falling
 }
 
@@ -198,7 +198,7 @@ fn is_draining(readings: [Reading]) -> Bool {
     // A front empties the disk so fast that the days before it ended say nothing of those to come.
     past_day = readings[max(at - readings_per_day, 0)..=at]
     if past_day.any(reading => reading.hot_share >= front_share) {
-      return readings[at].held < readings[at - 1].held
+      return readings[at].books.held < readings[at - 1].books.held
     }
 
     if trend_of(readings[..=at]) is some(trend) { return trend == :falling }
@@ -216,8 +216,9 @@ fn trend_of(readings: [Reading]) -> Trend? {
   last = readings.size - 1
   first = last - trend_days * readings_per_day
   if first < 0 { return none }
-  (from, between, to) = (readings[first].held, readings[first + 1..last], readings[last].held)
-  if between.all(reading => from > reading.held > to) { return :falling }
-  if between.all(reading => from < reading.held < to) { return :rising }
+  (from, between, to) =
+    (readings[first].books.held, readings[first + 1..last], readings[last].books.held)
+  if between.all(reading => from > reading.books.held > to) { return :falling }
+  if between.all(reading => from < reading.books.held < to) { return :rising }
   none
 }

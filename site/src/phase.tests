@@ -1,6 +1,6 @@
 import shading
 import ./companion { Companion }
-import ./helpers { leave_stream }
+import ./helpers { holding, leave_stream }
 import ./world { World, steps_per_day }
 
 // Runs a world on to the start of a day, and returns the titles that are right, without repeats.
@@ -131,12 +131,12 @@ type Spells = List<Spell> where it.size <= 12
 // Each change of a cold disk's phase, and the reading that it comes at.
 fn changes_during(spells: [Spell]) -> List<(Int, Phase)> {
   var curve = LightCurve(), changes = List<(Int, Phase)>(), held = 100_000_000
-  curve.add(Reading { brightness: 1, hot_share: 0, held })
+  curve.add(Reading { brightness: 1, hot_share: 0, books: holding(held) })
   for spell in spells {
     for _ in 0..spell.readings {
       before = phase_of(curve)
       held += spell.gain
-      curve.add(Reading { brightness: 1, hot_share: 0, held })
+      curve.add(Reading { brightness: 1, hot_share: 0, books: holding(held) })
       if phase_of(curve) != before { changes.push((curve.taken - 1, phase_of(curve))) }
     }
   }
@@ -195,7 +195,7 @@ fn phase_of_long_flare(arriving: Int, leaving: Int) -> Phase {
   for at in 0..21 * readings_per_day {
     supplied = 160_000_000 + arriving * at / readings_per_day
     held = supplied - leaving * at / readings_per_day
-    curve.add(Reading { brightness: 15, hot_share: 0.3, held, supplied })
+    curve.add(Reading { brightness: 15, hot_share: 0.3, books: holding(held, supplied: supplied) })
   }
 
   phase_of(curve)
@@ -212,7 +212,7 @@ test "a flare is stuck from two weeks after it began, and not a reading sooner" 
   var curve = LightCurve(), phases = List<Phase>()
   for at in 0..200 {
     brightness: F32 = if at < 30 { 11 } else { 20 }
-    curve.add(Reading { brightness, hot_share: 0.1, supplied: at * 1_000_000 })
+    curve.add(Reading { brightness, hot_share: 0.1, books: holding(0, supplied: at * 1_000_000) })
     phases.push(phase_of(curve))
   }
 

@@ -2,11 +2,11 @@
 import math { tau }
 import random { Rng }
 import shading { Vec2, cos, ln, smoothstep }
-import ./books { Books }
+import ./books { Books, are_books_of, books_of, over_all_dyes, rounded }
 import ./cell { heats_above }
 import ./companion { Companion }
 import ./disk { Disk }
-import ./gas { Dye }
+import ./gas { Dye, Gas }
 import ./headline { Headline }
 import ./light_curve { LightCurve, Reading, readings_per_day }
 import ./logbook { Logbook, Row }
@@ -25,7 +25,7 @@ pub type World {
   pub readonly disk: Disk,
   pub readonly parcels: List<Parcel> = [],
   pub readonly curve: LightCurve,
-  pub readonly books: Books,
+  pub readonly books: Books<Gas>,
   pub readonly headline: Headline,
   pub readonly logbook: Logbook,
   pub readonly steps: Size = 0,
@@ -37,12 +37,15 @@ pub type World {
   claim @history.size == @steps + 1 and @history[@steps] == @disk
   claim is_curve_of(@curve, @history)
   // The books are those of the latest reading.
-  claim @books.are_true_of(@history[6 * (@curve.taken - 1)])
+  claim are_books_of(@books, @history[6 * (@curve.taken - 1)])
   claim @disk.has_not_gone_back(@history[6 * (@curve.taken - 1)])
   // No gas is ever seen to come back, in the ledger or in a flare's row.
   claim every method {
-    if @books.figures() returns now and (old @books).figures() returns before {
-      now.has_not_gone_back(before)
+    if rounded(over_all_dyes(@books)) returns now
+        and rounded(over_all_dyes(old @books)) returns before {
+      now.supplied >= before.supplied
+        and now.swallowed >= before.swallowed
+        and now.flung_off >= before.flung_off
     }
   }
   claim every method {
@@ -51,7 +54,9 @@ pub type World {
         if same.number == row.number
             and row.figures() returns now
             and same.figures() returns before {
-          now.has_not_gone_back(before)
+          now.arrived >= before.arrived
+            and now.swallowed >= before.swallowed
+            and now.flung_off >= before.flung_off
         }
       }
     }
@@ -113,27 +118,27 @@ pub proof fn rows_agree_with_ledger(world: World) {
 }
 
 // As it's shown, a row follows the ledger as that was shown at its flare's first and last readings.
-pub proof fn rows_follow_shown_ledger(world: World, row: Row, first: Books, last: Books) {
+pub proof fn rows_follow_shown_ledger(world: World, row: Row, first: Books<Gas>, last: Books<Gas>) {
   require any kept in world.logbook.rows { identical(kept, row) }
-  require first.are_true_of(world.history[6 * row.began])
-  require last.are_true_of(world.history[6 * (row.began + row.lasted)])
+  require are_books_of(first, world.history[6 * row.began])
+  require are_books_of(last, world.history[6 * (row.began + row.lasted)])
 
   claim if row.figures() returns shown
-      and first.figures() returns from
-      and last.figures() returns to {
-    shown.before == from.after
-      and shown.arrived == to.arrived - from.arrived
+      and rounded(over_all_dyes(first)) returns from
+      and rounded(over_all_dyes(last)) returns to {
+    shown.before == from.held
+      and shown.arrived == to.supplied - from.supplied
       and shown.swallowed == to.swallowed - from.swallowed
       and shown.flung_off == to.flung_off - from.flung_off
-      and shown.after == to.after
+      and shown.after == to.held
   }
 }
 
 // While a flare is under way, its row and the ledger show the same gas in the disk.
 pub proof fn one_figure_for_the_disk(world: World) {
   claim if world.logbook.rows.last() is some(row) and not row.is_over {
-    if row.figures() returns logged and world.books.figures() returns ledger {
-      logged.after == ledger.after
+    if row.figures() returns logged and rounded(over_all_dyes(world.books)) returns ledger {
+      logged.after == ledger.held
     }
   }
 }
@@ -155,7 +160,7 @@ pub fn World.new(companion: Companion = Companion {}) -> World {
   headline = Headline(phase_of(curve))
   var logbook = Logbook()
   logbook.follow(curve)
-  books = Books.of(disk)
+  books = books_of(disk)
   World {
     disk,
     parcels,
@@ -238,7 +243,8 @@ pub fn World.phase(self) -> Phase {
   spec last = readings.size - 1
   prove every later in 0..=last {
     every earlier in 0..later {
-      readings[later].held - readings[earlier].held == @gain(last - earlier, last - later)
+      readings[later].books.held - readings[earlier].books.held
+        == @gain(last - earlier, last - later)
     }
   }
 
@@ -279,7 +285,7 @@ pub fn World.step(edit self) {
   @history = proof_only(@history + [@disk])
   if @steps % (steps_per_day / readings_per_day) == 0 {
     @curve.add(Reading.of(@disk))
-    @books = Books.of(@disk)
+    @books = books_of(@disk)
     @headline.follow(phase_of(@curve))
     @logbook.follow(@curve)
   }

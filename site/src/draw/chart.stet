@@ -70,7 +70,7 @@ fn draw_gas(edit pass: RenderPass, box: Camera2d, curve: LightCurve) {
   top = F32(curve.gas_scale())
   var segments = List<DashedSegment>(), start: F32 = 0
   for k, reading in curve.readings {
-    to = point_at(box, k, F32(reading.held) / top)
+    to = point_at(box, k, F32(reading.books.held) / top)
     from = segments.last()?.segment.to else to
     segments.push(DashedSegment { segment: Segment { from, to, color: gas_color }, start })
     start += (to - from).length()
