@@ -4,8 +4,8 @@ p { margin: 0; font-size: 0.85rem; line-height: 1.35; }
 .tally { margin-top: 0.2rem; color: var(--faint); }
 .phase { display: grid; align-content: start; min-height: 3.8rem; margin-top: 0.8rem; }
 .phase strong { font-size: 1rem; color: #d9a5ec; transition: color 0.4s; }
-.phase-sparking strong, .phase-spreading strong, .phase-simmering strong { color: #ffcf87; }
-.phase-flaring strong, .phase-steady strong { color: #a9cdff; }
+.phase-hot_patch strong, .phase-heat_front strong, .phase-simmering strong { color: #ffcf87; }
+.phase-flare strong, .phase-stuck_hot strong { color: #a9cdff; }
 .phase-cooling strong { color: #ff8468; }
 .hint { margin-top: 0.3rem; color: #7debce; }
 .hint.done { visibility: hidden; }

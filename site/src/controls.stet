@@ -60,7 +60,7 @@ pub view Feeding() {
       />
       <output>"{session.feed}%"</output>
     </label>
-    <small>{forecast_for(session.feed, session.phase_now)}</small>
+    <small>{forecast_for(session.feed, session.phase_shown)}</small>
   </section>
 }
 

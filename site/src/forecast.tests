@@ -30,7 +30,7 @@ fn Record.flares_every(self, least: Int, most: Int) -> Bool {
 
 // The words pick the test, so a setting that's given the wrong line fails.
 fn expect_forecast_comes_true(edit world: World) {
-  match forecast_for(world.companion.feed, world.headline.phase) {
+  match forecast_for(world.companion.feed, world.headline.shown) {
     "Off. The disk gets only what you pour." => {
       record = watch_until(edit world, 60)
       expect record.landed == 0 and record.hot_steps == 0
@@ -56,7 +56,7 @@ fn expect_forecast_comes_true(edit world: World) {
       expect record.flares_every(10, 25) and record.flares.size >= 9
 
       // By now some have merged, at both settings.
-      expect world.phase() == :steady
+      expect world.phase_called_for() == :stuck_hot
     }
     "A flood keeps the disk hot." => {
       // The least of floods has a few ordinary flares first.
@@ -94,6 +94,6 @@ test "the line comes true too if the slider is just moved, without starting over
 }
 
 test "no title but the two for a disk that stays hot changes the line" (feed: Feed, shown: Phase) {
-  if phase.title(shown) is "Stuck hot" | "Simmering" { return }
-  expect forecast_for(feed, shown) == forecast_for(feed, :resting)
+  if shown.title is "Stuck hot" | "Simmering" { return }
+  expect forecast_for(feed, shown) == forecast_for(feed, :storing_gas)
 }

@@ -1,36 +1,35 @@
 import shading { vec2 }
 import ./companion { Companion }
 import ./helpers { leave_stream }
-import ./phase { title }
 import ./world { World, steps_per_day }
 
 test "a title that has had its day gives way to the one that's right then, not one in between" {
-  var headline = Headline(:resting), shown = List<Phase>()
-  for right in List.filled(9, Phase.sparking) + List.filled(14, Phase.spreading) + [:flaring] {
+  var headline = Headline(:storing_gas), shown = List<Phase>()
+  for right in List.filled(9, Phase.hot_patch) + List.filled(14, Phase.heat_front) + [:flare] {
     headline.follow(right)
-    shown.push(headline.phase)
+    shown.push(headline.shown)
   }
 
-  expect shown == List.filled(9, Phase.resting) + List.filled(14, Phase.spreading) + [:flaring]
+  expect shown == List.filled(9, Phase.storing_gas) + List.filled(14, Phase.heat_front) + [:flare]
 }
 
 // Runs a world on to the start of a day, and returns the titles that it shows, without repeats.
 // Each has to be right as it goes up, and stand for a day, and no longer unless it's still right.
 fn shown_until(edit world: World, day: Int) -> List<Text> {
-  var seen: List<Text> = [title(world.headline.phase)], went_up: Int? = none
+  var seen: List<Text> = [world.headline.shown.title], went_up: Int? = none
   while world.day() < day {
-    before = world.headline.phase
+    before = world.headline.shown
     world.step()
-    is_new = world.headline.phase != before
+    is_new = world.headline.shown != before
     if went_up is some(step) {
-      expect world.headline.phase
-        == (if world.steps - step < steps_per_day { before } else { world.phase() })
+      expect world.headline.shown
+        == (if world.steps - step < steps_per_day { before } else { world.phase_called_for() })
     }
 
     if is_new {
-      expect world.headline.phase == world.phase()
+      expect world.headline.shown == world.phase_called_for()
       went_up = world.steps
-      seen.push(title(world.headline.phase))
+      seen.push(world.headline.shown.title)
     }
   }
 

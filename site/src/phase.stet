@@ -1,43 +1,36 @@
 // What the disk is doing, in words, as told from its light curve and the gas that it has held.
 import ./light_curve { LightCurve, Reading, readings_per_day }
 
-pub type Phase =
-  | starved
-  | draining
-  | resting
-  | sparking
-  | spreading
-  | flaring
-  | cooling
-  | steady
-  | simmering
-
-pub table title(phase: Phase) -> Str {
-  :starved   => "Running dry"
-  :draining  => "Draining"
-  :resting   => "Storing gas"
-  :sparking  => "A hot patch"
-  :spreading => "Heat front"
-  :flaring   => "Flare"
-  :cooling   => "Cooling"
-  :steady    => "Stuck hot"
-  :simmering => "Simmering"
+// Each is named for its title.
+pub table Phase | title: Str {
+  running_dry   | "Running dry"
+  draining      | "Draining"
+  storing_gas   | "Storing gas"
+  hot_patch     | "A hot patch"
+  heat_front    | "Heat front"
+  flare         | "Flare"
+  cooling       | "Cooling"
+  stuck_hot     | "Stuck hot"
+  simmering     | "Simmering"
 }
 
 pub table story(phase: Phase) -> Str {
-  :starved   => "There's little gas left to store. Pour some in."
-  :draining  => "Gas leaves faster than it arrives, so the rings slowly empty."
-  :resting   => "Cold gas barely sinks, so it piles up in the rings."
-  :sparking  => "A few crowded cells have tipped. Are their neighbors full enough to follow?"
-  :spreading => "Each hot cell crowds its neighbors until they tip too."
-  :flaring   => "Hot gas slides inward fast, and the star swallows what was stored."
-  :cooling   => "Drained cells switch off, and the disk goes dark."
-  :steady    => "Gas arrives as fast as it drains, so the disk can't cool."
-  :simmering => "Part of the disk stays hot, without setting off the rest."
+  :running_dry => "There's little gas left to store. Pour some in."
+  :draining    => "Gas leaves faster than it arrives, so the rings slowly empty."
+  :storing_gas => "Cold gas barely sinks, so it piles up in the rings."
+  :hot_patch   => "A few crowded cells have tipped. Are their neighbors full enough to follow?"
+  :heat_front  => "Each hot cell crowds its neighbors until they tip too."
+  :flare       => "Hot gas slides inward fast, and the star swallows what was stored."
+  :cooling     => "Drained cells switch off, and the disk goes dark."
+  :stuck_hot   => "Gas arrives as fast as it drains, so the disk can't cool."
+  :simmering   => "Part of the disk stays hot, without setting off the rest."
 }
 
 // An ordinary flare is over well within this many days.
 const longest_flare_days = 14
+
+// A hot patch that has stood for this many days isn't about to set off a flare.
+const days_to_simmer = 14
 
 // Less gas than this is just a trickle. It's nearly half of the companion's usual feed.
 const trickle_per_day = 2_000_000
@@ -46,8 +39,139 @@ const trickle_per_day = 2_000_000
 // of what a disk begins with.
 const nearly_empty = 20_000_000
 
+// A resting disk's brightness is about 1.0.
+const nearly_dark: F32 = 0.3
+
+// Once the gas that's sinking gives this much light, a front has become a blaze.
+const blazing_infall: F32 = 8
+
 // Once this share of the cells is hot, a patch has become a front.
 const front_share: F32 = 0.03
+
+// The phase that the latest reading calls for. The one that's shown can be up to a day behind it.
+pub fn phase_called_for(curve: LightCurve) -> Phase {
+  spec readings = curve.readings
+  spec is_cold = curve.latest().hot_share == 0
+  spec is_dry = curve.latest().brightness < 0.3 and curve.latest().books.held < 20_000_000
+
+  // "Running dry"
+  claim (result == :running_dry) == (is_cold and is_dry)
+
+  // "Storing gas" and "Draining"
+  claim if result is :storing_gas | :draining { is_cold }
+  claim if has_only_lost(readings) { result != :storing_gas }
+  claim if has_only_lost(readings) and is_cold and not is_dry { result is :draining | :cooling }
+  claim if has_only_gained(readings) { result != :draining }
+  claim if has_only_gained(readings) and is_cold and not is_dry { result == :storing_gas }
+
+  // "A hot patch", "Heat front", "Flare" and the two below all need a hot cell.
+  claim if result is :hot_patch | :heat_front | :flare | :stuck_hot | :simmering { not is_cold }
+
+  // "Stuck hot"
+  claim (result == :stuck_hot)
+    == (not is_cold
+      and has_flared_for_two_weeks(curve)
+      and supplied_in_past_day(readings) >= 2_000_000
+      and not is_four_day_fall(readings))
+  claim if has_only_lost(readings) { result != :stuck_hot }
+
+  // "Simmering" is heat that has stood for two weeks, unless a flare is under way or still dying
+  // down.
+  spec is_standing = has_been_hot_for_two_weeks(readings) and curve.flare_now() is none
+  claim (result == :simmering) == (is_standing and not has_cooled_since_flare(curve))
+  claim if is_standing { result is :simmering | :cooling }
+
+  // "Cooling" is the only one that may be said both with hot cells and without.
+  claim if result == :cooling { is_getting_dimmer(readings) }
+  claim if result == :cooling { has_fallen_by_a_tenth(readings) }
+
+  now = curve.latest()
+  if now.hot_share == 0 {
+    if now.brightness < nearly_dark and now.books.held < nearly_empty { return :running_dry }
+    if not is_draining(curve.readings) { return :storing_gas }
+
+    // The last of a flare's gas is still sliding in for a moment after its cells switch off.
+    return if is_fading(curve) { :cooling } else { :draining }
+  }
+
+  if curve.flare_now() is none and has_stayed_hot(curve.readings) {
+    return if is_flare_dying_down(curve) { :cooling } else { :simmering }
+  }
+
+  is_long = curve.flare_now() is some(flare)
+    and curve.taken - flare.began > longest_flare_days * readings_per_day
+  if is_long and is_kept_fed(curve) { return :stuck_hot }
+  if now.infall() > blazing_infall { return :flare }
+  if is_fading(curve) { return :cooling }
+  if is_long { return :flare }
+  if now.hot_share < front_share { :hot_patch } else { :heat_front }
+}
+
+// A flooded disk's gas rises and falls every few days, so a brief loss doesn't count against it.
+fn is_kept_fed(curve: LightCurve) -> Bool {
+  arrived = curve.latest().books.supplied - curve.reading_before(readings_per_day).books.supplied
+  arrived >= trickle_per_day and trend_of(curve.readings) != :falling
+}
+
+// The rings turn under a stream, so it needn't be the same cell that's hot each time.
+fn has_stayed_hot(readings: [Reading]) -> Bool {
+  first = readings.size - 1 - days_to_simmer * readings_per_day
+  first >= 0 and readings[first..].all(reading => reading.hot_share != 0)
+}
+
+// A simmering disk's light dips now and then too, so a fade counts only until its first break.
+fn is_flare_dying_down(curve: LightCurve) -> Bool {
+  ended = curve.flare_ended else return false
+  for ago in 0..curve.taken - ended {
+    if not is_fading(curve, ago: ago) { return false }
+  }
+
+  true
+}
+
+// The light often sags a little on its way to a peak, so it has to fall by a tenth in half a day.
+fn is_fading(curve: LightCurve, ago: Size = 0) -> Bool {
+  (light, half_day) = (curve.reading_before(ago).brightness, readings_per_day / 2)
+  for count in 1..=half_day {
+    if not (light < curve.reading_before(ago + count).brightness) { return false }
+  }
+
+  light < curve.reading_before(ago + half_day).brightness * 0.9
+}
+
+// The latest clear trend decides, so a disk that's about level keeps the title that it has.
+fn is_draining(readings: [Reading]) -> Bool {
+  for at in reverse 1..readings.size {
+    // A front empties the disk so fast that the days before it ended say nothing of those to come.
+    past_day = readings[max(at - readings_per_day, 0)..=at]
+    if past_day.any(reading => reading.hot_share >= front_share) {
+      return readings[at].books.held < readings[at - 1].books.held
+    }
+
+    if trend_of(readings[..=at]) is some(trend) { return trend == :falling }
+  }
+
+  false
+}
+
+type Trend = falling | rising
+const trend_days = 4
+
+// The gas in the disk has a trend if the last few days began at one extreme and ended at the other.
+// Opposite trends can't share any of their days, so the title can't jitter.
+fn trend_of(readings: [Reading]) -> Trend? {
+  last = readings.size - 1
+  first = last - trend_days * readings_per_day
+  if first < 0 { return none }
+  (from, between, to) =
+    (readings[first].books.held, readings[first + 1..last], readings[last].books.held)
+  if between.all(reading => from > reading.books.held > to) { return :falling }
+  if between.all(reading => from < reading.books.held < to) { return :rising }
+  none
+}
+
+// ## What the claims mean
+// These have README.md's figures, so that a slip in the constants above can't change the rules too.
 
 // The latest reading is dimmer than every other of the last half day, and there is another.
 spec fn is_getting_dimmer(readings: [Reading]) -> Bool {
@@ -107,118 +231,4 @@ spec fn has_cooled_since_flare(curve: LightCurve) -> Bool {
     so_far = curve.readings[..max(curve.readings.size - ago, 0)]
     is_getting_dimmer(so_far) and has_fallen_by_a_tenth(so_far)
   }
-}
-
-pub fn phase_of(curve: LightCurve) -> Phase {
-  claim if result == :cooling { is_getting_dimmer(curve.readings) }
-  claim if has_only_lost(curve.readings) { result != :resting and result != :steady }
-  claim if has_only_gained(curve.readings) { result != :draining }
-  claim if result == :steady { supplied_in_past_day(curve.readings) >= 2_000_000 }
-  claim if result == :cooling { has_fallen_by_a_tenth(curve.readings) }
-
-  spec is_cold = curve.latest().hot_share == 0
-  spec is_dry = curve.latest().brightness < 0.3 and curve.latest().books.held < 20_000_000
-  spec is_cold_with_gas = is_cold and not is_dry
-  claim if is_cold_with_gas and has_only_lost(curve.readings) { result is :draining | :cooling }
-  claim if is_cold_with_gas and has_only_gained(curve.readings) { result == :resting }
-
-  // Only "Cooling" may be said both with hot cells and without.
-  claim if result is :sparking | :spreading | :flaring | :steady | :simmering { not is_cold }
-  claim if result is :resting | :draining { is_cold }
-  claim (result == :starved) == (is_cold and is_dry)
-  claim (result == :steady)
-    == (not is_cold
-      and has_flared_for_two_weeks(curve)
-      and supplied_in_past_day(curve.readings) >= 2_000_000
-      and not is_four_day_fall(curve.readings))
-
-  // Heat that has stood for two weeks is simmering, unless a flare is under way or still dying
-  // down.
-  spec is_standing = has_been_hot_for_two_weeks(curve.readings) and curve.flare_now() is none
-  claim if is_standing { result is :simmering | :cooling }
-  claim (result == :simmering) == (is_standing and not has_cooled_since_flare(curve))
-
-  now = curve.latest()
-  if now.hot_share == 0 {
-    if now.brightness < 0.3 and now.books.held < nearly_empty { return :starved }
-    if not is_draining(curve.readings) { return :resting }
-
-    // The last of a flare's gas is still sliding in for a moment after its cells switch off.
-    return if is_fading(curve) { :cooling } else { :draining }
-  }
-
-  if curve.flare_now() is none and has_stayed_hot(curve.readings) {
-    return if is_flare_dying_down(curve) { :cooling } else { :simmering }
-  }
-
-  is_long = curve.flare_now() is some(flare)
-    and curve.taken - flare.began > longest_flare_days * readings_per_day
-  if is_long and is_kept_fed(curve) { return :steady }
-  if now.infall() > 8 { return :flaring }
-  if is_fading(curve) { return :cooling }
-  if is_long { return :flaring }
-  if now.hot_share < front_share { :sparking } else { :spreading }
-}
-
-// A flooded disk's gas rises and falls every few days, so a brief loss doesn't count against it.
-fn is_kept_fed(curve: LightCurve) -> Bool {
-  arrived = curve.latest().books.supplied - curve.reading_before(readings_per_day).books.supplied
-  arrived >= trickle_per_day and trend_of(curve.readings) != :falling
-}
-
-// The rings turn under a stream, so it needn't be the same cell that's hot each time.
-fn has_stayed_hot(readings: [Reading]) -> Bool {
-  first = readings.size - 1 - longest_flare_days * readings_per_day
-  first >= 0 and readings[first..].all(reading => reading.hot_share != 0)
-}
-
-// A simmering disk's light dips now and then too, so a fade counts only until its first break.
-fn is_flare_dying_down(curve: LightCurve) -> Bool {
-  ended = curve.flare_ended else return false
-  for ago in 0..curve.taken - ended {
-    if not is_fading(curve, ago: ago) { return false }
-  }
-
-  true
-}
-
-// The light often sags a little on its way to a peak, so it has to fall by a tenth in half a day.
-fn is_fading(curve: LightCurve, ago: Size = 0) -> Bool {
-  (light, half_day) = (curve.reading_before(ago).brightness, readings_per_day / 2)
-  for count in 1..=half_day {
-    if not (light < curve.reading_before(ago + count).brightness) { return false }
-  }
-
-  light < curve.reading_before(ago + half_day).brightness * 0.9
-}
-
-// The latest clear trend decides, so a disk that's about level keeps the title that it has.
-fn is_draining(readings: [Reading]) -> Bool {
-  for at in reverse 1..readings.size {
-    // A front empties the disk so fast that the days before it ended say nothing of those to come.
-    past_day = readings[max(at - readings_per_day, 0)..=at]
-    if past_day.any(reading => reading.hot_share >= front_share) {
-      return readings[at].books.held < readings[at - 1].books.held
-    }
-
-    if trend_of(readings[..=at]) is some(trend) { return trend == :falling }
-  }
-
-  false
-}
-
-type Trend = falling | rising
-const trend_days = 4
-
-// The gas in the disk has a trend if the last few days began at one extreme and ended at the other.
-// Opposite trends can't share any of their days, so the title can't jitter.
-fn trend_of(readings: [Reading]) -> Trend? {
-  last = readings.size - 1
-  first = last - trend_days * readings_per_day
-  if first < 0 { return none }
-  (from, between, to) =
-    (readings[first].books.held, readings[first + 1..last], readings[last].books.held)
-  if between.all(reading => from > reading.books.held > to) { return :falling }
-  if between.all(reading => from < reading.books.held < to) { return :rising }
-  none
 }

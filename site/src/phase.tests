@@ -5,10 +5,10 @@ import ./world { World, steps_per_day }
 
 // Runs a world on to the start of a day, and returns the titles that are right, without repeats.
 fn titles_until(edit world: World, day: Int) -> List<Text> {
-  var seen: List<Text> = [title(world.phase())]
+  var seen: List<Text> = [world.phase_called_for().title]
   while world.day() < day {
     world.step()
-    shown = title(world.phase())
+    shown = world.phase_called_for().title
     if seen.last() != shown { seen.push(shown) }
   }
 
@@ -40,7 +40,7 @@ test "a flooded disk ends up stuck hot" {
   expect title_on(edit world, 25) == "Stuck hot"
 }
 
-test "an empty disk is running dry" { expect phase_of(LightCurve()) == :starved }
+test "an empty disk is running dry" { expect phase_called_for(LightCurve()) == :running_dry }
 
 test "left alone, each of the first four flares is told in order" {
   set_time_limit(5m)
@@ -61,14 +61,14 @@ fn phase_after(brightnesses: [F32]) -> Phase {
     curve.add(Reading { brightness, hot_share: 0.7 - F32(at) / 100 })
   }
 
-  phase_of(curve)
+  phase_called_for(curve)
 }
 
 test phase_after {
-  [20, 21, 22, 23, 24, 25]         => :spreading
-  [25, 24.6, 24.2, 23.8, 23.4, 23] => :spreading
+  [20, 21, 22, 23, 24, 25]         => :heat_front
+  [25, 24.6, 24.2, 23.8, 23.4, 23] => :heat_front
   [25, 24.4, 23.8, 23.2, 22.6, 22] => :cooling
-  [25, 22, 19, 16, 13, 13.1]       => :spreading
+  [25, 22, 19, 16, 13, 13.1]       => :heat_front
 }
 
 test "with no feed or just a trickle, the disk is draining" {
@@ -134,10 +134,12 @@ fn changes_during(spells: [Spell]) -> List<(Int, Phase)> {
   curve.add(Reading { brightness: 1, hot_share: 0, books: holding(held) })
   for spell in spells {
     for _ in 0..spell.readings {
-      before = phase_of(curve)
+      before = phase_called_for(curve)
       held += spell.gain
       curve.add(Reading { brightness: 1, hot_share: 0, books: holding(held) })
-      if phase_of(curve) != before { changes.push((curve.taken - 1, phase_of(curve))) }
+      if phase_called_for(curve) != before {
+        changes.push((curve.taken - 1, phase_called_for(curve)))
+      }
     }
   }
 
@@ -153,7 +155,7 @@ test "however a cold disk's gas wavers, each title stands for at least four days
 }
 
 test "a trend is noticed in spite of small turns the other way" {
-  (sign, expected) = each((1, Phase.resting), (-1, Phase.draining))
+  (sign, expected) = each((1, Phase.storing_gas), (-1, Phase.draining))
   var spells: List<Spell> = [Spell { readings: 40, gain: i8(-sign) }]
   for _ in 0..3 {
     spells.extend([
@@ -198,14 +200,14 @@ fn phase_of_long_flare(arriving: Int, leaving: Int) -> Phase {
     curve.add(Reading { brightness: 15, hot_share: 0.3, books: holding(held, supplied: supplied) })
   }
 
-  phase_of(curve)
+  phase_called_for(curve)
 }
 
 test phase_of_long_flare {
-  2_000_000, 2_000_000 => :steady
-  1_999_999, 1_999_999 => :flaring
-  8_000_000, 7_000_000 => :steady
-  8_000_000, 9_000_000 => :flaring
+  2_000_000, 2_000_000 => :stuck_hot
+  1_999_999, 1_999_999 => :flare
+  8_000_000, 7_000_000 => :stuck_hot
+  8_000_000, 9_000_000 => :flare
 }
 
 test "a flare is stuck from two weeks after it began, and not a reading sooner" {
@@ -213,10 +215,10 @@ test "a flare is stuck from two weeks after it began, and not a reading sooner" 
   for at in 0..200 {
     brightness: F32 = if at < 30 { 11 } else { 20 }
     curve.add(Reading { brightness, hot_share: 0.1, books: holding(0, supplied: at * 1_000_000) })
-    phases.push(phase_of(curve))
+    phases.push(phase_called_for(curve))
   }
 
-  expect phases.find(:steady) == 30 + 140
+  expect phases.find(:stuck_hot) == 30 + 140
 }
 
 test "a hot region that stands under a stream by the rim is simmering, for months" {
@@ -224,7 +226,7 @@ test "a hot region that stands under a stream by the rim is simmering, for month
   var world = World(Companion { feed: 0 })
   leave_stream(edit world, 40, shading.vec2(0, 45))
   _ = titles_until(edit world, 20)
-  expect world.headline.phase == :simmering
+  expect world.headline.shown == :simmering
   expect titles_until(edit world, 121) == ["Simmering"] and world.curve.flare_count == 1
 }
 
@@ -234,7 +236,7 @@ test "between the flares that a stream by the star sets off, the disk simmers an
   leave_stream(edit world, 200, shading.vec2(0, 8))
   titles = titles_until(edit world, 120)
   expect titles.last() == "Simmering" and not titles.has("Stuck hot")
-  expect world.headline.phase == :simmering
+  expect world.headline.shown == :simmering
 }
 
 // The phase at each reading of a disk that has some cell hot all along, and is this bright.
@@ -242,7 +244,7 @@ fn phases_of_hot_disk(brightnesses: [F32]) -> List<Phase> {
   var curve = LightCurve(), phases = List<Phase>()
   for brightness in brightnesses {
     curve.add(Reading { brightness, hot_share: 0.1 })
-    phases.push(phase_of(curve))
+    phases.push(phase_called_for(curve))
   }
 
   phases
@@ -252,7 +254,7 @@ test "a disk simmers from two weeks after its last cold reading, and not a readi
   var curve = LightCurve(), phases = List<Phase>()
   for at in 0..300 {
     curve.add(Reading { brightness: 4, hot_share: if at == 99 { 0 } else { 0.01 } })
-    phases.push(phase_of(curve))
+    phases.push(phase_called_for(curve))
   }
 
   expect phases.find(:simmering) == 100 + 140
@@ -262,5 +264,5 @@ test "a flare of any length cools before the disk simmers, and a later dip is st
   blaze = List.filled(each(150, light_curve.readings_kept + 50), F32(20))
   phases = phases_of_hot_disk(blaze + [6, 4.5, 4, 3.5, 3.5, 3, 2.5, 2, 11, 12.1])
   expect phases[blaze.size..]
-    == List.filled(4, Phase.cooling) + List.filled(5, Phase.simmering) + [:flaring]
+    == List.filled(4, Phase.cooling) + List.filled(5, Phase.simmering) + [:flare]
 }

@@ -40,7 +40,7 @@ pub var shows_cells = false
 pub live readings_taken = @running.curve.taken
 pub live books = @running.books
 pub live day = @running.day()
-pub live phase_now = @running.headline.phase
+pub live phase_shown = @running.headline.shown
 pub live flare_count = @running.curve.flare_count
 pub live flares = @running.curve.flares
 pub live gas_scale = @running.curve.gas_scale()

@@ -11,7 +11,7 @@ import ./headline { Headline }
 import ./light_curve { LightCurve, Reading, readings_per_day }
 import ./logbook { Logbook, Row }
 import ./parcel { Parcel, in_flight, move_parcels }
-import ./phase { Phase, phase_of }
+import ./phase { Phase, phase_called_for }
 import ./rings { Rotation, cell_count }
 import ./spouts { Spouts }
 
@@ -63,7 +63,7 @@ pub type World {
   }
   // The headline is told what's right at every reading, and at no other time.
   claim @headline.was_right.size == @curve.taken
-  claim if phase_of(@curve) returns right { @headline.was_right.last() == right }
+  claim if phase_called_for(@curve) returns right { @headline.was_right.last() == right }
   // Every flare that's counted has a row, and one that's under way runs to the latest reading.
   claim @logbook.count() == @curve.flare_count
   claim @logbook.is_flaring() == (@curve.flare_now() is not none)
@@ -157,7 +157,7 @@ pub fn World.new(companion: Companion = Companion {}) -> World {
   }
 
   curve.add(Reading.of(disk))
-  headline = Headline(phase_of(curve))
+  headline = Headline(phase_called_for(curve))
   var logbook = Logbook()
   logbook.follow(curve)
   books = books_of(disk)
@@ -224,18 +224,22 @@ spec fn World.gain(self, earlier: Int, later: Int) -> Int {
   @disk_before(later).total_held() - @disk_before(earlier).total_held()
 }
 
-// The title that's right just now, which the headline may be up to a day behind. All that phase_of
-// claims of a curve holds here too, and the other claims are about the disk itself.
-pub fn World.phase(self) -> Phase {
-  claim result == phase_of(@curve)
+// The title that's right just now, which the headline may be up to a day behind. All that
+// phase_called_for claims of a curve holds here too, and the other claims are about the disk
+// itself.
+pub fn World.phase_called_for(self) -> Phase {
+  claim result == phase_called_for(@curve)
 
   spec now = @disk_before(0)
-  claim if result is :sparking | :spreading | :flaring | :steady | :simmering { now.has_hot_cell() }
-  claim if result is :resting | :draining | :starved { not now.has_hot_cell() }
-  claim if @has_only_lost() { result != :resting and result != :steady }
+  claim if result is :hot_patch | :heat_front | :flare | :stuck_hot | :simmering {
+    now.has_hot_cell()
+  }
+
+  claim if result is :storing_gas | :draining | :running_dry { not now.has_hot_cell() }
+  claim if @has_only_lost() { result != :storing_gas and result != :stuck_hot }
   claim if @has_only_gained() { result != :draining }
-  claim if result == :starved { now.total_held() < 20_000_000 }
-  claim if result == :steady {
+  claim if result == :running_dry { now.total_held() < 20_000_000 }
+  claim if result == :stuck_hot {
     now.supplied.total() - @disk_before(10).supplied.total() >= 2_000_000
   }
 
@@ -248,7 +252,7 @@ pub fn World.phase(self) -> Phase {
     }
   }
 
-  phase_of(@curve)
+  phase_called_for(@curve)
 }
 
 // Its own gas that's in flight moves too, so that its stream stays joined to it.
@@ -273,7 +277,7 @@ pub fn World.step(edit self) {
   claim @history == old @history + [@disk]
 
   // A title goes up only when it's right, so every rule about it holds at that moment.
-  claim if @headline.phase != old @headline.phase { @headline.phase == @phase() }
+  claim if @headline.shown != old @headline.shown { @headline.shown == @phase_called_for() }
 
   @steps += 1
   rotation = Rotation.at(F64(@steps))
@@ -286,7 +290,7 @@ pub fn World.step(edit self) {
   if @steps % (steps_per_day / readings_per_day) == 0 {
     @curve.add(Reading.of(@disk))
     @books = books_of(@disk)
-    @headline.follow(phase_of(@curve))
+    @headline.follow(phase_called_for(@curve))
     @logbook.follow(@curve)
   }
 }

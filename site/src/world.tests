@@ -200,7 +200,7 @@ test "the same tap fizzles just after a flare, and sets one off once the disk ha
   _ = most_hot_in(edit world, 14)
   tap(edit world, shading.vec2(0, 35))
   expect 0 < most_hot_in(edit world, 4) < 60
-  expect world.phase() == :resting and world.curve.flare_count == 1
+  expect world.phase_called_for() == :storing_gas and world.curve.flare_count == 1
 
   expect most_hot_in(edit world, 9) == 0
   var untapped = copy world
