@@ -1,5 +1,7 @@
-import ./gas { Gas }
+import shading
+import ./cell { heats_above }
 import ./helpers { leave_stream, tap }
+import ./rings { cell_count }
 
 test "the disk begins cold, more than half full, and with all four dyes" {
   disk = World().disk
