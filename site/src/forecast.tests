@@ -1,4 +1,5 @@
 import ./companion { Companion }
+import ./helpers { run_until }
 import ./world { World }
 
 // What a disk did over some days. `flares` has the day on which each began, and a step is hot if
@@ -60,7 +61,7 @@ fn expect_forecast_comes_true(edit world: World) {
     }
     "A flood keeps the disk hot." => {
       // The least of floods has a few ordinary flares first.
-      _ = watch_until(edit world, 60)
+      run_until(edit world, 60)
       record = watch_until(edit world, 120)
       expect record.cold_steps == 0
 

@@ -1,6 +1,6 @@
 import shading { vec2 }
 import ./companion { Companion }
-import ./helpers { leave_stream }
+import ./helpers { flooded_world, leave_stream, told_in_order }
 import ./world { World, steps_per_day }
 
 test "a title that has had its day gives way to the one that's right then, not one in between" {
@@ -38,12 +38,8 @@ fn shown_until(edit world: World, day: Int) -> List<Text> {
 
 test "left alone, five flares are each shown in order, with no title held over another" {
   set_time_limit(5m)
-  var world = World(), expected: List<Text> = ["Storing gas"]
-  for _ in 0..5 {
-    expected.extend(["A hot patch", "Heat front", "Flare", "Cooling", "Storing gas"])
-  }
-
-  expect shown_until(edit world, 120) == expected
+  var world = World()
+  expect shown_until(edit world, 120) == told_in_order(5)
 }
 
 test "a stream in a thin disk shows each title for a day, and ends up simmering with no flare" {
@@ -57,8 +53,7 @@ test "a stream in a thin disk shows each title for a day, and ends up simmering 
 
 test "when a flood is cut off, its flare plays out with no simmering" {
   set_time_limit(5m)
-  var world = World(Companion { feed: each(200, 100) })
-  world.companion.feed = 200
+  var world = flooded_world(each(true, false))
   _ = shown_until(edit world, 30)
   world.companion.feed = 0
   expect shown_until(edit world, 60) == ["Stuck hot", "Flare", "Cooling", "Draining"]

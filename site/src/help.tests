@@ -1,8 +1,8 @@
 import shading
 import test_tabs { css, open_tab, role, wait }
 import ./companion { Companion }
-import ./helpers { colors_around, is_fiery, look, open_world }
-import ./world { World, steps_per_day }
+import ./helpers { colors_around, is_fiery, look, open_world, run_until, tap }
+import ./world { World }
 import ./rings
 
 with test_tabs
@@ -89,9 +89,8 @@ test "every ring can be poured into by some key" {
 // Whether a tap at the usual flow sets off a new disk, with no help from the companion.
 fn sets_off_new_disk(radius: Int, angle: F32) -> Bool {
   var world = World(Companion { feed: 0 })
-  world.spouts.press(1, shading.direction(angle) * F32(radius), :jade)
-  world.spouts.let_go(1, false)
-  for _ in 0..3 * steps_per_day { world.step() }
+  tap(edit world, shading.direction(angle) * F32(radius), dye: :jade)
+  run_until(edit world, 3)
   world.curve.flare_count == 1
 }
 

@@ -2,11 +2,14 @@
 import shading { Vec2 }
 import test_tabs { BoundingBox, BrowserTab, TestColor, becomes_true, css, open_blank_tab, wait }
 import ./books { Books }
-import ./companion { Feed }
+import ./companion { Companion, Feed }
+import ./gas { Dye }
 import ./light_curve { LightCurve, Reading }
 import ./logbook { Logbook }
 import ./spouts { Flow }
 import ./world { World }
+
+// ## The page
 
 // About halfway from the star to the rim.
 pub const midway: Vec2 = shading.vec2(0, 25)
@@ -141,20 +144,51 @@ pub fn tenths_in(tab: BrowserTab, selector: Str) -> List<Int> {
   })
 }
 
+// ## A world without its page
+
 pub fn leave_stream(edit world: World, flow: Flow, at: Vec2) {
   world.spouts.flow = flow
   world.spouts.press(1, at, :jade)
   world.spouts.let_go(1, true)
 }
 
-pub fn tap(edit world: World, at: Vec2) {
-  world.spouts.press(1, at, :rose)
+pub fn tap(edit world: World, at: Vec2, dye: Dye = :rose) {
+  world.spouts.press(1, at, dye)
   world.spouts.let_go(1, false)
 }
 
+pub fn run_steps(edit world: World, steps: Int) {
+  for _ in 0..steps { world.step() }
+}
+
+// Runs a world on to the start of a day.
 pub fn run_until(edit world: World, day: Int) {
   while world.day() < day { world.step() }
 }
+
+// Runs a world on to the reading at which a flare is counted.
+pub fn run_until_flare(edit world: World, number: Int) {
+  while world.curve.flare_count < number { world.step() }
+}
+
+// A world that's flooded from Day 0, either by starting over or just by moving the slider.
+pub fn flooded_world(starts_over: Bool) -> World {
+  var world = World(Companion { feed: if starts_over { 200 } else { 100 } })
+  world.companion.feed = 200
+  world
+}
+
+// The titles of a disk that stores gas, and then flares this many times.
+pub fn told_in_order(flares: Int) -> List<Text> {
+  var titles: List<Text> = ["Storing gas"]
+  for _ in 0..flares {
+    titles.extend(["A hot patch", "Heat front", "Flare", "Cooling", "Storing gas"])
+  }
+
+  titles
+}
+
+// ## Made-up readings
 
 // A curve and its logbook, with made-up light in place of a disk.
 pub data Watch { curve: LightCurve = LightCurve(), logbook: Logbook = Logbook() }

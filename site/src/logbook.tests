@@ -1,7 +1,7 @@
 import random
 import shading { vec2 }
 import ./companion { Companion }
-import ./helpers { Watch, run_until, tap }
+import ./helpers { Watch, run_steps, run_until, run_until_flare, tap }
 import ./light_curve { readings_kept }
 import ./usual_gap { UsualGap }
 import ./world { World }
@@ -165,7 +165,7 @@ test "a Feed that's moved and moved back has changed, if the disk ran at it for 
   var world = World()
   run_until(edit world, 20)
   world.companion.feed = 90
-  for _ in 0..steps { world.step() }
+  run_steps(edit world, steps)
   world.companion.feed = 100
   run_until(edit world, 45)
   expect world.logbook.rows is [first, second] and first.feed == 100 and second.feed == feed
@@ -175,7 +175,7 @@ test "a Feed that's moved and moved back has changed, if the disk ran at it for 
 test "a Feed that's moved just as a flare has begun holds for all of the next gap" {
   set_time_limit(3m)
   var world = World()
-  while world.logbook.rows.is_empty() { world.step() }
+  run_until_flare(edit world, 1)
   world.companion.feed = 90
   run_until(edit world, 45)
   expect world.logbook.rows.map(row => row.feed) == [100, 90]
@@ -200,7 +200,7 @@ test "gas is poured when it lands, so a tap that's in flight as a flare begins m
   set_time_limit(3m)
   (radius, marks) = each((120, [false, true]), (24, [true, true]))
   var world = World()
-  for _ in 0..345 { world.step() }  // The first flare begins at step 360.
+  run_steps(edit world, 345)  // The first flare begins at step 360.
   tap(edit world, vec2(0, F32(radius)))
   run_until(edit world, 45)
   expect world.logbook.rows.map(row => row.is_poured) == marks
@@ -209,9 +209,9 @@ test "gas is poured when it lands, so a tap that's in flight as a flare begins m
 test "in the experiment that the help suggests, more Feed has the shorter mean gap" {
   set_time_limit(5m)
   var world = World()
-  while world.curve.flare_count < 5 { world.step() }
+  run_until_flare(edit world, 5)
   world.companion.feed = 80
-  while world.curve.flare_count < 10 { world.step() }
+  run_until_flare(edit world, 10)
   [less, more] = world.logbook.usual_gaps.lines() else panic("there should be two lines")
   expect (less.feed, more.feed) == (80, 100)
   expect more.mean < less.mean

@@ -1,7 +1,7 @@
 import shading
 import ./companion { Companion }
-import ./helpers { holding, leave_stream }
-import ./world { World, steps_per_day }
+import ./helpers { flooded_world, holding, leave_stream, run_until, told_in_order }
+import ./world { World }
 
 // Runs a world on to the start of a day, and returns the titles that are right, without repeats.
 fn titles_until(edit world: World, day: Int) -> List<Text> {
@@ -16,17 +16,8 @@ fn titles_until(edit world: World, day: Int) -> List<Text> {
 }
 
 fn title_on(edit world: World, day: Int) -> Text {
-  titles_until(edit world, day).last() else panic("there's always a title")
-}
-
-// The titles of a disk that stores gas, and then flares this many times.
-fn told_in_order(flares: Int) -> List<Text> {
-  var titles: List<Text> = ["Storing gas"]
-  for _ in 0..flares {
-    titles.extend(["A hot patch", "Heat front", "Flare", "Cooling", "Storing gas"])
-  }
-
-  titles
+  run_until(edit world, day)
+  world.phase_called_for().title
 }
 
 test "a flare is told in order, from storing gas to storing gas" {
@@ -81,7 +72,7 @@ test "with no feed or just a trickle, the disk is draining" {
 test "when the feed is cut, the disk stores what's still landing, then drains, then runs dry" {
   set_time_limit(5m)
   var world = World()
-  _ = titles_until(edit world, 15)
+  run_until(edit world, 15)
   world.companion.feed = 0
   expect titles_until(edit world, 21) == ["Storing gas"]
   expect titles_until(edit world, 35) == ["Storing gas", "Draining"]
@@ -102,9 +93,8 @@ test "a stream that the viewer leaves running counts as much as the companion's"
   set_time_limit(5m)
   var world = World(Companion { feed: 0 })
   expect title_on(edit world, 90) == "Draining"
-  world.spouts.press(1, shading.vec2(0, 39), :jade)
-  world.spouts.let_go(1, true)
-  _ = titles_until(edit world, 95)
+  leave_stream(edit world, 40, shading.vec2(0, 39))
+  run_until(edit world, 95)
   titles = titles_until(edit world, 111)
   expect titles.has("Storing gas") and not titles.has("Draining")
 }
@@ -112,13 +102,13 @@ test "a stream that the viewer leaves running counts as much as the companion's"
 test "a flare is followed straight by storing if the feed refills the disk, and else by draining" {
   set_time_limit(5m)
   var fed = World(Companion { feed: 60 })
-  _ = titles_until(edit fed, 20)
+  run_until(edit fed, 20)
   expect titles_until(edit fed, 42) == told_in_order(1)
 
   var unfed = World(Companion { feed: 0 })
   unfed.spouts.flow = 200
   unfed.spouts.press(1, shading.vec2(0, 30), :jade)
-  _ = titles_until(edit unfed, 1)
+  run_until(edit unfed, 1)
   unfed.spouts.let_go(1, false)
   expect titles_until(edit unfed, 18) == ["Heat front", "Flare", "Cooling", "Draining"]
 }
@@ -167,24 +157,17 @@ test "a trend is noticed in spite of small turns the other way" {
   expect changes_during(spells).last() is some((at, phase)) and phase == expected and at > 40
 }
 
-// A world that's flooded from Day 0, either by starting over or just by moving the slider.
-fn flooded_world(starts_over: Bool) -> World {
-  var world = World(Companion { feed: if starts_over { 200 } else { 100 } })
-  world.companion.feed = 200
-  world
-}
-
 test "a flood stays stuck hot without a break, though its gas rises and falls" {
   set_time_limit(5m)
   var world = flooded_world(each(true, false))
-  _ = titles_until(edit world, 20)
+  run_until(edit world, 20)
   expect titles_until(edit world, 61) == ["Stuck hot"]
 }
 
 test "when a flood ends, the disk is no longer stuck, and its flare plays out" {
   set_time_limit(5m)
   var world = flooded_world(each(true, false))
-  _ = titles_until(edit world, 30)
+  run_until(edit world, 30)
   world.companion.feed = 0
   expect titles_until(edit world, 40) == ["Stuck hot", "Flare"]
   expect titles_until(edit world, 42) == ["Flare", "Cooling"]
@@ -225,7 +208,7 @@ test "a hot region that stands under a stream by the rim is simmering, for month
   set_time_limit(5m)
   var world = World(Companion { feed: 0 })
   leave_stream(edit world, 40, shading.vec2(0, 45))
-  _ = titles_until(edit world, 20)
+  run_until(edit world, 20)
   expect world.headline.shown == :simmering
   expect titles_until(edit world, 121) == ["Simmering"] and world.curve.flare_count == 1
 }

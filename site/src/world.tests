@@ -1,6 +1,6 @@
 import shading
 import ./cell { heats_above }
-import ./helpers { leave_stream, tap }
+import ./helpers { leave_stream, run_steps, run_until, tap }
 import ./rings { cell_count }
 
 test "the disk begins cold, more than half full, and with all four dyes" {
@@ -13,8 +13,8 @@ test "the disk begins cold, more than half full, and with all four dyes" {
 // The share of cells that are hot at the end of each day, as a percentage.
 fn hot_by_day(feed: companion.Feed, days: Int) -> List<Int> {
   var world = World(Companion { feed }), shares = List<Int>()
-  for _ in 0..days {
-    for _ in 0..steps_per_day { world.step() }
+  for day in 1..=days {
+    run_until(edit world, day)
     shares.push((world.disk.cells.count(cell => cell.is_hot) * 100).ceil_div(cell_count))
   }
 
@@ -49,7 +49,7 @@ test "a flood never lets it cool" {
 test "the first flare shows in the light curve, at over twenty times the resting brightness" {
   var world = World()
   expect 0.7 < world.curve.latest().brightness < 2
-  for _ in 0..16 * steps_per_day { world.step() }
+  run_until(edit world, 16)
   expect world.curve.taken == 16 * readings_per_day + 1
   expect world.curve.flares is [flare] and flare.is_over and 20 < flare.peak < 60
   expect 0.7 < world.curve.latest().brightness < 2
@@ -70,7 +70,7 @@ test "five outbursts are five flares, though a stream by the star keeps the disk
   set_time_limit(5m)
   var world = World()
   leave_stream(edit world, 200, shading.vec2(0, 8))
-  for _ in 0..120 * steps_per_day { world.step() }
+  run_until(edit world, 120)
   expect world.curve.flare_count == 5
   expect world.curve.flares.count(flare => flare.is_over and flare.peak > 30) == 5
 }
@@ -79,7 +79,7 @@ test "a held stream sets off a flare in a disk that would have stayed cold" {
   var world = World(Companion { feed: 0 })
   world.spouts.flow = 100
   world.spouts.press(1, shading.vec2(0, 30), :jade)
-  for _ in 0..4 * steps_per_day { world.step() }
+  run_until(edit world, 4)
   expect world.curve.flare_count == 1
 }
 
@@ -98,12 +98,12 @@ test "the heaviest pouring, on the star itself and far outside, is taken in and 
     world.spouts.press(finger, shading.vec2(F32(finger * finger) * 3, 0), Dye.all[finger % 4])
   }
 
-  for _ in 0..10 * steps_per_day { world.step() }
+  run_until(edit world, 10)
   expect world.curve.latest().brightness > 30
 
   world.companion.feed = 0
   for finger in 0..10 { world.spouts.let_go(finger, false) }
-  for _ in 0..30 * steps_per_day { world.step() }
+  run_until(edit world, 40)
   expect world.parcels.is_empty() and world.curve.latest().hot_share == 0
 }
 
@@ -111,7 +111,7 @@ test "a world that's fed and poured into keeps the figures and the curve that it
   set_time_limit(2m)
   var world = World()
   world.spouts.press(1, shading.vec2(0, 39), :jade)
-  for _ in 0..16 * steps_per_day { world.step() }
+  run_until(edit world, 16)
   disk = world.disk
   books = [disk.held(), disk.swallowed, disk.flung_off, disk.supplied].map(gas => gas.total())
   light = world.curve.readings.sum(reading => (reading.brightness * 1000).to_int_clamped())
@@ -123,10 +123,9 @@ test "all of a tap lands in its own dye, even if the companion moves while it's 
   var world = World(Companion { feed: 0 })
   before = world.disk.supplied
   tap(edit world, shading.vec2(0, each(0, 30, 48.5, 120)))
-  for step in 0..6 * steps_per_day {
-    if step == 5 { world.move_companion(-1) }
-    world.step()
-  }
+  run_steps(edit world, 5)
+  world.move_companion(-1)
+  run_until(edit world, 6)
 
   // That's ten steps, at 40% of 72,000 units each.
   expect world.disk.supplied == Gas { ..before, rose: before.rose + 288_000 }
@@ -136,7 +135,7 @@ test "all of a tap lands in its own dye, even if the companion moves while it's 
 test "a stream stays below the finger that pours it when the phone is turned" {
   var world = World(Companion { feed: 0 })
   world.spouts.press(1, shading.vec2(0, 60), :rose)
-  for _ in 0..30 { world.step() }
+  run_steps(edit world, 30)
   world.move_companion(-1.05)
   expect world.parcels.size == 120
   expect world.parcels.count(parcel => parcel.at().y < 45) == 0
@@ -145,7 +144,7 @@ test "a stream stays below the finger that pours it when the phone is turned" {
 test "wherever the companion goes, only its own gas goes with it" (x: i8, y: i8, steps: u8) {
   var world = World()
   world.spouts.press(1, shading.vec2(F32(x), F32(y)), :rose)
-  for _ in 0..=steps % 50 { world.step() }
+  run_steps(edit world, steps % 50 + 1)
   before = copy world.parcels
   turn = F32(steps) / 40
   world.move_companion(world.companion.bearing + turn)
@@ -186,7 +185,7 @@ test "by the star or the rim it takes a greater flow, and the least flow does no
   (radius, flow, flares) = each((8, 40, 0), (8, 200, 1), (45, 40, 0), (45, 200, 1), (30, 10, 0))
   world.spouts.flow = flow
   tap(edit world, shading.vec2(0, F32(radius)))
-  _ = most_hot_in(edit world, 6)
+  run_until(edit world, 6)
   expect world.curve.flare_count == flares
 }
 
@@ -199,7 +198,7 @@ test "just under a third of the way out, a tap can fall short of tipping any cel
 test "the same tap fizzles just after a flare, and sets one off once the disk has refilled" {
   set_time_limit(3m)
   var world = World()
-  _ = most_hot_in(edit world, 14)
+  run_until(edit world, 14)
   tap(edit world, shading.vec2(0, 35))
   expect 0 < most_hot_in(edit world, 4) < 60
   expect world.phase_called_for() == :storing_gas and world.curve.flare_count == 1
@@ -214,7 +213,7 @@ test "the same tap fizzles just after a flare, and sets one off once the disk ha
 test "even the heaviest tap fizzles in a disk that has drained for two months" {
   set_time_limit(3m)
   var drained = World(Companion { feed: 0 })
-  _ = most_hot_in(edit drained, 60)
+  run_until(edit drained, 60)
   drained.spouts.flow = 200
   for radius in [0, 8, 15, 23, 31, 39, 45] {
     var world = copy drained
