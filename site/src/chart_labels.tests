@@ -1,7 +1,8 @@
 import shading { vec2 }
 import test_tabs { BoundingBox, BrowserTab, css, wait }
 import ./helpers {
-  hurry_to_day, is_green, leave_six_full_streams, look, open_world, tap_at, tenths_in, wait_for_day,
+  LoggedFlare, hurry_to_day, is_green, leave_six_full_streams, logged_flares, look, number_in,
+  open_world, tap_at, tenths_in, wait_for_day,
 }
 
 with test_tabs
@@ -125,9 +126,9 @@ fn unreadable_labels(tab: BrowserTab) -> List<Text> {
   unreadable
 }
 
-// The logbook's "Peak" for each flare that has ended, oldest first.
-fn logged_peaks(tab: BrowserTab) -> List<Text> {
-  tab.texts(css(".flare:not(:has(.under-way)) > :nth-child(5)")).reversed()
+// Only these have labels. They're oldest first, as on the chart.
+fn ended_flares(tab: BrowserTab) -> List<LoggedFlare> {
+  logged_flares(tab).filter(flare => flare.is_over).reversed()
 }
 
 test "on a phone, crowded peaks have labels that read whole, and in a wide window all 16 do" {
@@ -137,7 +138,7 @@ test "on a phone, crowded peaks have labels that read whole, and in a wide windo
   hurry_to_day(tab, 80)
   tab.click("Pause")
   tab.press("l")
-  peaks = logged_peaks(tab)
+  peaks = ended_flares(tab).map(flare => flare.peak)
   expect peaks.size == 16 and peaks[0] == "×53"
   expect peaks[1..].all(peak => peak is "×12" | "×13" | "×14" | "×15")
 
@@ -158,7 +159,7 @@ test "a peak of about ×130 has its label, and leaves all of the key to be read"
   hurry_to_day(tab, 119)
   tab.click("Pause")
   tab.press("l")
-  tallest = logged_peaks(tab).last() else panic("no flare")
+  tallest = ended_flares(tab).last()?.peak else panic("no flare")
   expect 125 <= (tallest.replace("×", "").to_int() else 0) <= 135
 
   for (width, height) in [(1280, 760), (390, 664), (844, 390)] {
@@ -168,27 +169,14 @@ test "a peak of about ×130 has its label, and leaves all of the key to be read"
   }
 }
 
-fn number_in(text: Str) -> F64 { text.replace("×", "").to_float() else panic("not a number") }
-
-// A flare that has ended, as the logbook has it. Its times are in days.
-data Logged { peak: Text, began: F64, ended: F64 }
-
-fn logged_flares(tab: BrowserTab) -> List<Logged> {
-  cells = tab.texts(css(".flare:not(:has(.under-way)) > *"))
-  List.filled_by(cells.size / 6, row => {
-    began = number_in(cells[row * 6 + 1])
-    Logged { peak: cells[row * 6 + 4], began, ended: began + number_in(cells[row * 6 + 3]) }
-  })
-}
-
 // What's wrong with the peaks' labels, when the chart's left edge is at `first_day`.
-fn label_faults(tab: BrowserTab, flares: [Logged], first_day: F64) -> List<Text> {
+fn label_faults(tab: BrowserTab, flares: [LoggedFlare], first_day: F64) -> List<Text> {
   var faults = unreadable_labels(tab).map(text => "{text} can't be read")
   (chart, texts) = (tab.bounding_box(css("#chart")), tab.texts(css(".peak")))
   for at, label in tab.bounding_boxes(css(".peak")) {
     from = first_day + (label.x - chart.x) / chart.width * 120.0
     to = from + label.width / chart.width * 120.0
-    below = flares.filter(flare => flare.began <= to and from <= flare.ended)
+    below = flares.filter(flare => flare.began <= to and from <= flare.began + flare.lasted)
     if not below.any(flare => flare.peak == texts[at]) { faults.push("{texts[at]} is astray") }
   }
 
@@ -218,7 +206,7 @@ test "in any window, as tall and crowded peaks come and go, each label is legibl
     tab.click(if day <= 120 { "Fast" } else { "Usual" })
     wait_for_day(tab, day)
     tab.click("Pause")
-    flares = logged_flares(tab)
+    flares = ended_flares(tab)
     expect flares.size >= 4 and flares.any(flare => number_in(flare.peak) >= 100.0)
     for (width, height) in [
       (320, 256), (390, 800), (584, 256), (844, 390), (2560, 1440), (1280, 760),

@@ -144,6 +144,32 @@ pub fn tenths_in(tab: BrowserTab, selector: Str) -> List<Int> {
   })
 }
 
+pub fn number_in(text: Str) -> F64 { text.replace("×", "").to_float() else panic("not a number") }
+
+// The cells that a selector finds, a row at a time.
+pub fn rows_of(tab: BrowserTab, cells: Str, columns: Size) -> List<List<Text>> {
+  texts = tab.texts(css(cells))
+  List.filled_by(texts.size / columns, at => copy texts[at * columns..(at + 1) * columns])
+}
+
+// A row of the logbook's table, as it reads on the page. `line` has a bar between its cells.
+pub data LoggedFlare { line: Text, began: F64, lasted: F64, peak: Text, feed: Text, is_over: Bool }
+
+// The open logbook's flares, newest first.
+pub fn logged_flares(tab: BrowserTab) -> List<LoggedFlare> {
+  rows_of(tab, ".flare > *", 6).map(cells => {
+    [_, began, _, lasted, peak, feed] = cells else panic("a row has six cells")
+    LoggedFlare {
+      line: cells.join(" | "),
+      began: number_in(began),
+      lasted: number_in(lasted.replace(" under way", "")),
+      peak,
+      feed,
+      is_over: not lasted.ends_with(" under way"),
+    }
+  })
+}
+
 // ## A world without its page
 
 pub fn leave_stream(edit world: World, flow: Flow, at: Vec2) {

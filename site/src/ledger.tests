@@ -2,8 +2,8 @@ import test_tabs { BrowserTab, css, wait }
 import ./books { books_of }
 import ./companion { Companion }
 import ./helpers {
-  hurry_to_day, midway, millions_in, open_unfed_world, open_world, press_at, start_over_at_feed,
-  tap_at, tenths_in, wait_for_day,
+  hurry_to_day, logged_flares, midway, millions_in, open_unfed_world, open_world, press_at,
+  start_over_at_feed, tap_at, tenths_in, wait_for_day,
 }
 import ./world { World }
 
@@ -87,8 +87,7 @@ test "each figure's bar shows its dyes, as parts of all that was supplied" with 
 // Whether the ledger and the open row both show the reading that the row has lasted until. `twin`
 // is a world like the page's, which is stepped to just that reading.
 fn shows_latest_reading(tab: BrowserTab, edit twin: World) -> Bool {
-  days = tab.texts(css(".flare > *"))[3].replace(" under way", "")
-  lasted = days.replace(".", "").to_int() else panic("not a number")
+  lasted = (logged_flares(tab)[0].lasted * 10.0).round().to_int() else panic("not a number")
   while not twin.logbook.rows.any(row => row.lasted >= lasted) { twin.step() }
 
   shown = rounded(over_all_dyes(books_of(twin.disk)))

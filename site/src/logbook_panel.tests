@@ -1,8 +1,8 @@
 import shading { Vec2, vec2 }
 import test_tabs { BoundingBox, BrowserTab, css, open_tab, wait }
 import ./helpers {
-  Watch, hurry_to_day, is_in_window, millions_in, open_world, press_at, start_over_at_feed,
-  tenths_in, wait_for_day,
+  Watch, hurry_to_day, is_in_window, logged_flares, millions_in, open_world, press_at, rows_of,
+  start_over_at_feed, tenths_in, wait_for_day,
 }
 
 with test_tabs
@@ -11,11 +11,12 @@ fn is_shown(tab: BrowserTab) -> Bool { tab.count(css("#logbook")) == 1 }
 
 // A table's lines, with a bar between cells.
 fn lines_of(tab: BrowserTab, cells: Str, columns: Size) -> List<Text> {
-  texts = tab.texts(css(cells))
-  List.filled_by(texts.size / columns, at => texts[at * columns..(at + 1) * columns].join(" | "))
+  rows_of(tab, cells, columns).map(row => row.join(" | "))
 }
 
-fn flare_lines(tab: BrowserTab) -> List<Text> { lines_of(tab, ".flare > *", 6) }
+fn flare_lines(tab: BrowserTab) -> List<Text> { logged_flares(tab).map(flare => flare.line) }
+
+fn logged_feeds(tab: BrowserTab) -> List<Text> { logged_flares(tab).map(flare => flare.feed) }
 
 fn gap_lines(tab: BrowserTab) -> List<Text> { lines_of(tab, "#gaps tbody tr > *", 5) }
 
@@ -101,15 +102,15 @@ test "at the fast pace, the ledger and the first flare's row agree at every fram
   wait_for_day(tab, 6)
   tab.click("Gas of flare 1")
   var seen = Map<Text, Text>()
-  while tab.count(css(".under-way")) == 1 {
+  while logged_flares(tab) is [flare] and not flare.is_over {
     (ledger, row) = (millions_in(tab, ".amount"), millions_in(tab, ".gas dd"))
     expect ledger[0] == row[4]
-    seen[tab.texts(css(".flare > *"))[3]] = "{ledger.join(" ")} | {row.join(" ")}"
+    seen[flare.lasted.to_fixed(1)] = "{ledger.join(" ")} | {row.join(" ")}"
     wait(16ms)
   }
 
-  expect seen.get("4.1 under way") == "143.6 36.2 13.0 192.8 | 169.2 14.8 28.2 12.2 143.6"
-  expect seen.get("5.0 under way") == "119.3 61.1 15.7 196.1 | 169.2 18.1 53.1 14.9 119.3"
+  expect seen.get("4.1") == "143.6 36.2 13.0 192.8 | 169.2 14.8 28.2 12.2 143.6"
+  expect seen.get("5.0") == "119.3 61.1 15.7 196.1 | 169.2 18.1 53.1 14.9 119.3"
   expect flare_lines(tab) == ["1 | 6.0 | none | 6.3 | ×41 | 100%"]
 }
 
@@ -165,9 +166,9 @@ test "after Feed is turned down, the usual gap has a line for each setting, lowe
   tab.type("Feed", "70")
   tab.click("Fast")
   wait_for_day(tab, 177)
-  expect tab.texts(css(".flare > :nth-child(2)"))[..3] == ["174.2", "137.6", "90.8"]
-  expect tab.texts(css(".flare > :last-child")) == ["70%", "70%", "changed", "100%", "100%", "100%"]
-  expect flare_lines(tab).map(line => line.contains("under way")) == [true] + List.filled(5, false)
+  expect logged_flares(tab)[..3].map(flare => flare.began) == [174.2, 137.6, 90.8]
+  expect logged_feeds(tab) == ["70%", "70%", "changed", "100%", "100%", "100%"]
+  expect logged_flares(tab).map(flare => flare.is_over) == [false] + List.filled(5, true)
   expect gap_lines(tab) == ["70% | 2 | 41.7 | 36.6 | 46.8", "100% | 2 | 25.5 | 22.9 | 28.1"]
 }
 
@@ -181,7 +182,7 @@ test "a Feed that's moved and moved back is told as changed, and gives no fair g
   wait_for_day(tab, 21)
   tab.type("Feed", "100")
   wait_for_day(tab, 45)
-  expect tab.texts(css(".flare > :last-child")) == ["changed", "100%"]
+  expect logged_feeds(tab) == ["changed", "100%"]
   expect gap_lines(tab) == [] and tab.has_text(css("#logbook"), "leave Feed alone and pour nothing")
   expect download_cells(tab) is [first, second]
     and first[..3] == ["1", "6.0", ""]
@@ -248,7 +249,7 @@ test "a press in the logbook pours nothing, and one beside it is logged" {
   supplied = tenths_in(tab, ".amount")[3]
   wait(1s)
   expect tenths_in(tab, ".amount")[3] == supplied
-  expect tab.texts(css(".flare > :last-child")) == ["0% poured"]
+  expect logged_feeds(tab) == ["0% poured"]
 }
 
 test "from 1280 by 760 up, the logbook moves nothing, and leaves the star and all else in view" {
