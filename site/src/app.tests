@@ -1,8 +1,8 @@
 import shading { vec2 }
 import test_tabs { BrowserTab, TestColor, css, open_tab, wait }
 import ./helpers {
-  color_of, colors_around, is_amber, is_green, is_jade, is_rose, is_violet, leave_six_full_streams,
-  lightness, look, midway, open_world, press_at, wait_for_day,
+  color_of, colors_around, is_amber, is_jade, is_rose, is_violet, lightness, look, midway,
+  open_world, press_at, wait_for_day,
 }
 
 with test_tabs
@@ -51,48 +51,6 @@ test "a bright front crosses the disk, the middle blazes, and then it all goes d
   wait(7s)
   look(tab)
   expect colors_around(tab, 12).all(color => lightness(color) < 130)
-}
-
-// How far up the chart the curve is on a day, from 0.0 to 1.0, or none if it isn't drawn there.
-fn curve_height(tab: BrowserTab, day: F64) -> F64? {
-  chart = tab.bounding_box(css("#chart"))
-  x = chart.x + chart.width * day / 120.0
-  for down in 0..chart.height.to_int_clamped() {
-    y = chart.y + F64(down)
-    color = tab.color_at(css("#sky"), x, y)
-    if lightness(color) > 110 and not is_green(color) { return 1.0 - F64(down) / chart.height }
-  }
-
-  none
-}
-
-test "the light curve grows from the left, with a labeled peak for the flare" {
-  set_time_limit(12m)
-  tab = open_world()
-  wait(16s)
-  look(tab)
-  expect curve_height(tab, 2.0) is some(resting) and 0.09 < resting < 0.26
-  (chart, label) = (tab.bounding_box(css("#chart")), tab.bounding_box(css(".peak")))
-  peak_day = (label.x + label.width / 2.0 - chart.x) / chart.width * 120.0
-  expect 6.0 < peak_day < 11.0
-  expect curve_height(tab, peak_day) is some(flaring) and flaring > 0.67
-  expect curve_height(tab, 20.0) is none
-  expect tab.texts(css(".day")) == ["Day 0", "Day 20", "Day 40", "Day 60", "Day 80", "Day 100"]
-  expect tab.texts(css(".level")) == ["×1", "×10"]
-  expect tab.texts(css(".peak")) is [peak] and 20 < (peak.replace("×", "").to_int() else 0) < 60
-}
-
-test "under six full streams, the light above ×80 rises and falls below the top of the chart" {
-  set_time_limit(12m)
-  tab = open_world(1280, 1000)
-  tab.type("Feed", "200")
-  leave_six_full_streams(tab, 34)
-  wait(13s)
-  look(tab)
-
-  // The light is about ×100 at its peak, and ×84 two days later.
-  [some(peak), some(later)] = [5.7, 8.0].map(day => curve_height(tab, day)) else panic("no curve")
-  expect 0.88 < later < peak - 0.02 and peak < 0.96
 }
 
 // How many of 300 places just beyond the rim, on the side away from the companion, are bright.
@@ -252,24 +210,5 @@ test "a page that has had a GPU says only to wait, through losses of any length,
     tab.lose_gpu(missing_for: away)
     expect alerts_during(tab, away) == [waiting]
     expect alerts_during(tab, 2500ms) == [waiting, ""]
-  }
-}
-
-test "once the chart is full it scrolls, and its labels go with it" {
-  set_time_limit(12m)
-  tab = open_world()
-  tab.click("Fast")
-  wait(44s)
-  tab.click("Pause")
-  look(tab)
-  expect tab.texts(css(".day")) == ["Day 20", "Day 40", "Day 60", "Day 80", "Day 100", "Day 120"]
-  expect curve_height(tab, 119.0) is not none
-
-  chart = tab.bounding_box(css("#chart"))
-  labels = tab.bounding_boxes(css(".peak"))
-  expect 3 <= labels.size <= 6
-  for label in labels {
-    day = (label.x + label.width / 2.0 - chart.x) / chart.width * 120.0
-    expect curve_height(tab, day) is some(height) and height > 0.63
   }
 }

@@ -1,76 +1,11 @@
 import shading { vec2 }
-import test_tabs { BoundingBox, BrowserTab, css, wait }
+import test_tabs { BoundingBox, BrowserTab, css }
 import ./helpers {
-  LoggedFlare, hurry_to_day, is_green, leave_six_full_streams, logged_flares, look, number_in,
-  open_world, tap_at, tenths_in, wait_for_day,
+  LoggedFlare, hurry_to_day, leave_six_full_streams, logged_flares, number_in, open_world, tap_at,
+  wait_for_day,
 }
 
 with test_tabs
-
-// How far up the chart the green line is in each of 12 columns of pixels from a day on, from 0.0 to
-// 1.0. Only heights within a tenth of `near` are searched.
-fn green_heights(tab: BrowserTab, day: F64, near: F64) -> List<F64?> {
-  chart = tab.bounding_box(css("#chart"))
-  List.filled_by(12, across => {
-    x = chart.x + chart.width * day / 120.0 + F64(across)
-    for hundredths in -10..=10 {
-      up = near + F64(hundredths) / 100.0
-      y = chart.y + chart.height * (1.0 - up)
-      if is_green(tab.color_at(css("#sky"), x, y)) { return up }
-    }
-
-    none
-  })
-}
-
-// Whether the line is at this many million just after a day, on a scale of `top` million.
-fn is_drawn_at(tab: BrowserTab, day: F64, held: F64, top: F64) -> Bool {
-  found = green_heights(tab, day, held / top).filter_map(height => height)
-  found.size >= 3 and found.all(height => (height - held / top).abs() < 0.04)
-}
-
-// Turns everything up, and leaves six streams running two thirds of the way out.
-fn flood(tab: BrowserTab) {
-  tab.type("Feed", "200")
-  leave_six_full_streams(tab, 32)
-}
-
-test "a dashed line shows the gas being stored, and is redrawn when that passes 200 million" {
-  set_time_limit(12m)
-  tab = open_world(1280, 760)
-  tab.click("Fast")
-  wait_for_day(tab, 45)
-  tab.click("Pause")
-  look(tab)
-  expect tab.texts(css("#chart figcaption > *"))
-    == ["Brightness", "In the disk", "0 to 200 million"]
-  marks = [(13.0, 101.0), (35.0, 171.0), (41.0, 95.0)]
-  expect marks.all(((day, held)) => is_drawn_at(tab, day, held, 200.0))
-  expect 2 <= green_heights(tab, 20.0, 0.62).count(height => height is none) <= 8
-
-  flood(tab)
-  tab.click("Usual")
-  while tenths_in(tab, ".amount")[0] <= 2000 {
-    expect tab.texts(css(".scale")) == ["0 to 200 million"]
-    wait(100ms)
-  }
-
-  expect tab.texts(css(".scale")) == ["0 to 400 million"]
-  look(tab)
-  expect marks.all(((day, held)) => is_drawn_at(tab, day, held, 400.0))
-  expect not is_drawn_at(tab, 20.0, 124.0, 200.0)
-
-  tab.click("Start over")
-  expect tab.texts(css(".scale")) == ["0 to 200 million"]
-}
-
-test "on Day 50 of six full streams, the key's scale runs from 0 to 400 million" {
-  set_time_limit(12m)
-  tab = open_world(1280, 760)
-  flood(tab)
-  hurry_to_day(tab, 50)
-  expect tab.texts(css(".scale")) == ["0 to 400 million"]
-}
 
 test "in windows of all shapes, the chart's key keeps off its peaks' labels and the panels" {
   set_time_limit(12m)

@@ -45,6 +45,13 @@ pub fn is_in_window(box: BoundingBox, width: Int, height: Int) -> Bool {
     and box.y + box.height <= F64(height) + 0.5
 }
 
+// Whether anything that's written or can be pressed sticks out at a side of the window.
+pub fn is_cut_off(tab: BrowserTab, width: Int) -> Bool {
+  boxes = tab.bounding_boxes(css("header *, #stage, aside, aside *, #chart, #chart *"))
+  boxes.any(box => box.x < 0.0 or box.x + box.width > F64(width) + 0.5)
+    or tab.overflows_horizontally(css("html, aside"))
+}
+
 // Where a place in the world should be on the canvas. The stage is 104 ring widths across.
 pub fn point_of(tab: BrowserTab, at: Vec2) -> (F64, F64) {
   stage = box_on_sky(tab, "#stage")

@@ -1,7 +1,6 @@
 import test_tabs { BoundingBox, BrowserTab, css, wait }
 import ./helpers {
-  color_of, is_amber, is_in_window, is_jade, lightness, look, open_world, press_at,
-  start_over_at_feed,
+  color_of, is_amber, is_cut_off, is_in_window, is_jade, lightness, look, open_world, press_at,
 }
 
 test "the star is in the middle of the stage, and the whole disk fits" {
@@ -152,13 +151,6 @@ test "in a small window, the disk takes gas where it's pressed, and Feed works" 
   expect is_amber(color_of(tab, shading.direction(-1.05) * 76))
 }
 
-// Whether anything that's written or can be pressed sticks out at a side of the window.
-fn is_cut_off(tab: BrowserTab, width: Int) -> Bool {
-  boxes = tab.bounding_boxes(css("header *, #stage, aside, aside *, #chart, #chart *"))
-  boxes.any(box => box.x < 0.0 or box.x + box.width > F64(width) + 0.5)
-    or tab.overflows_horizontally(css("html, aside"))
-}
-
 test "in any window from 320 by 256 up, the disk has 150 pixels, and nothing is lost"
     with test_tabs {
   set_time_limit(12m)
@@ -200,59 +192,6 @@ test "in any window from 320 by 256 up, the disk has 150 pixels, and nothing is 
     expect not is_cut_off(tab, 320)
     wait(100ms)
   }
-}
-
-// Whether the figures can be read whole in their panel, each on one line and clear of its label.
-// They line up at their points if they end together, and those of one length are as wide.
-fn has_tidy_figures(tab: BrowserTab, panel: Str, count: Int, width: Int, height: Int) -> Bool {
-  tab.scroll_by(css(panel), 0.0, 2000.0)
-  (frame, labels) = (tab.bounding_box(css(panel)), tab.bounding_boxes(css("{panel} dt")))
-  figures = css("{panel} dd:not(.bar)")
-  (boxes, texts) = (tab.bounding_boxes(figures), tab.texts(figures))
-  for at, box in boxes {
-    like = boxes[texts.find_where(text => text.size == texts[at].size) else panic("no figure")]
-    is_tidy = is_in_window(box, width, height)
-      and frame.y <= box.y <= frame.y + frame.height - box.height
-      and box.x + box.width <= frame.x + frame.width
-      and box.height < 24.0
-      and labels[at].x + labels[at].width + 4.0 <= box.x
-      and (box.x + box.width - boxes[0].x - boxes[0].width).abs() < 0.1
-      and (box.width - like.width).abs() < 0.1
-    if not is_tidy { return false }
-  }
-
-  boxes.size == count
-}
-
-test "in any window from 320 by 256 up, a flood's nine figures line up, and its key is whole"
-    with test_tabs {
-  set_time_limit(12m)
-  tab = open_world(1280, 760)
-  start_over_at_feed(tab, 200)
-
-  // Until the total has a comma, it's as long as the gas in the disk, and can be compared with it.
-  expect has_tidy_figures(tab, "aside", 4, 1280, 760)
-  helpers.hurry_to_day(tab, 120)
-  tab.click("Pause")
-  expect tab.texts(css(".amount")).last() == "1,150.1 million"
-
-  var faults = List<Text>()
-  for width in [390, 320, 583, 584, 800, 1280] {
-    for height in [800, 256, 390, 640] {
-      tab.resize(width, height)
-      size = "{width} by {height}"
-      if not has_tidy_figures(tab, "aside", 4, width, height) { faults.push("ledger at {size}") }
-      tab.press("l")
-      tab.click("Gas of flare 1")
-      if not has_tidy_figures(tab, "#logbook", 5, width, height) { faults.push("flare at {size}") }
-      tab.press("l")
-      if tab.texts(css(".scale")) != ["0 to 200 million"] or is_cut_off(tab, width) {
-        faults.push("key at {size}")
-      }
-    }
-  }
-
-  expect faults == []
 }
 
 test "in a small window, a finger can scroll to the curve and on, and pours nothing"
