@@ -1,8 +1,11 @@
 // The words and lines that lie over the light curve, which draw/chart.stet draws.
 import browser
 import page
-import ./light_curve { Flare, height_of, peak_figure, readings_kept, readings_per_day }
+import ./chart_scales { height_of }
+import ./light_curve { Flare, readings_kept }
+import ./notation { peak_text }
 import ./peak_labels { Digit, chart_size, peak_labels }
+import ./reading { readings_per_day }
 
 const days_between_marks = 20
 
@@ -48,7 +51,7 @@ view PeakLabels(flares: [Flare], oldest: Size) {
         style.left="{percent_of_chart(label.middle)}%"
         style.bottom="{percent_of_chart(label.bottom)}%"
       >
-        "×{peak_figure(label.peak)}"
+        "×{peak_text(label.peak)}"
       </span>
     }
   }

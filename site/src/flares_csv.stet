@@ -1,7 +1,7 @@
 // The logbook's rows, as a file for a spreadsheet.
 import csv
-import ./light_curve { in_days, peak_figure }
 import ./logbook { Row }
+import ./notation { in_days, peak_text }
 
 const heading: List<Text> = [
   "flare", "began", "gap", "lasted", "peak", "feed", "poured", "over",
@@ -18,7 +18,7 @@ pub fn flares_csv(rows: [Row]) -> Text {
       in_days(row.began),
       row.gap.map(in_days) else "",
       in_days(row.lasted),
-      peak_figure(row.peak),
+      peak_text(row.peak),
       row.feed.map(feed => "{feed}") else "",
       yes_or_no(row.is_poured),
       yes_or_no(row.is_over),

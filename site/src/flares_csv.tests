@@ -1,5 +1,5 @@
 import ./books { Books }
-import ./light_curve { Reading }
+import ./reading { Reading }
 
 test "a missing gap and a changed Feed are empty, a Feed of 0 isn't, and long numbers stay plain" {
   first = Reading {

@@ -1,6 +1,6 @@
 // The title that the caption shows, which stays up long enough to be read.
-import ./light_curve { readings_per_day }
 import ./phase { Phase }
+import ./reading { readings_per_day }
 
 // `age` is how many readings have come since it went up. `was_right` and `was_shown` have the title
 // that was right at each reading, and the one that was shown. They're only there for the proofs.

@@ -4,8 +4,9 @@ import test_tabs { BoundingBox, BrowserTab, TestColor, becomes_true, css, open_b
 import ./books { Books }
 import ./companion { Companion, Feed }
 import ./gas { Dye }
-import ./light_curve { LightCurve, Reading }
+import ./light_curve { LightCurve }
 import ./logbook { Logbook }
+import ./reading { Reading }
 import ./spouts { Flow }
 import ./world { World }
 

@@ -1,5 +1,3 @@
-import ./helpers { holding }
-
 fn curve_of(brightnesses: [F32]) -> LightCurve {
   var curve = LightCurve()
   for brightness in brightnesses { curve.add(Reading { brightness, hot_share: 0 }) }
@@ -41,34 +39,4 @@ test "old readings and flares drop off, but are still counted" {
 test "a flare that never ends stays one flare" {
   curve = curve_of(List.filled(readings_kept * 2, F32(13)))
   expect curve.flare_count == 1 and curve.flare_now()?.began == 0
-}
-
-test "an empty disk is dark, and sits at the foot of the chart" {
-  expect Reading.of(Disk()) == Reading { brightness: 0, hot_share: 0 }
-  expect height_of(0) == 0 and height_of(1e9) == 1
-}
-
-test "from ×0.5 to ×150, each hundredth more light is drawn the same amount higher" {
-  var light: F32 = 0.5
-  step = height_of(1.01) - height_of(1)
-  while light * 1.01 <= 150 {
-    expect (height_of(light * 1.01) - height_of(light) - step).abs() < step / 100
-    light *= 1.01
-  }
-
-  expect height_of(149) < 1 and height_of(150.1) == 1
-}
-
-test "the scale for the gas doubles to fit the days shown, and comes down when they've gone" {
-  var curve = LightCurve()
-  expect curve.gas_scale() == 200_000_000
-  for (held, top) in [(200_000_000, 200), (200_000_001, 400), (1_700_000_000, 3200), (0, 3200)] {
-    curve.add(Reading { brightness: 1, hot_share: 0, books: holding(held) })
-    expect curve.gas_scale() == top * 1_000_000
-  }
-
-  for _ in 2..readings_kept { curve.add(Reading { brightness: 1, hot_share: 0 }) }
-  expect curve.gas_scale() == 3_200_000_000
-  curve.add(Reading { brightness: 1, hot_share: 0 })
-  expect curve.gas_scale() == 200_000_000
 }

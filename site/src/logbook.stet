@@ -1,8 +1,9 @@
 // A row for each flare, which outlasts the curve. Times count readings, which are tenths of a day.
 import ./books { Balance, balance_between, figures_between }
 import ./companion { Feed }
-import ./light_curve { LightCurve, Reading }
+import ./light_curve { LightCurve }
 import ./millions { Millions }
+import ./reading { Reading }
 import ./usual_gap { Gap, UsualGaps }
 
 pub const rows_kept = 100

@@ -4,9 +4,9 @@ import fields { Fields }
 import icons { Icon }
 import extra/data_table { Column, Query, column }
 import ./flares_csv { flares_csv }
-import ./light_curve { in_days, peak_figure }
 import ./logbook { Row, rows_kept }
 import ./millions { Millions, in_millions }
+import ./notation { in_days, peak_text }
 import ./session
 import ./usual_gap { UsualGap }
 
@@ -116,7 +116,7 @@ fn FlareLine.of(row: Row) -> FlareLine {
     began: in_days(row.began),
     gap: row.gap.map(in_days) else "none",
     lasted: in_days(row.lasted),
-    peak: "×{peak_figure(row.peak)}",
+    peak: "×{peak_text(row.peak)}",
     feed: row.feed.map(feed => "{feed}%") else "changed",
     is_poured: row.is_poured,
     is_over: row.is_over,

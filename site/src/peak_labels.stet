@@ -1,7 +1,9 @@
 // Which peaks get a label, and where it goes. Places count 1,200ths of the chart's width and
 // height, from its bottom left corner. So each is a reading across, and labels that scroll together
 // stay exactly as far apart, and don't blink.
-import ./light_curve { Flare, height_of, peak_figure, readings_kept }
+import ./chart_scales { height_of }
+import ./light_curve { Flare, readings_kept }
+import ./notation { peak_text }
 
 pub const chart_size = readings_kept
 
@@ -66,7 +68,7 @@ fn Label.of(flare: Flare, oldest: Size, digit: Digit) -> Label {
   claim if 0 <= across <= chart_size { (result.middle - across).abs() <= result.reach }
 
   // The "×" and the backing's margins take less than two digits.
-  reach = ((peak_figure(flare.peak).size + 2) * digit.width).ceil_div(2)
+  reach = ((peak_text(flare.peak).size + 2) * digit.width).ceil_div(2)
   Label {
     number: flare.number,
     peak: flare.peak,

@@ -1,5 +1,6 @@
 // What the disk is doing, in words, as told from its light curve and the gas that it has held.
-import ./light_curve { LightCurve, Reading, readings_per_day }
+import ./light_curve { LightCurve }
+import ./reading { Reading, readings_per_day }
 
 // Each is named for its title.
 pub table Phase | title: Str {

@@ -4,6 +4,7 @@ import gpu
 import graphics
 import page
 import shading { Vec2, vec2 }
+import ./chart_scales
 import ./companion { Feed }
 import ./draw/scene { Scene }
 import ./gas { Dye }
@@ -43,7 +44,7 @@ pub live day = @running.day()
 pub live phase_shown = @running.headline.shown
 pub live flare_count = @running.curve.flare_count
 pub live flares = @running.curve.flares
-pub live gas_scale = @running.curve.gas_scale()
+pub live gas_scale = chart_scales.gas_scale(@running.curve.readings)
 pub live logged_rows = @running.logbook.rows
 pub live rows_dropped = @running.logbook.dropped
 pub live usual_gaps = @running.logbook.usual_gaps.lines()

@@ -5,10 +5,11 @@ import ./companion { Companion }
 import ./disk { Disk }
 import ./gas { Dye, Gas }
 import ./headline { Headline }
-import ./light_curve { LightCurve, Reading, readings_per_day }
+import ./light_curve { LightCurve }
 import ./logbook { Logbook, Row }
 import ./parcel { Parcel, in_flight, move_parcels }
 import ./phase { Phase, phase_called_for }
+import ./reading { Reading, readings_per_day }
 import ./rings { Rotation }
 import ./spouts { Spouts }
 import ./starting_disk { starting_disk }

@@ -5,7 +5,9 @@ import graphics { RenderPass }
 import shading {
   Camera2d, Quad, Rgb, Vec2, black, exp, fract, rgb, saturate, smoothstep, vec2, white,
 }
-import ../light_curve { LightCurve, Reading, height_of, readings_kept }
+import ../chart_scales { gas_scale, height_of }
+import ../light_curve { LightCurve, readings_kept }
+import ../reading { Reading }
 import ./palette
 
 // The stretch of the curve between two readings.
@@ -67,7 +69,7 @@ const dash_period: F32 = 7
 
 // The gas in the disk is a dashed line, which is thinner and dimmer than the light's.
 fn draw_gas(edit pass: RenderPass, box: Camera2d, curve: LightCurve) {
-  top = F32(curve.gas_scale())
+  top = F32(gas_scale(curve.readings))
   var segments = List<DashedSegment>(), start: F32 = 0
   for k, reading in curve.readings {
     to = point_at(box, k, F32(reading.books.held) / top)
