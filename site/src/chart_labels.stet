@@ -2,7 +2,8 @@
 import browser
 import page
 import ./chart_scales { height_of }
-import ./light_curve { Flare, readings_kept }
+import ./flare_spotter { Flare }
+import ./light_curve { readings_kept }
 import ./notation { peak_text }
 import ./peak_labels { Digit, chart_size, peak_labels }
 import ./reading { readings_per_day }

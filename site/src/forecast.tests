@@ -10,9 +10,9 @@ fn watch_until(edit world: World, day: Int) -> Record {
   var record = Record {}
   before = world.curve.latest().books
   while world.day() < day {
-    count = world.curve.flare_count
+    count = world.curve.flares.count
     world.step()
-    if world.curve.flare_count > count { record.flares.push(world.day()) }
+    if world.curve.flares.count > count { record.flares.push(world.day()) }
     if world.disk.cells.any(cell => cell.is_hot) {
       record.hot_steps += 1
     } else {
@@ -67,7 +67,7 @@ fn expect_forecast_comes_true(edit world: World) {
 
       // Its light may also dip below ×5 once more while it's hot, which parts two flares.
       expect record.flares.is_empty() or (world.companion.feed == 130 and record.flares == [68])
-      expect world.curve.flare_now() is not none
+      expect world.curve.flares.under_way() is not none
     }
     else => panic("this line has no test")
   }

@@ -48,7 +48,7 @@ test "a stream in a thin disk shows each title for a day, and ends up simmering 
   _ = shown_until(edit world, 90)
   leave_stream(edit world, 40, vec2(0, 39))
   expect shown_until(edit world, 140).size > 10
-  expect shown_until(edit world, 171) == ["Simmering"] and world.curve.flare_count == 0
+  expect shown_until(edit world, 171) == ["Simmering"] and world.curve.flares.count == 0
 }
 
 test "when a flood is cut off, its flare plays out with no simmering" {

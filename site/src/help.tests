@@ -2,8 +2,8 @@ import shading
 import test_tabs { css, open_tab, role, wait }
 import ./companion { Companion }
 import ./helpers { colors_around, is_fiery, look, open_world, run_until, tap }
-import ./world { World }
 import ./rings
+import ./world { World }
 
 with test_tabs
 
@@ -91,7 +91,7 @@ fn sets_off_new_disk(radius: Int, angle: F32) -> Bool {
   var world = World(Companion { feed: 0 })
   tap(edit world, shading.direction(angle) * F32(radius), dye: :jade)
   run_until(edit world, 3)
-  world.curve.flare_count == 1
+  world.curve.flares.count == 1
 }
 
 test "the d key sets off a new disk even when its drop falls nearest to the star" {

@@ -202,7 +202,7 @@ pub fn run_until(edit world: World, day: Int) {
 
 // Runs a world on to the reading at which a flare is counted.
 pub fn run_until_flare(edit world: World, number: Int) {
-  while world.curve.flare_count < number { world.step() }
+  while world.curve.flares.count < number { world.step() }
 }
 
 // A world that's flooded from Day 0, either by starting over or just by moving the slider.
@@ -223,6 +223,12 @@ pub fn told_in_order(flares: Int) -> List<Text> {
 }
 
 // ## Made-up readings
+
+pub fn curve_of(brightnesses: [F32]) -> LightCurve {
+  var curve = LightCurve()
+  for brightness in brightnesses { curve.add(Reading { brightness, hot_share: 0 }) }
+  curve
+}
 
 // A curve and its logbook, with made-up light in place of a disk.
 pub data Watch { curve: LightCurve = LightCurve(), logbook: Logbook = Logbook() }

@@ -103,9 +103,9 @@ pub fn Logbook.note_step(edit self, feed: Feed, poured: Int) {
 pub fn Logbook.follow(edit self, curve: LightCurve) {
   require curve.taken > 0
 
-  spec begins = not old @is_flaring() and curve.flare_now() is not none
+  spec begins = not old @is_flaring() and curve.flares.under_way() is not none
   claim @count() == old @count() + (if begins { 1 } else { 0 })
-  claim @is_flaring() == (curve.flare_now() is not none)
+  claim @is_flaring() == (curve.flares.under_way() is not none)
 
   // Only the newest row changes, and it runs to this reading.
   spec is_writing = begins or old @is_flaring()
@@ -140,7 +140,7 @@ pub fn Logbook.follow(edit self, curve: LightCurve) {
 
   (now, reading) = (curve.taken - 1, curve.latest())
   if not @is_flaring() {
-    flare = curve.flare_now() else return
+    flare = curve.flares.under_way() else return
     supply = replace(edit @supply, Supply {})
     @steps = proof_only([])
     @add(Row {
@@ -158,7 +158,7 @@ pub fn Logbook.follow(edit self, curve: LightCurve) {
   // The curve may forget a long flare as soon as it's over, but its peak has come by then.
   edit row = @rows[@rows.size - 1]
   (row.lasted, row.last) = (now - row.began, reading)
-  if curve.flare_now() is some(flare) { row.peak = flare.peak } else { row.is_over = true }
+  if curve.flares.under_way() is some(flare) { row.peak = flare.peak } else { row.is_over = true }
 }
 
 fn Logbook.add(edit self, row: Row) {

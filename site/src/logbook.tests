@@ -32,7 +32,7 @@ test "a flare whose peak has left the curve by the time that it ends still has i
   watch.see([13, 50])
   watch.see(List.filled(readings_kept, F32(20)))
   watch.see([1])
-  expect watch.curve.flares.is_empty()
+  expect watch.curve.flares.recent.is_empty()
   expect watch.logbook.rows.map(timing) == [(1, 0, none, 1202, 50, true)]
 }
 
@@ -133,7 +133,7 @@ test "left alone, the disk's first five flares are logged, and outlast the curve
     == [UsualGap { feed: 100, count: 4, mean: 249, shortest: 209, longest: 281 }]
 
   run_until(edit world, 140)
-  expect world.curve.flares[0].number == 2 and world.logbook.rows[..5] == rows
+  expect world.curve.flares.recent[0].number == 2 and world.logbook.rows[..5] == rows
 }
 
 test "a flood is one flare, which is still under way after 150 days" {

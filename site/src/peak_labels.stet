@@ -2,7 +2,8 @@
 // height, from its bottom left corner. So each is a reading across, and labels that scroll together
 // stay exactly as far apart, and don't blink.
 import ./chart_scales { height_of }
-import ./light_curve { Flare, readings_kept }
+import ./flare_spotter { Flare }
+import ./light_curve { readings_kept }
 import ./notation { peak_text }
 
 pub const chart_size = readings_kept

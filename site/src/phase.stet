@@ -65,6 +65,10 @@ pub fn phase_called_for(curve: LightCurve) -> Phase {
   claim if has_only_gained(readings) { result != :draining }
   claim if has_only_gained(readings) and is_cold and not is_dry { result == :storing_gas }
 
+  // "Cooling" is the only one that may be said both with hot cells and without.
+  claim if result == :cooling { is_getting_dimmer(readings) }
+  claim if result == :cooling { has_fallen_by_a_tenth(readings) }
+
   // "A hot patch", "Heat front", "Flare" and the two below all need a hot cell.
   claim if result is :hot_patch | :heat_front | :flare | :stuck_hot | :simmering { not is_cold }
 
@@ -78,13 +82,9 @@ pub fn phase_called_for(curve: LightCurve) -> Phase {
 
   // "Simmering" is heat that has stood for two weeks, unless a flare is under way or still dying
   // down.
-  spec is_standing = has_been_hot_for_two_weeks(readings) and curve.flare_now() is none
+  spec is_standing = has_been_hot_for_two_weeks(readings) and curve.flares.under_way() is none
   claim (result == :simmering) == (is_standing and not has_cooled_since_flare(curve))
   claim if is_standing { result is :simmering | :cooling }
-
-  // "Cooling" is the only one that may be said both with hot cells and without.
-  claim if result == :cooling { is_getting_dimmer(readings) }
-  claim if result == :cooling { has_fallen_by_a_tenth(readings) }
 
   now = curve.latest()
   if now.hot_share == 0 {
@@ -95,11 +95,11 @@ pub fn phase_called_for(curve: LightCurve) -> Phase {
     return if is_fading(curve) { :cooling } else { :draining }
   }
 
-  if curve.flare_now() is none and has_stayed_hot(curve.readings) {
+  if curve.flares.under_way() is none and has_stayed_hot(curve.readings) {
     return if is_flare_dying_down(curve) { :cooling } else { :simmering }
   }
 
-  is_long = curve.flare_now() is some(flare)
+  is_long = curve.flares.under_way() is some(flare)
     and curve.taken - flare.began > longest_flare_days * readings_per_day
   if is_long and is_kept_fed(curve) { return :stuck_hot }
   if now.infall() > blazing_infall { return :flare }
@@ -122,7 +122,7 @@ fn has_stayed_hot(readings: [Reading]) -> Bool {
 
 // A simmering disk's light dips now and then too, so a fade counts only until its first break.
 fn is_flare_dying_down(curve: LightCurve) -> Bool {
-  ended = curve.flare_ended else return false
+  ended = curve.flares.last_ended else return false
   for ago in 0..curve.taken - ended {
     if not is_fading(curve, ago: ago) { return false }
   }
@@ -217,7 +217,9 @@ spec fn is_four_day_fall(readings: [Reading]) -> Bool {
 }
 
 spec fn has_flared_for_two_weeks(curve: LightCurve) -> Bool {
-  curve.flares.last() is some(flare) and not flare.is_over and curve.taken - 1 - flare.began >= 140
+  curve.flares.recent.last() is some(flare)
+    and not flare.is_over
+    and curve.taken - 1 - flare.began >= 140
 }
 
 spec fn has_been_hot_for_two_weeks(readings: [Reading]) -> Bool {
@@ -228,7 +230,7 @@ spec fn has_been_hot_for_two_weeks(readings: [Reading]) -> Bool {
 // The light has been falling as "Cooling" requires at every reading, from the one that ended a
 // flare.
 spec fn has_cooled_since_flare(curve: LightCurve) -> Bool {
-  curve.flare_ended is some(ended) and every ago in 0..curve.taken - ended {
+  curve.flares.last_ended is some(ended) and every ago in 0..curve.taken - ended {
     so_far = curve.readings[..max(curve.readings.size - ago, 0)]
     is_getting_dimmer(so_far) and has_fallen_by_a_tenth(so_far)
   }

@@ -210,7 +210,7 @@ test "a hot region that stands under a stream by the rim is simmering, for month
   leave_stream(edit world, 40, shading.vec2(0, 45))
   run_until(edit world, 20)
   expect world.headline.shown == :simmering
-  expect titles_until(edit world, 121) == ["Simmering"] and world.curve.flare_count == 1
+  expect titles_until(edit world, 121) == ["Simmering"] and world.curve.flares.count == 1
 }
 
 test "between the flares that a stream by the star sets off, the disk simmers and is never stuck" {

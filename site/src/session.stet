@@ -42,8 +42,8 @@ pub live readings_taken = @running.curve.taken
 pub live books = @running.books
 pub live day = @running.day()
 pub live phase_shown = @running.headline.shown
-pub live flare_count = @running.curve.flare_count
-pub live flares = @running.curve.flares
+pub live flare_count = @running.curve.flares.count
+pub live flares = @running.curve.flares.recent
 pub live gas_scale = chart_scales.gas_scale(@running.curve.readings)
 pub live logged_rows = @running.logbook.rows
 pub live rows_dropped = @running.logbook.dropped

@@ -51,7 +51,7 @@ test "the first flare shows in the light curve, at over twenty times the resting
   expect 0.7 < world.curve.latest().brightness < 2
   run_until(edit world, 16)
   expect world.curve.taken == 16 * readings_per_day + 1
-  expect world.curve.flares is [flare] and flare.is_over and 20 < flare.peak < 60
+  expect world.curve.flares.recent is [flare] and flare.is_over and 20 < flare.peak < 60
   expect 0.7 < world.curve.latest().brightness < 2
 }
 
@@ -60,7 +60,7 @@ test "left alone, the count of flares goes up on Days 6, 34, 57, 77 and 105" {
   var world = World(), days = List<Int>()
   while world.day() < 120 {
     world.step()
-    if world.curve.flare_count > days.size { days.push(world.day()) }
+    if world.curve.flares.count > days.size { days.push(world.day()) }
   }
 
   expect days == [6, 34, 57, 77, 105]
@@ -71,8 +71,8 @@ test "five outbursts are five flares, though a stream by the star keeps the disk
   var world = World()
   leave_stream(edit world, 200, shading.vec2(0, 8))
   run_until(edit world, 120)
-  expect world.curve.flare_count == 5
-  expect world.curve.flares.count(flare => flare.is_over and flare.peak > 30) == 5
+  expect world.curve.flares.count == 5
+  expect world.curve.flares.recent.count(flare => flare.is_over and flare.peak > 30) == 5
 }
 
 test "a held stream sets off a flare in a disk that would have stayed cold" {
@@ -80,7 +80,7 @@ test "a held stream sets off a flare in a disk that would have stayed cold" {
   world.spouts.flow = 100
   world.spouts.press(1, shading.vec2(0, 30), :jade)
   run_until(edit world, 4)
-  expect world.curve.flare_count == 1
+  expect world.curve.flares.count == 1
 }
 
 test "the stream stays joined to the companion when that moves" {
@@ -116,7 +116,7 @@ test "a world that's fed and poured into keeps the figures and the curve that it
   books = [disk.held(), disk.swallowed, disk.flung_off, disk.supplied].map(gas => gas.total())
   light = world.curve.readings.sum(reading => (reading.brightness * 1000).to_int_clamped())
   expect books == [136_654_975, 85_047_299, 19_711_689, 241_413_963]
-  expect (light, world.curve.flare_count) == (2_229_811, 1)
+  expect (light, world.curve.flares.count) == (2_229_811, 1)
 }
 
 test "all of a tap lands in its own dye, even if the companion moves while it's falling" {
@@ -176,7 +176,7 @@ test "a tap sets off a full disk, from a third to four fifths of the way out" {
   set_time_limit(3m)
   var world = World(Companion { feed: 0 })
   tap(edit world, shading.direction(each(0, 2, 4)) * each(16.2, 23, 31, 39))
-  expect most_hot_in(edit world, 4) > cell_count / 2 and world.curve.flare_count == 1
+  expect most_hot_in(edit world, 4) > cell_count / 2 and world.curve.flares.count == 1
 }
 
 test "by the star or the rim it takes a greater flow, and the least flow does nothing" {
@@ -186,7 +186,7 @@ test "by the star or the rim it takes a greater flow, and the least flow does no
   world.spouts.flow = flow
   tap(edit world, shading.vec2(0, F32(radius)))
   run_until(edit world, 6)
-  expect world.curve.flare_count == flares
+  expect world.curve.flares.count == flares
 }
 
 test "just under a third of the way out, a tap can fall short of tipping any cell" {
@@ -201,13 +201,13 @@ test "the same tap fizzles just after a flare, and sets one off once the disk ha
   run_until(edit world, 14)
   tap(edit world, shading.vec2(0, 35))
   expect 0 < most_hot_in(edit world, 4) < 60
-  expect world.phase_called_for() == :storing_gas and world.curve.flare_count == 1
+  expect world.phase_called_for() == :storing_gas and world.curve.flares.count == 1
 
   expect most_hot_in(edit world, 9) == 0
   var untapped = copy world
   expect most_hot_in(edit untapped, 4) == 0
   tap(edit world, shading.vec2(0, 35))
-  expect most_hot_in(edit world, 4) > cell_count / 2 and world.curve.flare_count == 2
+  expect most_hot_in(edit world, 4) > cell_count / 2 and world.curve.flares.count == 2
 }
 
 test "even the heaviest tap fizzles in a disk that has drained for two months" {
@@ -219,7 +219,7 @@ test "even the heaviest tap fizzles in a disk that has drained for two months" {
     var world = copy drained
     tap(edit world, shading.vec2(0, F32(radius)))
     expect 0 < most_hot_in(edit world, 6) < cell_count / 8
-    expect world.curve.flare_count == 0 and world.curve.latest().hot_share == 0
+    expect world.curve.flares.count == 0 and world.curve.latest().hot_share == 0
   }
 }
 

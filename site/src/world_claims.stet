@@ -49,13 +49,13 @@ spec fn rows_have_not_gone_back(earlier: [Row], later: [Row]) -> Bool {
 // Every flare that's counted has a row. The newest runs to the latest reading if its flare is under
 // way, and otherwise to the one that ended it.
 spec fn logbook_keeps_up(logbook: Logbook, curve: LightCurve) -> Bool {
-  logbook.count() == curve.flare_count
-    and logbook.is_flaring() == (curve.flare_now() is not none)
+  logbook.count() == curve.flares.count
+    and logbook.is_flaring() == (curve.flares.under_way() is not none)
     and if logbook.rows.last() is some(row) {
-      if curve.flare_now() is some(flare) {
+      if curve.flares.under_way() is some(flare) {
         row.began == flare.began and row.began + row.lasted == curve.taken - 1
       } else {
-        curve.flare_ended is some(ended) and row.began + row.lasted == ended
+        curve.flares.last_ended is some(ended) and row.began + row.lasted == ended
       }
     }
 }
