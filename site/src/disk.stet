@@ -85,9 +85,9 @@ pub fn Disk.step(edit self, rotation: Rotation) {
     3 * (@cells[id].density() - (old @cells)[id].density()) <= gas_around(old @cells, rotation, id)
   }
 
-  flow = @flow(rotation)
-  @cells = List.filled_by(cell_count, id => @cells[id].after_step(flow.cells[id]))
-  (@swallowed, @flung_off) = (flow.swallowed, flow.flung_off)
+  outcome = @outcome_of_step(rotation)
+  @cells = List.filled_by(cell_count, id => @cells[id].after_step(outcome.cells[id]))
+  (@swallowed, @flung_off) = (outcome.swallowed, outcome.flung_off)
 }
 
 // All the gas in the cells that touch this one.
@@ -104,19 +104,19 @@ spec fn gas_touching(cells: [Cell], rotation: Rotation, from: Int, id: Int) -> I
 }
 
 // Where the gas will be after a step.
-type Flow { cells: List<Gas>, swallowed: Gas, flung_off: Gas } where cells.size == cell_count
+type Outcome { cells: List<Gas>, swallowed: Gas, flung_off: Gas } where cells.size == cell_count
 
-spec fn Flow.total(self, dye: Dye) -> Int {
+spec fn Outcome.total(self, dye: Dye) -> Int {
   @cells.sum(gas => gas.of(dye)) + @swallowed.of(dye) + @flung_off.of(dye)
 }
 
-spec fn Flow.has_lost_at_least(self, swallowed: Gas, flung_off: Gas) -> Bool {
+spec fn Outcome.has_lost_at_least(self, swallowed: Gas, flung_off: Gas) -> Bool {
   @swallowed.is_at_least(swallowed) and @flung_off.is_at_least(flung_off)
 }
 
 // Cells decide what to give from how the disk was when the step began, so it doesn't matter which
 // goes first.
-fn Disk.flow(self, rotation: Rotation) -> Flow {
+fn Disk.outcome_of_step(self, rotation: Rotation) -> Outcome {
   claim every dye: Dye { result.total(dye) == @supplied.of(dye) }
   claim result.has_lost_at_least(@swallowed, @flung_off)
   claim every id in 0..cell_count { 4 * result.cells[id].total() >= @cells[id].density() }
@@ -124,7 +124,7 @@ fn Disk.flow(self, rotation: Rotation) -> Flow {
     3 * (result.cells[id].total() - @cells[id].density()) <= gas_around(@cells, rotation, id)
   }
 
-  var flow = Flow {
+  var outcome = Outcome {
     cells: List.filled(cell_count, Gas {}),
     swallowed: @swallowed,
     flung_off: @flung_off,
@@ -132,27 +132,27 @@ fn Disk.flow(self, rotation: Rotation) -> Flow {
 
   for id in 0..cell_count {
     invariant every dye: Dye {
-      flow.total(dye)
+      outcome.total(dye)
         == @cells[..id].sum(cell => cell.gas.of(dye)) + @swallowed.of(dye) + @flung_off.of(dye)
     }
 
     invariant every to in 0..cell_count {
-      3 * (flow.cells[to].total() - (if to < id { @cells[to].density() } else { 0 }))
+      3 * (outcome.cells[to].total() - (if to < id { @cells[to].density() } else { 0 }))
         <= range_list(0, id).sum(from => gas_touching(@cells, rotation, from, to))
     }
 
-    flow.share_out(@cells, id, rotation)
+    outcome.share_out(@cells, id, rotation)
   }
 
-  flow
+  outcome
 }
 
-spec fn gain(before: Flow, after: Flow, id: CellId) -> Int {
+spec fn gain(before: Outcome, after: Outcome, id: CellId) -> Int {
   after.cells[id].total() - before.cells[id].total()
 }
 
 // Divides one cell's gas between its neighbors, the star, space and itself.
-fn Flow.share_out(edit self, cells: [Cell], id: CellId, rotation: Rotation) {
+fn Outcome.share_out(edit self, cells: [Cell], id: CellId, rotation: Rotation) {
   require cells.size == cell_count
   claim every dye: Dye { @total(dye) == old @total(dye) + cells[id].gas.of(dye) }
   claim every other in 0..cell_count { @cells[other].total() >= (old @cells)[other].total() }
@@ -185,7 +185,7 @@ fn Flow.share_out(edit self, cells: [Cell], id: CellId, rotation: Rotation) {
   @cells[id].add(gas)
 }
 
-fn Flow.pass(edit self, edit gas: Gas, share: Share, to: CellId) {
+fn Outcome.pass(edit self, edit gas: Gas, share: Share, to: CellId) {
   claim every dye: Dye {
     @total(dye) + gas.of(dye) == old @total(dye) + old gas.of(dye)
   }

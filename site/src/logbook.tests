@@ -51,7 +51,7 @@ test "the latest 100 rows are kept, and the usual gap still counts the others" {
 // A reading's brightness, and what went into the disk since the one before it.
 data Tenth { light: F32, feed: Feed, poured: Int }
 
-// The ticket's words, worked out from the whole story at once.
+// README.md's rules for a row, worked out from the whole story at once.
 fn slow_rows(story: [Tenth]) -> List<Row> {
   var rows = List<Row>(), from = 0, at = 0
   while story[at..].find_where(tenth => tenth.light > 12) is some(wait) {

@@ -51,7 +51,7 @@ pub view LogbookPanel() {
   </section>
 }
 
-fn figures(field: Str, label: Str) -> Column {
+fn number_column(field: Str, label: Str) -> Column {
   column(field, label, sortable: false, numeric: true)
 }
 
@@ -74,10 +74,10 @@ fn GapLine.of(gap: UsualGap) -> GapLine {
 
 const gap_columns: List<Column> = [
   column("feed", "Feed", sortable: false),
-  figures("count", "Gaps"),
-  figures("mean", "Mean"),
-  figures("shortest", "Shortest"),
-  figures("longest", "Longest"),
+  number_column("count", "Gaps"),
+  number_column("mean", "Mean"),
+  number_column("shortest", "Shortest"),
+  number_column("longest", "Longest"),
 ]
 
 view Gaps(gaps: [UsualGap]) {
@@ -126,11 +126,11 @@ fn FlareLine.of(row: Row) -> FlareLine {
 
 const flare_columns: List<Column> = [
   column("flare", "Flare", sortable: false),
-  figures("began", "Began"),
-  figures("gap", "Gap"),
-  figures("lasted", "Lasted"),
-  figures("peak", "Peak"),
-  figures("feed", "Feed"),
+  number_column("began", "Began"),
+  number_column("gap", "Gap"),
+  number_column("lasted", "Lasted"),
+  number_column("peak", "Peak"),
+  number_column("feed", "Feed"),
 ]
 
 fn newest_first(rows: [Row]) -> List<FlareLine> { rows.reversed().map(FlareLine.of) }
