@@ -56,32 +56,6 @@ aside .buttons { grid-template-columns: minmax(0, 1fr); }
 aside label { font-size: inherit; font-weight: 400; }
 aside h2, #chart figcaption { margin: 0; font: var(--heading); letter-spacing: 0.09em; text-transform: uppercase; color: var(--faint); }
 
-/* The logbook lies over the caption and the stage, and takes no room from them, since the gas would
-   land elsewhere if the companion had to move. */
-#logbook {
-  --background: #090a17;
-  --logbook-top: 0rem;
-  grid-area: caption / caption / stage / stage;
-  position: absolute;
-  top: var(--logbook-top);
-  left: 0;
-  box-sizing: border-box;
-  width: min(26rem, 100%);
-  max-height: min(100% - var(--logbook-top) - 1.5rem, 100dvh - 1rem);
-  scroll-margin: 0.5rem;
-  overflow-y: auto;
-  scrollbar-width: thin;
-  border: 1px solid #ffffff14;
-  border-radius: 0.7rem;
-  background: var(--background);
-  font-size: 0.8rem;
-}
-
-/* In a large window it begins below the caption. */
-@media (width >= 64rem) and (height > 44rem) {
-  #logbook { --logbook-top: 11.5rem; }
-}
-
 /* In a tall or narrow window the panel goes below the disk, and scrolls. */
 @media (max-aspect-ratio: 6/5), (width < 36.5rem) {
   main {

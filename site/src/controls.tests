@@ -41,7 +41,7 @@ test "a stream that's left running goes on until the switch is turned off" {
 
 fn supplied_on(tab: BrowserTab, day: Int) -> Text {
   wait_for_day(tab, day)
-  millions_in(tab, ".amount")[3]
+  millions_in(tab, "aside .amount")[3]
 }
 
 test "a stream that's already running follows Flow" {

@@ -176,7 +176,7 @@ test "in any window from 320 by 256 up, the disk has 150 pixels, and nothing is 
       }
 
       tab.scroll_by(css("aside"), 0.0, 2000.0)
-      if not is_in_window(tab.bounding_box(css(".entry:last-child")), width, height) {
+      if not is_in_window(tab.bounding_box(css("aside .term:last-child")), width, height) {
         faults.push("no end of the panel at {size}")
       }
     }

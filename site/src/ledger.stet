@@ -1,7 +1,8 @@
 // The books as the page shows them, under "Where the gas is".
 import ./books { Books, over_all_dyes, rounded }
 import ./gas { Dye, Gas }
-import ./millions { Millions, in_millions }
+import ./millions { Millions }
+import ./term { Term }
 
 pub view Ledger(books: Books<Gas>) {
   (shown, supplied) = (rounded(over_all_dyes(books)), books.supplied)
@@ -29,14 +30,12 @@ pub view Ledger(books: Books<Gas>) {
 
 // The bar shows each dye's part of all that was supplied.
 view Entry(label: Str, figure: Millions, gas: Gas, supplied: Gas) {
-  <div class="entry">
-    <dt>{label}</dt>
-    <dd class="amount">{in_millions(figure)}</dd>
+  <Term label={label} figure={figure}>
     <dd class="bar" aria-hidden="true">
       for dye in Dye.all {
         percent = F64(gas.of(dye)) * 100.0 / F64(max(supplied.total(), 1))
         <span style.width="{percent.round_to(1)}%" style.background-color={dye.color}></span>
       }
     </dd>
-  </div>
+  </Term>
 }

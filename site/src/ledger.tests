@@ -7,7 +7,7 @@ import ./helpers {
 }
 import ./world { World }
 
-fn figures(tab: BrowserTab) -> List<Int> { tenths_in(tab, ".amount") }
+fn figures(tab: BrowserTab) -> List<Int> { tenths_in(tab, "aside .amount") }
 
 test "the figures on the page add up, before a flare and all through it" with test_tabs {
   set_time_limit(12m)
@@ -30,13 +30,13 @@ test "left alone, the ledger reads in millions on Day 0, Day 20 and Day 100" wit
   tab = open_world(1280, 760)
   tab.click("Pause")
   tab.click("Start over")
-  expect millions_in(tab, ".amount") == ["166.8", "0.0", "0.0", "166.8"]
+  expect millions_in(tab, "aside .amount") == ["166.8", "0.0", "0.0", "166.8"]
 
   tab.click("Usual")
   wait_for_day(tab, 20)
-  expect millions_in(tab, ".amount") == ["120.5", "90.7", "17.8", "229.0"]
+  expect millions_in(tab, "aside .amount") == ["120.5", "90.7", "17.8", "229.0"]
   hurry_to_day(tab, 100)
-  expect millions_in(tab, ".amount") == ["146.9", "359.4", "73.7", "580.0"]
+  expect millions_in(tab, "aside .amount") == ["146.9", "359.4", "73.7", "580.0"]
 }
 
 test "with no feed, the ledger adds up at every reading, and Supplied stays still" with test_tabs {
@@ -49,7 +49,7 @@ test "with no feed, the ledger adds up at every reading, and Supplied stays stil
       and held + swallowed + flung_off == 1664
   }
 
-  expect millions_in(tab, ".amount") == ["151.6", "14.0", "0.8", "166.4"]
+  expect millions_in(tab, "aside .amount") == ["151.6", "14.0", "0.8", "166.4"]
 }
 
 // How wide each part of each bar is, from amber to jade.
@@ -93,7 +93,7 @@ fn shows_latest_reading(tab: BrowserTab, edit twin: World) -> Bool {
   shown = rounded(over_all_dyes(books_of(twin.disk)))
   ledger =
     [shown.held, shown.swallowed, shown.flung_off, shown.supplied].map(figure => figure.units)
-  figures(tab) == ledger and tenths_in(tab, ".gas dd")[4] == ledger[0]
+  figures(tab) == ledger and tenths_in(tab, ".gas .amount")[4] == ledger[0]
 }
 
 test "at any pace and frame rate, paused or running, both sums show the latest reading"
@@ -181,7 +181,7 @@ test "in any window from 320 by 256 up, a flood's nine figures line up, and its 
   expect has_tidy_figures(tab, "aside", 4, 1280, 760)
   hurry_to_day(tab, 120)
   tab.click("Pause")
-  expect tab.texts(css(".amount")).last() == "1,150.1 million"
+  expect tab.texts(css("aside .amount")).last() == "1,150.1 million"
 
   var faults = List<Text>()
   for width in [390, 320, 583, 584, 800, 1280] {

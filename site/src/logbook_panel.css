@@ -1,4 +1,35 @@
-#logbook { display: grid; grid-template-columns: minmax(0, 1fr); grid-auto-rows: max-content; gap: 0.3rem; padding: 0 0.7rem 0.7rem; scroll-padding-top: 1.6rem; }
+/* The logbook lies over the caption and the stage, and takes no room from them, since the gas would
+   land elsewhere if the companion had to move. */
+#logbook {
+  --background: #090a17;
+  --logbook-top: 0rem;
+  grid-area: caption / caption / stage / stage;
+  position: absolute;
+  top: var(--logbook-top);
+  left: 0;
+  display: grid;
+  grid-template-columns: minmax(0, 1fr);
+  grid-auto-rows: max-content;
+  gap: 0.3rem;
+  box-sizing: border-box;
+  width: min(26rem, 100%);
+  max-height: min(100% - var(--logbook-top) - 1.5rem, 100dvh - 1rem);
+  padding: 0 0.7rem 0.7rem;
+  scroll-margin: 0.5rem;
+  scroll-padding-top: 1.6rem;
+  overflow-y: auto;
+  scrollbar-width: thin;
+  border: 1px solid #ffffff14;
+  border-radius: 0.7rem;
+  background: var(--background);
+  font-size: 0.8rem;
+}
+
+/* In a large window it begins below the caption. */
+@media (width >= 64rem) and (height > 44rem) {
+  #logbook { --logbook-top: 11.5rem; }
+}
+
 .top { display: flex; align-items: center; gap: 0.3rem; margin-top: 0.5rem; }
 h2 { flex: 1; margin: 0; font-size: 1rem; }
 h3 { margin: 0.4rem 0 0; font: var(--heading); letter-spacing: 0.09em; text-transform: uppercase; color: var(--faint); }
@@ -17,11 +48,3 @@ em { display: block; font-size: 0.7rem; font-style: normal; white-space: normal;
 .poured { color: #7debce; }
 
 dl { display: block; margin: 0 0 0.2rem; }
-dl div { display: flex; justify-content: space-between; gap: 0.5rem; }
-dl div:last-child { font-weight: 600; }
-dt, dd { margin: 0; font: inherit; color: inherit; }
-dt { white-space: normal; }
-dd { white-space: nowrap; }
-
-/* As in the ledger, the total is thickened by an outline, so that its point stays in line. */
-dl div:last-child dd { font-weight: 400; -webkit-text-stroke: 0.025em; }

@@ -5,9 +5,9 @@ import icons { Icon }
 import extra/data_table { Column, Query, column }
 import ./flares_csv { flares_csv }
 import ./logbook { Row, rows_kept }
-import ./millions { Millions, in_millions }
 import ./notation { in_days, peak_text }
 import ./session
+import ./term { Term }
 import ./usual_gap { UsualGap }
 
 var is_open = false
@@ -200,8 +200,4 @@ view GasSum(row: Row) {
       figure={shown.after}
     />
   </dl>
-}
-
-view Term(label: Str, figure: Millions) {
-  <div><dt>{label}</dt><dd>{in_millions(figure)}</dd></div>
 }

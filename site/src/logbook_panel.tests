@@ -63,17 +63,17 @@ test "an open logbook keeps up with the first flare, and its gas agrees with the
   tab.click("Gas of flare 1")
 
   // The disk holds 169,118,682 units, but 169.1 would leave the sum a tenth short.
-  expect millions_in(tab, ".amount") == ["169.2", "8.0", "0.8", "178.0"]
-  expect millions_in(tab, ".gas dd") == ["169.2", "0.0", "0.0", "0.0", "169.2"]
+  expect millions_in(tab, "aside .amount") == ["169.2", "8.0", "0.8", "178.0"]
+  expect millions_in(tab, ".gas .amount") == ["169.2", "0.0", "0.0", "0.0", "169.2"]
   for _ in 0..30 {
     wait(100ms)
-    expect tenths_in(tab, ".gas dd") is [1692, arrived, swallowed, flung_off, after]
-      and 1692 + arrived - swallowed - flung_off == after == tenths_in(tab, ".amount")[0]
+    expect tenths_in(tab, ".gas .amount") is [1692, arrived, swallowed, flung_off, after]
+      and 1692 + arrived - swallowed - flung_off == after == tenths_in(tab, "aside .amount")[0]
   }
 
   expect flare_lines(tab) == ["1 | 6.0 | none | 3.0 under way | ×37 | 100%"]
-  expect millions_in(tab, ".amount") == ["164.2", "16.3", "8.3", "188.8"]
-  expect millions_in(tab, ".gas dd") == ["169.2", "10.8", "8.3", "7.5", "164.2"]
+  expect millions_in(tab, "aside .amount") == ["164.2", "16.3", "8.3", "188.8"]
+  expect millions_in(tab, ".gas .amount") == ["169.2", "10.8", "8.3", "7.5", "164.2"]
   expect download_cells(tab) is [cells]
     and cells[8..] == ["169118682", "10774061", "8236380", "7465942", "164190421"]
   expect tab.texts(css(".gas dt")).last() == "= In the disk now"
@@ -103,7 +103,7 @@ test "at the fast pace, the ledger and the first flare's row agree at every fram
   tab.click("Gas of flare 1")
   var seen = Map<Text, Text>()
   while logged_flares(tab) is [flare] and not flare.is_over {
-    (ledger, row) = (millions_in(tab, ".amount"), millions_in(tab, ".gas dd"))
+    (ledger, row) = (millions_in(tab, "aside .amount"), millions_in(tab, ".gas .amount"))
     expect ledger[0] == row[4]
     seen[flare.lasted.to_fixed(1)] = "{ledger.join(" ")} | {row.join(" ")}"
     wait(16ms)
@@ -120,10 +120,10 @@ test "on Day 50, the gas of both flares reads in millions" {
   hurry_to_day(tab, 50)
   tab.press("l")
   tab.click("Gas of flare 1")
-  expect millions_in(tab, ".gas dd") == ["169.2", "22.9", "75.7", "16.2", "100.2"]
+  expect millions_in(tab, ".gas .amount") == ["169.2", "22.9", "75.7", "16.2", "100.2"]
   tab.click("Gas of flare 1")
   tab.click("Gas of flare 2")
-  expect millions_in(tab, ".gas dd") == ["168.0", "26.5", "81.6", "18.1", "94.8"]
+  expect millions_in(tab, ".gas .amount") == ["168.0", "26.5", "81.6", "18.1", "94.8"]
 }
 
 test "left alone, the logbook has five flares and their usual gap, until starting over" {
@@ -149,7 +149,7 @@ test "left alone, the logbook has five flares and their usual gap, until startin
   tab.click("Gas of flare 1")
   wait_for_day(tab, 140)
   expect not tab.texts(css(".peak")).has("×41")
-  expect flare_lines(tab)[1..] == flares and millions_in(tab, ".gas dd")[0] == "169.2"
+  expect flare_lines(tab)[1..] == flares and millions_in(tab, ".gas .amount")[0] == "169.2"
 
   tab.click("Start over")
   expect flare_lines(tab) == [] and gap_lines(tab) == []
@@ -198,15 +198,15 @@ test "a flood has one row that's under way and balances, and starting over leave
   start_over_at_feed(tab, 200)
   hurry_to_day(tab, 120)
   tab.click("Gas of flare 1")
-  expect millions_in(tab, ".amount") == ["158.1", "747.8", "244.2", "1,150.1"]
-  expect millions_in(tab, ".gas dd") == ["168.9", "976.8", "744.4", "243.2", "158.1"]
+  expect millions_in(tab, "aside .amount") == ["158.1", "747.8", "244.2", "1,150.1"]
+  expect millions_in(tab, ".gas .amount") == ["168.9", "976.8", "744.4", "243.2", "158.1"]
 
   tab.click("Fast")
   wait_for_day(tab, 150)
   tab.click("Pause")
   expect flare_lines(tab) == ["1 | 2.7 | none | 147.3 under way | ×42 | 200%"]
-  expect tenths_in(tab, ".gas dd") is [before, arrived, swallowed, flung_off, after]
-    and before + arrived - swallowed - flung_off == after == tenths_in(tab, ".amount")[0]
+  expect tenths_in(tab, ".gas .amount") is [before, arrived, swallowed, flung_off, after]
+    and before + arrived - swallowed - flung_off == after == tenths_in(tab, "aside .amount")[0]
   expect download_cells(tab) is [cells] and cells[5..8] == ["200", "no", "no"]
 
   tab.click("Start over")
@@ -246,9 +246,9 @@ test "a press in the logbook pours nothing, and one beside it is logged" {
   tab.point_at(css("#logbook"), 400.0, 60.0)
   tab.pointer_up()
   wait(6s)
-  supplied = tenths_in(tab, ".amount")[3]
+  supplied = tenths_in(tab, "aside .amount")[3]
   wait(1s)
-  expect tenths_in(tab, ".amount")[3] == supplied
+  expect tenths_in(tab, "aside .amount")[3] == supplied
   expect logged_feeds(tab) == ["0% poured"]
 }
 
@@ -313,7 +313,7 @@ test "in a small window, all of the logbook can be used by pointer or by keys, a
   tab.click("Fast")
   wait_for_day(tab, 45)
   tab.click("Pause")
-  ledger = tenths_in(tab, ".amount")
+  ledger = tenths_in(tab, "aside .amount")
 
   for (width, height) in [(320, 256), (390, 800)] {
     tab.resize(width, height)
@@ -343,7 +343,7 @@ test "in a small window, all of the logbook can be used by pointer or by keys, a
 
   wait(1s)
   expect tab.downloads().size == 4 and saved_lines(tab).size == 2
-  expect tab.is_visible("Play") and tenths_in(tab, ".amount") == ledger
+  expect tab.is_visible("Play") and tenths_in(tab, "aside .amount") == ledger
 }
 
 test "in any window from 320 by 256 up, the logbook fits, and keeps off the panel and the chart" {

@@ -110,7 +110,7 @@ test "a dashed line shows the gas being stored, and is redrawn when that passes 
 
   flood(tab)
   tab.click("Usual")
-  while tenths_in(tab, ".amount")[0] <= 2000 {
+  while tenths_in(tab, "aside .amount")[0] <= 2000 {
     expect tab.texts(css(".scale")) == ["0 to 200 million"]
     wait(100ms)
   }
