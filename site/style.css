@@ -9,8 +9,12 @@
 
 html, body { margin: 0; height: 100%; overflow: hidden; background: #03040a; }
 
-/* The canvas fills the window, and draws the disk in #stage and the light curve in #chart. */
+/* The canvas fills the window, and draws the disk in #stage and the light curve in #chart.
+
+   The page has three shapes, and only this file says which window gets which. The container's name
+   is the shape, so another file asks for one as in `@container scrolling (width > 0)`. */
 main {
+  container: side-by-side / inline-size;
   --gutter: 1.5rem;
   /* This leaves the disk itself just over 150 pixels. */
   --least-stage: 162px;
@@ -59,6 +63,7 @@ aside h2, #chart figcaption { margin: 0; font: var(--heading); letter-spacing: 0
 /* In a tall or narrow window the panel goes below the disk, and scrolls. */
 @media (max-aspect-ratio: 6/5), (width < 36.5rem) {
   main {
+    container-name: stacked;
     --gutter: 0.6rem;
     grid-template:
       "caption" auto
@@ -77,6 +82,7 @@ aside h2, #chart figcaption { margin: 0; font: var(--heading); letter-spacing: 0
   html, body { height: auto; overflow: visible; }
 
   main {
+    container-name: scrolling;
     position: relative;
     grid-template:
       "caption" auto

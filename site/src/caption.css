@@ -18,15 +18,17 @@ p { margin: 0; font-size: 0.85rem; line-height: 1.35; }
 }
 
 /* In a low window, the companion is just below the caption, so the hint goes under the companion. */
-@media (aspect-ratio > 6/5) and (width >= 36.5rem) and (max-height: 44rem) {
-  header { margin-top: 0; }
-  .phase { min-height: 0; margin-top: 0.3rem; }
-  .hint { position: absolute; bottom: 1rem; }
-  :global(main:has(#logbook)) .hint { visibility: hidden; }
+@media (max-height: 44rem) {
+  @container side-by-side (width > 0) {
+    header { margin-top: 0; }
+    .phase { min-height: 0; margin-top: 0.3rem; }
+    .hint { position: absolute; bottom: 1rem; }
+    :global(main:has(#logbook)) .hint { visibility: hidden; }
+  }
 }
 
 /* Where the page scrolls, the words make room for the disk, and a finger on them scrolls. */
-@media (width < 36.5rem) and (height < 40rem) {
+@container scrolling (width > 0) {
   header { max-width: min(18rem, 50vw + 8vh); margin-top: 0; pointer-events: auto; }
 }
 
