@@ -1,8 +1,8 @@
 import shading { vec2 }
 import test_tabs { BrowserTab, TestColor, css, open_tab, wait }
 import ./helpers {
-  color_of, colors_around, is_amber, is_jade, is_rose, is_violet, lightness, look, midway,
-  open_world, press_at, wait_for_day,
+  color_of, colors_around, is_amber, is_jade, is_rose, is_violet, lightness, logged_flares, look,
+  midway, millions_in, open_world, press_at, wait_for_day,
 }
 
 with test_tabs
@@ -15,6 +15,32 @@ test "the first screen has a white star, in a disk of four dyes, on a dark sky" 
   gas = colors_around(tab, 30)
   expect gas.any(is_amber) and gas.any(is_rose) and gas.any(is_violet) and gas.any(is_jade)
   expect lightness(color_of(tab, vec2(45, -45))) < 40
+}
+
+test "the first flare comes as README.md's example says" {
+  set_time_limit(12m)
+  tab = open_world(1280, 760)
+  tab.click("Logbook")
+  var titles = tab.texts(css(".tally, .phase strong"))
+  while not tab.has_text(css(".tally"), "Day 13 ") {
+    wait(100ms)
+    caption = tab.texts(css(".tally, .phase strong"))
+    if caption.last() != titles.last() { titles.extend(caption) }
+  }
+
+  expect titles.chunks(2).map(caption => caption.join(": ")) == [
+    "Day 0 · 0 flares: Storing gas",
+    "Day 4 · 0 flares: A hot patch",
+    "Day 5 · 0 flares: Heat front",
+    "Day 8 · 1 flare: Flare",
+    "Day 11 · 1 flare: Cooling",
+    "Day 12 · 1 flare: Storing gas",
+  ]
+
+  expect tab.texts(css(".peak")) == ["×41"]
+  expect logged_flares(tab).map(flare => flare.line) == ["1 | 6.0 | none | 6.3 | ×41 | 100%"]
+  tab.click("Gas of flare 1")
+  expect millions_in(tab, ".gas .amount") == ["169.2", "22.9", "75.7", "16.2", "100.2"]
 }
 
 test "a browser with no GPU is told why there's no picture" {
